@@ -1,0 +1,31 @@
+import ./hive { Clue, Digit, Hive }
+
+// A hive that's small enough to work out by hand.
+//
+//      0 1      0 counts 1s among 3 6        1 counts odd numbers among 3 5
+//     2 3 4     2 counts odd among 3 4       3 counts 2s among 0      4 counts larger among 3 2
+//      5 6      5 counts 0s among 3 1        6 counts 0s among 5
+pub fn small_hive() -> Hive {
+  Hive(1, [
+    Clue { direction: :south_east, question: :equal(1) },
+    Clue { direction: :south_west, question: :odd },
+    Clue { direction: :east, question: :odd },
+    Clue { direction: :north_west, question: :equal(2) },
+    Clue { direction: :west, question: :larger },
+    Clue { direction: :north_east, question: :equal(0) },
+    Clue { direction: :west, question: :equal(0) },
+  ])
+}
+
+// With no starting numbers it has three answers. Only the first has a 1 in the middle.
+pub const small_answers: List<List<Digit>> = [
+  [2, 1, 2, 1, 1, 0, 1],
+  [0, 1, 0, 0, 0, 1, 0],
+  [0, 0, 0, 0, 0, 2, 0],
+]
+
+// Finds every answer of a seven-cell hive by trying each filling of it with 0s, 1s and 2s.
+pub fn answers_by_trial(hive: Hive) -> List<List<Digit>> {
+  fillings = List.filled_by(3.pow(7), code => List.filled_by(7, at => Digit(code / 3.pow(at) % 3)))
+  fillings.filter(numbers => hive.is_solved_by(numbers))
+}

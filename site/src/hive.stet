@@ -1,0 +1,74 @@
+// The rules of the game: what each member of the hive asks, and when its report is true.
+import ./comb { Cell, Direction, Radius, Spot, longest_line }
+
+// A count can't be more than the length of a line.
+pub type Digit = Int where 0 <= it <= longest_line
+
+pub type Question = odd | larger | equal(Digit)
+
+// Whether a member whose number is `own` counts one whose number is `other`.
+pub fn Question.counts(self, own: Digit, other: Digit) -> Bool {
+  match self {
+    :odd => other % 2 == 1
+    :larger => other > own
+    :equal(digit) => other == digit
+  }
+}
+
+// What is marked on a cell: which way it looks, and what it looks for.
+pub data Clue { direction: Direction, question: Question }
+
+pub data Member { spot: Spot, direction: Direction, question: Question, line: List<Cell> }
+
+pub type Hive { pub readonly members: List<Member> }
+  // No cell counts itself.
+  claim every cell, member in @members { not member.line.has(cell) }
+  claim every member in @members {
+    member.line.size <= longest_line and every seen in member.line { seen < @members.size }
+  }
+
+// `clues` has one for each cell, in reading order.
+pub fn Hive.new(radius: Radius, clues: [Clue]) -> Hive {
+  spots = comb.spots(radius)
+  var members = List<Member>()
+  for cell, spot in spots {
+    Clue { direction, question } = clues[cell]
+    members.push(Member { spot, direction, question, line: comb.line(spots, cell, direction) })
+  }
+
+  Hive { members }
+}
+
+pub fn Hive.size(self) -> Size { @members.size }
+
+// The count that a cell's question asks for, when the cells hold these numbers.
+pub fn Hive.count(self, cell: Cell, numbers: [Digit]) -> Int {
+  require cell < @size() and numbers.size == @size()
+
+  member = @members[cell]
+  member.line.count(seen => member.question.counts(numbers[cell], numbers[seen]))
+}
+
+// Whether these numbers make every report true.
+pub fn Hive.is_solved_by(self, numbers: [Digit]) -> Bool {
+  claim result
+    == (numbers.size == @size()
+      and every cell, number in numbers { number == @count(cell, numbers) })
+
+  if numbers.size != @size() { return false }
+  for cell, number in numbers {
+    if number != @count(cell, numbers) { return false }
+  }
+
+  true
+}
+
+// The cells that have this one on their line.
+pub fn Hive.watchers(self, cell: Cell) -> List<Cell> {
+  var found = List<Cell>()
+  for watcher, member in @members {
+    if member.line.has(cell) { found.push(watcher) }
+  }
+
+  found
+}
