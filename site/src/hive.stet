@@ -15,6 +15,12 @@ pub fn Question.counts(self, own: Digit, other: Digit) -> Bool {
   }
 }
 
+pub fn Question.count_along(self, line: [Cell], own: Digit, numbers: [Digit]) -> Int {
+  require every seen in line { seen < numbers.size }
+
+  line.count(seen => @counts(own, numbers[seen]))
+}
+
 // What is marked on a cell: which way it looks, and what it looks for.
 pub data Clue { direction: Direction, question: Question }
 
@@ -46,7 +52,7 @@ pub fn Hive.count(self, cell: Cell, numbers: [Digit]) -> Int {
   require cell < @size() and numbers.size == @size()
 
   member = @members[cell]
-  member.line.count(seen => member.question.counts(numbers[cell], numbers[seen]))
+  member.question.count_along(member.line, numbers[cell], numbers)
 }
 
 // Whether these numbers make every report true.
