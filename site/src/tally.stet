@@ -58,6 +58,8 @@ pub fn Tally.least(self) -> Int { @definite.size }
 
 pub fn Tally.most(self) -> Int { @definite.size + @possible.size }
 
+pub fn Tally.range(self) -> Digits { Digits.between(@least(), @most()) }
+
 // Sorts out the speaker's line, supposing that its own number is among `own`.
 pub fn Tally.new(hive: Hive, limits: [Digits], speaker: Cell, own: Digits) -> Tally {
   require speaker < hive.size() and limits.size == hive.size()

@@ -1,0 +1,135 @@
+// One step of reasoning: listening to one member's report, and narrowing the limits to suit it.
+import ./comb { Cell, longest_line }
+import ./digits { Digits }
+import ./hive { Digit, Hive }
+import ./tally { Tally, allow, tally_holds, wanted }
+
+pub type Rule =
+  // The speaker's number lies between its tally's least and most.
+  | bounded
+  // It can't be any of these, since its tally would then leave no room for it. That helps a member
+  // who counts larger numbers, whose tally depends on its own number.
+  | cannot_be(Digits)
+  // Its number is known, and it only gets there if every possible contributor counts.
+  | all_needed
+  // Its number is known, and the definite contributors have already made it up.
+  | none_needed
+
+pub data Step { speaker: Cell, rule: Rule }
+
+pub data Change { cell: Cell, before: Digits, after: Digits }
+
+// A step, with the evidence for it and what follows from it.
+pub data Deduction { step: Step, tally: Tally, changes: List<Change> }
+
+// Whether every answer that the limits allow is still allowed after these changes.
+pub spec fn keep_answers(changes: [Change], hive: Hive, limits: [Digits]) -> Bool {
+  every numbers: List<Digit> {
+    if hive.is_solved_by(numbers) and allow(limits, numbers) { spare(changes, numbers) }
+  }
+}
+
+spec fn spare(changes: [Change], numbers: [Digit]) -> Bool {
+  every change in changes {
+    change.cell < numbers.size and change.after.has(numbers[change.cell])
+  }
+}
+
+// Any step may be tried. One whose rule doesn't apply just changes nothing.
+pub fn deduce(hive: Hive, limits: [Digits], step: Step) -> Deduction {
+  require step.speaker < hive.size() and limits.size == hive.size()
+  claim keep_answers(result.changes, hive, limits)
+  claim result.tally == Tally(hive, limits, step.speaker, step.supposed(limits))
+
+  own = step.supposed(limits)
+  tally = Tally(hive, limits, step.speaker, own)
+  changes: List<Change> = match step.rule {
+    :cannot_be(_) if not own.shared_with(tally.range()).is_empty() => []
+    :bounded | :cannot_be(_) => bound_speaker(limits, step.speaker, own, tally)
+    :all_needed | :none_needed => settle_possible(hive, limits, step, tally)
+  }
+
+  prove every numbers: List<Digit> {
+    if hive.is_solved_by(numbers) and allow(limits, numbers) { spare(changes, numbers) }
+  } by {
+    if own.has(numbers[step.speaker]) { tally_holds(hive, limits, step.speaker, own, numbers) }
+  }
+
+  Deduction { step, tally, changes: changes.filter(change => change.after != change.before) }
+}
+
+// The digits that this step takes the speaker's own number to be among.
+pub fn Step.supposed(self, limits: [Digits]) -> Digits {
+  require @speaker < limits.size
+
+  if @rule is :cannot_be(digits) { digits } else { limits[@speaker] }
+}
+
+fn bound_speaker(limits: [Digits], speaker: Cell, own: Digits, tally: Tally) -> List<Change> {
+  require speaker < limits.size
+
+  ruled_out = own.without(tally.range())
+  [Change { cell: speaker, before: limits[speaker], after: limits[speaker].without(ruled_out) }]
+}
+
+fn settle_possible(hive: Hive, limits: [Digits], step: Step, tally: Tally) -> List<Change> {
+  require step.speaker < hive.size() and limits.size == hive.size()
+  require every cell in tally.possible { cell < limits.size }
+
+  number = limits[step.speaker].single() else return []
+  must_count = step.rule == :all_needed
+  if number != if must_count { tally.most() } else { tally.least() } { return [] }
+
+  counted = wanted(hive.members[step.speaker].question, number)
+  tally.possible.map(cell => {
+    before = limits[cell]
+    Change {
+      cell,
+      before,
+      after: if must_count { before.shared_with(counted) } else { before.without(counted) },
+    }
+  })
+}
+
+pub fn apply(edit limits: List<Digits>, changes: [Change]) {
+  claim limits.size == (old limits).size
+  claim every numbers: List<Digit> {
+    if allow(old limits, numbers) and spare(changes, numbers) { allow(limits, numbers) }
+  }
+
+  for change in changes { limits[change.cell] = change.after }
+}
+
+// Whether this leaves a cell with no number that it could hold.
+pub fn Deduction.is_contradiction(self) -> Bool { @changes.any(change => change.after.is_empty()) }
+
+// The first thing that can be learned from this member's report, if anything can.
+pub fn listen(hive: Hive, limits: [Digits], speaker: Cell) -> Deduction? {
+  require speaker < hive.size() and limits.size == hive.size()
+  claim if result is some(found) { keep_answers(found.changes, hive, limits) }
+
+  for rule in rules_to_try(hive, limits[speaker], speaker) {
+    found = deduce(hive, limits, Step { speaker, rule })
+    if not found.changes.is_empty() { return found }
+  }
+
+  none
+}
+
+fn rules_to_try(hive: Hive, own: Digits, speaker: Cell) -> List<Rule> {
+  if own.single() is not none { return [:bounded, :all_needed, :none_needed] }
+
+  var rules: List<Rule> = [:bounded]
+  if hive.members[speaker].question != :larger { return rules }
+
+  // The widest suppositions come first, since they rule out the most.
+  digits = own.list()
+  for width in reverse 1..digits.size {
+    too_low = Digits.between(0, digits[width - 1])
+    too_high = Digits.between(digits[digits.size - width], longest_line)
+    rules.push(:cannot_be(own.shared_with(too_low)))
+    rules.push(:cannot_be(own.shared_with(too_high)))
+  }
+
+  rules
+}
