@@ -1,12 +1,4 @@
-import ./helpers { small_hive }
-import ./tally { widest_limits }
-
-// The small hive's limits, with some cells filled in.
-fn knowing(numbers: [(Cell, Digit)]) -> List<Digits> {
-  var limits = widest_limits(small_hive())
-  for (cell, number) in numbers { limits[cell] = Digits.only(number) }
-  limits
-}
+import ./helpers { knowing, small_hive }
 
 fn outcome(found: Deduction?) -> List<(Cell, List<Digit>)> {
   (found else return []).changes.map(change => (change.cell, change.after.list()))

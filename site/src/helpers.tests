@@ -1,4 +1,7 @@
+import ./comb { Cell }
+import ./digits { Digits }
 import ./hive { Clue, Digit, Hive }
+import ./tally { widest_limits }
 
 // A hive that's small enough to work out by hand.
 //
@@ -28,4 +31,11 @@ pub const small_answers: List<List<Digit>> = [
 pub fn answers_by_trial(hive: Hive) -> List<List<Digit>> {
   fillings = List.filled_by(3.pow(7), code => List.filled_by(7, at => Digit(code / 3.pow(at) % 3)))
   fillings.filter(numbers => hive.is_solved_by(numbers))
+}
+
+// The small hive's limits, with some cells filled in.
+pub fn knowing(numbers: [(Cell, Digit)]) -> List<Digits> {
+  var limits = widest_limits(small_hive())
+  for (cell, number) in numbers { limits[cell] = Digits.only(number) }
+  limits
 }

@@ -1,0 +1,72 @@
+// The deduction engine, which both sets the puzzles and gives the hints.
+import ./circle { Circle, find_circle }
+import ./deduction { Change, Deduction, apply, keep_answers, listen }
+import ./digits { Digits }
+import ./hive { Digit, Hive }
+import ./tally { allow }
+
+// Something that the engine has worked out.
+pub type Insight = direct(Deduction) | circular(Circle)
+
+pub fn Insight.changes(self, limits: [Digits]) -> List<Change> {
+  match self {
+    :direct(found) => found.changes
+    :circular(found) => [found.conclusion(limits)]
+  }
+}
+
+// The most useful thing that follows from the limits, or none if the engine has stalled. It only
+// goes around a circle, of at most `max_links`, when no single report has anything to add.
+pub fn next_insight(hive: Hive, limits: [Digits], max_links: Int) -> Insight? {
+  require limits.size == hive.size()
+  claim if result is some(insight) { keep_answers(insight.changes(limits), hive, limits) }
+
+  var best: Deduction? = none
+  for speaker in 0..hive.size() {
+    found = listen(hive, limits, speaker) else continue
+    if best is some(rival) and worth(rival) >= worth(found) { continue }
+    best = found
+  }
+
+  if best is some(found) { return :direct(found) }
+  if max_links == 0 { return none }
+  :circular(try find_circle(hive, limits, max_links))
+}
+
+// Filling a cell matters most, and after that, how many digits are ruled out.
+fn worth(found: Deduction) -> (Bool, Int) {
+  fills_a_cell = found.changes.any(change => change.after.size() == 1)
+  (fills_a_cell, found.changes.sum(change => change.before.size() - change.after.size()))
+}
+
+// Narrows the limits until the engine stalls, and returns how many circles that took.
+pub fn run(hive: Hive, edit limits: List<Digits>, max_links: Int) -> ignorable Int {
+  require limits.size == hive.size()
+  claim limits.size == hive.size()
+  claim next_insight(hive, limits, max_links) is none
+  claim every numbers: List<Digit> {
+    if hive.is_solved_by(numbers) and allow(old limits, numbers) { allow(limits, numbers) }
+  }
+
+  var circles = 0
+  loop {
+    sweep(hive, edit limits)
+    insight = next_insight(hive, limits, max_links) else return circles
+    if insight is :circular(_) { circles += 1 }
+    changes = insight.changes(limits)
+    apply(edit limits, changes)
+  }
+}
+
+// Takes whatever each member has to say, which is much quicker than choosing the best every time.
+fn sweep(hive: Hive, edit limits: List<Digits>) {
+  require limits.size == hive.size()
+  claim limits.size == hive.size()
+  claim every numbers: List<Digit> {
+    if hive.is_solved_by(numbers) and allow(old limits, numbers) { allow(limits, numbers) }
+  }
+
+  for speaker in 0..hive.size() {
+    if listen(hive, limits, speaker) is some(found) { apply(edit limits, found.changes) }
+  }
+}
