@@ -47,6 +47,8 @@ pub fn Hive.new(radius: Radius, clues: [Clue]) -> Hive {
 
 pub fn Hive.size(self) -> Size { @members.size }
 
+pub fn Hive.cells(self) -> List<Cell> { List.filled_by(@size(), cell => Cell(cell)) }
+
 // The count that a cell's question asks for, when the cells hold these numbers.
 pub fn Hive.count(self, cell: Cell, numbers: [Digit]) -> Int {
   require cell < @size() and numbers.size == @size()
@@ -77,4 +79,8 @@ pub fn Hive.watchers(self, cell: Cell) -> List<Cell> {
   }
 
   found
+}
+
+pub fn Hive.is_all_watched(self) -> Bool {
+  @cells().all(cell => @members.any(member => member.line.has(cell)))
 }
