@@ -1,4 +1,3 @@
-import ./comb { Direction }
 import ./helpers { answers_by_trial, knowing, small_answers, small_hive }
 import ./hive { Clue }
 import ./tally { widest_limits }

@@ -1,0 +1,43 @@
+import ./digits { Digits }
+import ./engine
+import ./tally { widest_limits }
+
+// How far the engine gets with only the first few starting numbers.
+fn limits_after(puzzle: Puzzle, starters: Int, max_links: Int) -> List<Digits> {
+  var limits = widest_limits(puzzle.hive)
+  for cell in puzzle.starters[..starters] { limits[cell] = Digits.only(puzzle.answer[cell]) }
+  engine.run(puzzle.hive, edit limits, max_links)
+  limits
+}
+
+test "each starting number fills a cell that the engine couldn't, and together they're enough" {
+  set_time_limit(120s)
+  level = Level.all[each(0..4)]
+  puzzle = compose(HiveId { level, number: each(1, 2, 3, last_number) })
+  for earlier, cell in puzzle.starters {
+    expect limits_after(puzzle, earlier, level.max_links)[cell].size() > 1
+  }
+
+  expect limits_after(puzzle, puzzle.starters.size, level.max_links)
+    == puzzle.answer.map(Digits.only)
+}
+
+test "a queen's hive can't be finished without going around a circle" {
+  set_time_limit(120s)
+  puzzle = compose(HiveId { level: :queen, number: each(1..=5) })
+  expect limits_after(puzzle, puzzle.starters.size, 0).any(digits => digits.size() > 1)
+}
+
+// Saved marks and shared addresses name a hive only by its level and number.
+test "the hives stay the same from one release to the next" {
+  answers = Level.all.map(level => {
+    compose(HiveId { level, number: 1 }).answer.map(number => "{number}").join("")
+  })
+
+  expect answers == [
+    "1121100",
+    "2302013231132211231",
+    "1012011212223323022200000232212322012",
+    "2212212222003030002",
+  ]
+}
