@@ -1,9 +1,12 @@
 // A set of digits, such as those that a cell could still hold. It's kept as bits, because setting a
 // puzzle narrows these many thousands of times.
+import json { Json }
 import ./comb { longest_line }
 import ./hive { Digit }
 
 pub data Digits { bits: u8 } where bits < 128
+
+Digits is Json
 
 pub fn Digits.only(digit: Digit) -> Digits {
   claim every other: Digit { result.has(other) == (other == digit) }

@@ -1,6 +1,8 @@
 import ./comb { Cell }
 import ./digits { Digits }
+import ./game { Game }
 import ./hive { Clue, Digit, Hive }
+import ./levels { HiveId, compose }
 import ./tally { widest_limits }
 
 // A hive that's small enough to work out by hand.
@@ -39,3 +41,11 @@ pub fn knowing(numbers: [(Cell, Digit)]) -> List<Digits> {
   for (cell, number) in numbers { limits[cell] = Digits.only(number) }
   limits
 }
+
+// The first hive that a player meets, whose starting number is Ada's 1.
+//
+//        Ada Bea        Ada: odd among Dot Gus      Bea: 0s among Dot Fay           1 1
+//      Cy Dot Eve       Cy: odd among Dot Eve       Dot: larger among Cy           2 1 1
+//        Fay Gus        Eve: larger among Dot Cy    Fay: 2s among Dot Bea           0 0
+//                       Gus: 2s among Dot Ada
+pub fn first_game() -> Game { Game(compose(HiveId { level: :hatchling, number: 1 }), []) }

@@ -1,0 +1,90 @@
+// A puzzle that's being played: the player's marks, and what they make of each report.
+import ./comb { Cell }
+import ./digits { Digits }
+import ./hive { Digit, Hive }
+import ./mark { Edit, Mark }
+import ./puzzle { Puzzle }
+import ./tally { Tally, allow, tally_holds }
+
+pub type Game { pub readonly puzzle: Puzzle, pub readonly marks: List<Mark> }
+  claim @marks.size == @puzzle.hive.size()
+  // A starting number can't be changed.
+  claim every cell in @puzzle.starters { @marks[cell].entry == @puzzle.answer[cell] }
+
+// Takes up a game from its saved marks. With none, or with some that don't fit, it starts afresh.
+pub fn Game.new(take puzzle: Puzzle, saved: [Mark]) -> Game {
+  claim result.puzzle == puzzle
+
+  widest = tally.widest_limits(puzzle.hive)
+  fits = saved.size == widest.size
+    and puzzle.hive.cells().all(cell => saved[cell].notes.without(widest[cell]).is_empty())
+  var marks = if fits { saved.list() } else { widest.map(notes => Mark { notes }) }
+  for cell in puzzle.starters {
+    marks[cell] = Mark { entry: puzzle.answer[cell], notes: Digits.only(puzzle.answer[cell]) }
+  }
+
+  Game { puzzle, marks }
+}
+
+pub fn Game.is_starter(self, cell: Cell) -> Bool { @puzzle.starters.has(cell) }
+
+pub fn Game.widest(self, cell: Cell) -> Digits {
+  Digits.between(0, @puzzle.hive.members[cell].line.size)
+}
+
+pub fn Game.limits(self) -> List<Digits> { @marks.map(mark => mark.digits()) }
+
+pub fn Game.write(edit self, cell: Cell, change: Edit) {
+  claim @puzzle == old @puzzle
+  claim every other, mark in @marks { other == cell or mark == (old @marks)[other] }
+
+  if @is_starter(cell) { return }
+  @marks[cell] = @marks[cell].edited(change, @widest(cell))
+}
+
+// Whether every cell is filled and every report is true. That's judged by counting, and it comes to
+// the same as matching the answer.
+pub fn Game.is_finished(self) -> Bool {
+  claim result == every cell, mark in @marks { mark.digits().single() == @puzzle.answer[cell] }
+
+  var numbers = List<Digit>()
+  for cell, mark in @marks {
+    invariant numbers.size == cell
+    invariant every done, number in numbers { @marks[done].digits().single() == number }
+
+    numbers.push(mark.digits().single() else return false)
+  }
+
+  prove every cell in @puzzle.starters { numbers[cell] == @puzzle.answer[cell] }
+  prove @puzzle.hive.is_solved_by(numbers) == (numbers == @puzzle.answer)
+  @puzzle.hive.is_solved_by(numbers)
+}
+
+pub type Verdict = undecided | holds | broken
+
+// What the limits make of one member's report. It's only decided once nothing that the open cells
+// could hold would change it.
+pub fn verdict(hive: Hive, limits: [Digits], cell: Cell) -> Verdict {
+  require cell < hive.size() and limits.size == hive.size()
+  claim every numbers: List<Digit> {
+    if allow(limits, numbers) and result != :undecided {
+      (numbers[cell] == hive.count(cell, numbers)) == (result == :holds)
+    }
+  }
+
+  own = limits[cell]
+  tally = Tally(hive, limits, cell, own)
+  prove every numbers: List<Digit> {
+    if allow(limits, numbers) { tally.least() <= hive.count(cell, numbers) <= tally.most() }
+  } by {
+    tally_holds(hive, limits, cell, own, numbers)
+  }
+
+  if own.shared_with(tally.range()).is_empty() { return :broken }
+  if own.single() is not none and tally.possible.is_empty() { :holds } else { :undecided }
+}
+
+pub fn Game.verdicts(self) -> List<Verdict> {
+  limits = @limits()
+  @puzzle.hive.cells().map(cell => verdict(@puzzle.hive, limits, cell))
+}

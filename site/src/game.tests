@@ -1,0 +1,36 @@
+import ./helpers { first_game }
+
+fn filled(numbers: [Digit]) -> Game {
+  var game = first_game()
+  for cell, number in numbers { game.write(cell, :enter(number)) }
+  game
+}
+
+test "a starting number stays, whatever is written over it" (change: Edit) {
+  var game = first_game()
+  game.write(0, change)
+  expect game.limits()[0] == Digits.only(1)
+}
+
+test "a game is finished when every report is true, and not just when it's full" {
+  expect not first_game().is_finished()
+  expect not filled([1, 1, 2, 1, 1, 0, 1]).is_finished()
+  expect filled([1, 1, 2, 1, 1, 0, 0]).is_finished()
+}
+
+test "a report is judged as soon as the open cells can't change it" {
+  var game = first_game()
+  game.write(6, :enter(0))
+  game.write(2, :enter(0))
+  game.write(4, :enter(1))
+  expect game.verdicts()
+    == [:undecided, :undecided, :broken, :undecided, :broken, :undecided, :holds]
+}
+
+test "saved marks are taken up only if they fit" {
+  played = filled([1, 2])
+  expect Game(played.puzzle, played.marks).marks == played.marks
+  expect Game(played.puzzle, played.marks[..3]).marks == first_game().marks
+  too_wide = List.filled(7, Mark { notes: Digits.between(0, 6) })
+  expect Game(played.puzzle, too_wide).marks == first_game().marks
+}
