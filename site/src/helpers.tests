@@ -44,8 +44,8 @@ pub fn knowing(numbers: [(Cell, Digit)]) -> List<Digits> {
 
 // The first hive that a player meets, whose starting number is Ada's 1.
 //
-//        Ada Bea        Ada: odd among Dot Gus      Bea: 0s among Dot Fay           1 1
+//        Ada Bea        Ada: odd among Dot Gia      Bea: 0s among Dot Fay           1 1
 //      Cy Dot Eve       Cy: odd among Dot Eve       Dot: larger among Cy           2 1 1
-//        Fay Gus        Eve: larger among Dot Cy    Fay: 2s among Dot Bea           0 0
-//                       Gus: 2s among Dot Ada
+//        Fay Gia        Eve: larger among Dot Cy    Fay: 2s among Dot Bea           0 0
+//                       Gia: 2s among Dot Ada
 pub fn first_game() -> Game { Game(compose(HiveId { level: :hatchling, number: 1 }), []) }

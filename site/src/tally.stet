@@ -60,6 +60,11 @@ pub fn Tally.most(self) -> Int { @definite.size + @possible.size }
 
 pub fn Tally.range(self) -> Digits { Digits.between(@least(), @most()) }
 
+pub fn Tally.standing_of(self, cell: Cell) -> Standing {
+  if @definite.has(cell) { return :definite }
+  if @possible.has(cell) { :possible } else { :never_counts }
+}
+
 // Sorts out the speaker's line, supposing that its own number is among `own`.
 pub fn Tally.new(hive: Hive, limits: [Digits], speaker: Cell, own: Digits) -> Tally {
   require speaker < hive.size() and limits.size == hive.size()

@@ -1,0 +1,19 @@
+.board {
+  /* The board has the speaker's color, and each cell has its own. */
+  --line-tint: var(--tint);
+  display: block;
+  width: 100%;
+  max-height: calc(100dvh - 7rem);
+  margin: auto;
+  overflow: visible;
+  text-anchor: middle;
+  user-select: none;
+  -webkit-tap-highlight-color: transparent;
+  touch-action: manipulation;
+}
+
+.rings-1 { max-width: 36rem }
+
+.wall { fill: var(--wall); stroke: var(--wall); stroke-width: 22; stroke-linejoin: round }
+
+.beam { fill: var(--line-tint); opacity: .45 }

@@ -1,0 +1,13 @@
+import test_tabs { BrowserTab, css }
+
+pub fn choose(tab: BrowserTab, name: Str) { tab.click(css(".cell .name", text: name)) }
+
+pub fn enter(tab: BrowserTab, name: Str, digit: Int) {
+  choose(tab, name)
+  tab.click("Enter {digit}")
+}
+
+// What each cell shows, in reading order.
+pub fn cells(tab: BrowserTab) -> Text { tab.texts(css(".cell :is(.number, .limits)")).join(" ") }
+
+pub const untouched = "1 0–2 0–2 0–1 0–2 0–2 0–2"

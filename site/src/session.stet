@@ -1,0 +1,64 @@
+// The state of the page: which hive is open, and what the player is doing in it.
+import extra/undo
+import widgets/toasts
+import ./comb { Cell }
+import ./game { Game }
+import ./levels { HiveId, compose }
+import ./mark { Edit, Mark }
+import ./words
+
+pub var id = HiveId { level: :hatchling, number: 1 }
+var marks: List<Mark> = []
+pub var history = undo.History<List<Mark>>.new()
+pub var selected: Cell = 0
+
+pub live puzzle = compose(@id)
+pub live game = Game(@puzzle, @marks)
+pub live limits = @game.limits()
+pub live verdicts = @game.verdicts()
+
+pub fn select(cell: Cell) { @selected = cell }
+
+pub fn write(change: Edit) {
+  if refusal(change) is some(why) { return toasts.show(why, duration: 3s) }
+
+  var next = copy @game
+  next.write(@selected, change)
+  play(next.marks)
+}
+
+// Why the selected cell can't take this change, if it can't.
+fn refusal(change: Edit) -> Text? {
+  name = words.name(@selected)
+  if @game.is_starter(@selected) {
+    return "{name} has a starting number, which can't be changed."
+  }
+
+  seen = @puzzle.hive.members[@selected].line.size
+  if change is :enter(digit) | :rule_out_or_in(digit) and digit > seen {
+    return "{name} sees only {seen.with_noun("cell", "cells")}, so she can't be {digit}."
+  }
+
+  none
+}
+
+pub fn start_over() { play(Game(@puzzle, []).marks) }
+
+pub fn step_back() {
+  var earlier = copy @game.marks
+  if @history.undo(edit earlier) { keep(earlier) }
+}
+
+pub fn step_forward() {
+  var later = copy @game.marks
+  if @history.redo(edit later) { keep(later) }
+}
+
+// Makes a move that can be undone.
+fn play(new_marks: List<Mark>) {
+  if new_marks == @game.marks { return }
+  @history.record(@game.marks)
+  keep(new_marks)
+}
+
+fn keep(new_marks: List<Mark>) { @marks = new_marks }

@@ -1,0 +1,80 @@
+// The selected member: what she says, how her count stands, and the keys that fill her cell.
+import ./contributors { Contributors }
+import ./game { Verdict }
+import ./mark { Mark }
+import ./digits { Digits }
+import ./session
+import ./tally { Tally }
+import ./wax_cell { tint }
+import ./words
+
+pub view Speaker() {
+  (hive, cell) = (session.puzzle.hive, session.selected)
+  member = hive.members[cell]
+  tally = Tally(hive, session.limits, cell, session.limits[cell])
+
+  <section class="sheet speaker {tint(member.question)}" aria-label="Selected member">
+    <p class="speech">
+      "“I’m {words.name(cell)}. I count the "
+      <strong>{words.subject(member.question, "mine")}</strong>
+      " to my {member.direction.label}.”"
+    </p>
+    if session.game.is_starter(cell) {
+      <p class="given">"Her starting number is " <b>{session.puzzle.answer[cell]}</b></p>
+    } else {
+      <Keypad mark={session.game.marks[cell]} widest={session.game.widest(cell)}/>
+    }
+    <Contributors tally={tally} limits={session.limits}/>
+    <p class="so-far" data-verdict={session.verdicts[cell].name} role="status">
+      {so_far(tally, session.verdicts[cell])}
+    </p>
+    <p class="watchers">
+      "On the line of "
+      for watcher in hive.watchers(cell) {
+        <button class="link" on.click={session.select(watcher)}>{words.name(watcher)}</button>
+      }
+    </p>
+  </section>
+}
+
+fn so_far(tally: Tally, verdict: Verdict) -> Text {
+  count = words.spoken(tally.range())
+  match verdict {
+    :undecided => "As things stand, her count is {count}."
+    :holds => "Her count is {count}, so her report is true."
+    :broken => "Her count is {count}, so her report is false."
+  }
+}
+
+view Keypad(mark: Mark, widest: Digits) {
+  <div class="keypad">
+    <span>"She is"</span>
+    <div class="keys">
+      for digit in widest.list() {
+        <button
+          class="plain key"
+          aria-label="Enter {digit}"
+          aria-pressed={mark.digits().single() == digit}
+          class.out={not mark.notes.has(digit)}
+          on.click={session.write(:enter(digit))}
+        >
+          {digit}
+        </button>
+      }
+    </div>
+    <span>"She isn’t"</span>
+    <div class="keys">
+      for digit in widest.list() {
+        <button
+          class="plain strike"
+          aria-label="Rule out {digit}"
+          aria-pressed={not mark.notes.has(digit)}
+          disabled={mark.notes.single() == digit}
+          on.click={session.write(:rule_out_or_in(digit))}
+        >
+          {digit}
+        </button>
+      }
+    </div>
+  </div>
+}

@@ -1,0 +1,63 @@
+import test_tabs { css, open_tab }
+import ./page_helpers { cells, choose, enter, untouched }
+
+with test_tabs
+
+test "a member says what she counts, who adds to it and who looks at her" {
+  tab = open_tab("/")
+  enter(tab, "Dot", 1)
+  choose(tab, "Cy")
+  expect tab.texts(css(".speech")) == ["“I’m Cy. I count the odd numbers to my east.”"]
+  expect tab.texts(css(".contributors dd")) == ["Dot 1", "Eve 0–2"]
+  expect tab.texts(css(".so-far")) == ["As things stand, her count is 1 or 2."]
+  expect tab.texts(css(".watchers button")) == ["Dot", "Eve"]
+  tab.click(css(".watchers button", text: "Eve"))
+  expect tab.has_text(css(".speech"), "I’m Eve. I count the numbers larger than mine to my west.")
+}
+
+test "a true report fills with honey, and a false one is marked" {
+  tab = open_tab("/")
+  enter(tab, "Gia", 0)
+  expect tab.texts(css(".cell[data-verdict=holds] .name")) == ["Gia"]
+  expect tab.texts(css(".so-far")) == ["Her count is 0, so her report is true."]
+  expect tab.texts(css(".meter p")) == ["1 of 7 reports are true"]
+
+  // Ada is 1, but now has no odd number to count.
+  enter(tab, "Dot", 0)
+  expect tab.texts(css(".cell[data-verdict=broken] .name")) == ["Ada"]
+  choose(tab, "Ada")
+  expect tab.texts(css(".so-far")) == ["Her count is 0, so her report is false."]
+}
+
+test "ruling out digits tightens a cell's limits, until one is left" {
+  tab = open_tab("/")
+  choose(tab, "Cy")
+  tab.click("Rule out 1")
+  expect cells(tab) == "1 0–2 0·2 0–1 0–2 0–2 0–2"
+  tab.click("Rule out 0")
+  expect cells(tab) == "1 0–2 2 0–1 0–2 0–2 0–2" and tab.is_disabled("Rule out 2")
+  tab.click("Erase")
+  expect cells(tab) == untouched
+}
+
+test "a starting number has no keys, and can't be erased" {
+  tab = open_tab("/")
+  choose(tab, "Ada")
+  expect tab.count(css(".key")) == 0
+  tab.click("Erase")
+  expect tab.is_visible("Ada has a starting number, which can't be changed.")
+  expect cells(tab) == untouched
+}
+
+test "a move made twice is undone once, and starting over can be undone too" {
+  tab = open_tab("/")
+  enter(tab, "Bea", 1)
+  tab.click("Enter 1")
+  tab.click("Undo")
+  expect cells(tab) == untouched and tab.is_disabled("Undo")
+  tab.click("Redo")
+  tab.click("Start over")
+  expect cells(tab) == untouched
+  tab.click("Undo")
+  expect cells(tab) == "1 1 0–2 0–1 0–2 0–2 0–2"
+}

@@ -1,0 +1,7 @@
+.toolbar { display: flex; align-items: center; gap: .25rem }
+
+.meter p { margin: 0 0 .35rem; color: var(--faded); font-size: .875rem }
+.meter b { color: var(--cream) }
+
+.jar { height: .4rem; border-radius: 1rem; background: var(--wax); overflow: hidden }
+.jar div { height: 100%; background: var(--honey); transition: width .5s ease-out }

@@ -1,0 +1,36 @@
+import icons { Icon }
+import ./session
+
+pub view Toolbar() {
+  <div class="toolbar">
+    <Tool
+      label="Undo"
+      icon={icons.undo_2}
+      disabled={not session.history.can_undo()}
+      on.click={session.step_back()}
+    />
+    <Tool
+      label="Redo"
+      icon={icons.redo_2}
+      disabled={not session.history.can_redo()}
+      on.click={session.step_forward()}
+    />
+    <Tool label="Erase" icon={icons.eraser} on.click={session.write(:erase)}/>
+    <Tool label="Start over" icon={icons.rotate_ccw} on.click={session.start_over()}/>
+  </div>
+}
+
+view Tool(label: Str, icon: icons.Drawing, ...button) {
+  <button class="ghost icon" aria-label={label} data-tip={label} ...><Icon name={icon}/></button>
+}
+
+// How many of the reports are true so far.
+pub view Meter() {
+  total = session.verdicts.size
+  true_reports = session.verdicts.count(verdict => verdict == :holds)
+
+  <div class="meter">
+    <p><b>"{true_reports} of {total}"</b> " reports are true"</p>
+    <div class="jar"><div style.width="{true_reports * 100 / total}%"></div></div>
+  </div>
+}

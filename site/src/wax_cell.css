@@ -1,0 +1,55 @@
+.cell { cursor: pointer; outline: none; stroke-linejoin: round }
+
+.wax { fill: var(--wax); transition: fill .15s }
+.cell:hover .wax { fill: color-mix(in srgb, var(--wax), var(--honey) 12%) }
+.rim { fill: none; stroke: var(--wax-edge); stroke-width: 1.5 }
+
+/* Honey rises in a cell once its report is true. */
+.honey { fill: var(--honey); clip-path: inset(100% 0 0); transition: clip-path .5s ease-out }
+[data-verdict=holds] .honey { clip-path: inset(0) }
+[data-verdict=holds] .rim { stroke: var(--honey-pale) }
+
+text { transition: fill .3s }
+.pointer, .question { fill: var(--tint) }
+.pointer { stroke: var(--wall); stroke-width: 1.2; paint-order: stroke }
+.question { font-size: 14px; font-weight: 700 }
+.name { fill: var(--faded); font: italic 12.5px var(--font-heading) }
+.limits { fill: var(--faded); font-size: 17px }
+.limits.long { font-size: 13px }
+.narrowed .limits { fill: var(--honey-pale); font-weight: 700 }
+.seal { fill: var(--cream) }
+
+.number {
+  fill: var(--cream);
+  font-size: 29px;
+  font-weight: 700;
+  transform-box: fill-box;
+  transform-origin: center;
+  animation: land .25s ease-out;
+}
+
+.starter .number { fill: var(--ink) }
+
+[data-verdict=holds] :is(.number, .name) { fill: var(--ink) }
+[data-verdict=holds] .question { fill: var(--deep-tint) }
+
+.cell[data-verdict=broken] .wax { fill: #5c1710 }
+[data-verdict=broken] .rim { stroke: var(--alarm) }
+[data-verdict=broken] :is(.number, .limits) { text-decoration: line-through }
+
+/* The speaker, and the cells on her line. */
+.cell[aria-pressed=true] .rim { stroke: var(--cream); stroke-width: 5 }
+[aria-pressed=true] .wax { fill: color-mix(in srgb, var(--wax), var(--cream) 14%) }
+[data-standing] .wax { fill: color-mix(in srgb, #221a14, var(--line-tint) 20%) }
+.cell[data-standing] .rim { stroke: var(--line-tint) }
+[data-standing=definite] .rim { stroke-width: 4 }
+[data-standing=possible] .rim { stroke-width: 2.5; stroke-dasharray: 6 4 }
+
+.count-badge circle { fill: var(--wall); stroke: var(--line-tint); stroke-width: 1.5 }
+.count-badge text { fill: var(--line-tint); font-size: 11.5px; font-weight: 700 }
+[data-standing=definite] .count-badge circle { fill: var(--line-tint); stroke: var(--wall) }
+[data-standing=definite] .count-badge text { fill: var(--wall) }
+
+@keyframes land {
+  from { scale: 1.6; opacity: 0 }
+}

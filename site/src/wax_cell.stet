@@ -1,0 +1,63 @@
+// One cell of the comb, drawn about its own middle.
+import ./comb { Cell }
+import ./digits { Digits }
+import ./game { Verdict }
+import ./hive { Member, Question }
+import ./layout { hexagon }
+import ./tally { Standing }
+import ./words
+
+// The class that gives each kind of question its color.
+pub table tint(question: Question) -> Literal {
+  :odd      => "asks-odd"
+  :larger   => "asks-larger"
+  :equal(_) => "asks-equal"
+}
+
+// `standing` is none unless the cell is on the speaker's line.
+pub view WaxCell(
+  cell: Cell,
+  member: Member,
+  digits: Digits,
+  verdict: Verdict,
+  is_starter: Bool,
+  standing: Standing?,
+  ...g,
+) {
+  <g
+    class="cell {tint(member.question)}"
+    class.starter={is_starter}
+    class.narrowed={digits.size() <= member.line.size}
+    data-verdict={verdict.name}
+    data-standing={standing?.name}
+    transform={layout.place(member.spot)}
+    ...
+  >
+    <polygon class="wax" points={hexagon}/>
+    <polygon class="honey" points={hexagon}/>
+    <polygon class="rim" points={hexagon}/>
+    <path
+      class="pointer"
+      d="M38 -22L42 -24V-9L49.6 0 42 9V24L38 22Z"
+      transform="rotate({member.direction.degrees})"
+    />
+    <text class="question" y="-19">{words.keyword(member.question)}</text>
+    if digits.single() is some(number) {
+      if is_starter { <circle class="seal" cy="3" r="16.5"/> }
+      <text class="number" y="13.5" key={number}>{number}</text>
+    } else {
+      brief = words.brief(digits)
+      <text class="limits" class.long={brief.char_count() > 5} y="9">{brief}</text>
+    }
+    <text class="name" y="33">{words.name(cell)}</text>
+    if standing == :definite { <Badge text="+1"/> }
+    if standing == :possible { <Badge text="?"/> }
+  </g>
+}
+
+view Badge(text: Str) {
+  <g class="count-badge">
+    <circle cy="-46" r="10"/>
+    <text y="-42">{text}</text>
+  </g>
+}
