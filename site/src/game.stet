@@ -1,5 +1,6 @@
 // A puzzle that's being played: the player's marks, and what they make of each report.
 import ./comb { Cell }
+import ./deduction { Change }
 import ./digits { Digits }
 import ./hive { Digit, Hive }
 import ./mark { Edit, Mark }
@@ -40,6 +41,15 @@ pub fn Game.write(edit self, cell: Cell, change: Edit) {
 
   if @is_starter(cell) { return }
   @marks[cell] = @marks[cell].edited(change, @widest(cell))
+}
+
+// Writes what a hint has found into the marks.
+pub fn Game.accept(edit self, changes: [Change]) {
+  claim @puzzle == old @puzzle
+
+  for change in changes {
+    if not @is_starter(change.cell) { @marks[change.cell] = Mark { notes: change.after } }
+  }
 }
 
 // Whether every cell is filled and every report is true. That's judged by counting, and it comes to
