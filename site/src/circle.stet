@@ -77,7 +77,7 @@ fn follow(hive: Hive, limits: [Digits], cell: Cell, digit: Digit, steps: [Step])
   none
 }
 
-fn suppose(limits: [Digits], cell: Cell, digit: Digit) -> List<Digits> {
+pub fn suppose(limits: [Digits], cell: Cell, digit: Digit) -> List<Digits> {
   var supposed = limits.list()
   supposed[cell] = Digits.only(digit)
   supposed

@@ -1,6 +1,6 @@
 import ./digits { Digits }
 import ./helpers { first_game }
-import ./levels { HiveId, Level, compose, last_number }
+import ./levels { HiveId, HiveNumber, Level, compose, last_number }
 import ./mark { Edit }
 
 // Takes hints until there are no more, and checks that each one gets somewhere.
@@ -20,11 +20,12 @@ test "hints alone finish every hive that the page offers" {
   expect game.is_finished()
 }
 
-const queens_hive = compose(HiveId { level: :queen, number: 1 })
-
-test "hints finish a hive from whatever the player has written" (edits: List<(u8, Edit)>) {
+test "hints finish a hive from whatever the player has written" (
+  number: HiveNumber,
+  edits: List<(u8, Edit)>,
+) {
   set_time_limit(2m)
-  var game = Game(queens_hive, [])
+  var game = Game(compose(HiveId { level: :queen, number }), [])
   for (cell, change) in edits { game.write(cell % 19, change) }
   follow_hints(edit game)
   expect game.is_finished()

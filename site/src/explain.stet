@@ -1,0 +1,110 @@
+// Puts a hint into words and pictures.
+import ./circle { Circle }
+import ./comb { Cell }
+import ./deduction { Change, Deduction }
+import ./digits { Digits }
+import ./game { Game }
+import ./hint { Hint }
+import ./tally { Tally }
+import ./words { name, spoken }
+
+// One report, as the board shows it: whose it is, who contributes to it, and what follows.
+pub data Scene {
+  speaker: Cell,
+  limits: List<Digits>,
+  tally: Tally,
+  changes: List<Change> = [],
+  reason: Text = "",
+}
+
+// A member's report as it stands, with nothing drawn from it.
+pub fn Scene.of(game: Game, speaker: Cell) -> Scene {
+  limits = game.limits()
+  tally = Tally(game.puzzle.hive, limits, speaker, limits[speaker])
+  Scene { speaker, limits, tally }
+}
+
+// A circle has a premise, and a scene for each of its links. Any other hint has just one scene.
+pub data Explanation { title: Text, premise: Text? = none, scenes: List<Scene>, conclusion: Text }
+
+pub fn explain(game: Game, hint: Hint) -> Explanation {
+  match hint.grounds {
+    :mistake(cell) => explain_mistake(game, cell, hint.changes)
+    :reasoning(:direct(found)) => Explanation {
+      title: "Listen to {name(found.step.speaker)}",
+      scenes: [Scene { ..scene(found, game.limits()), reason: reason(found, game.limits()) }],
+      conclusion: "So {outcome(hint.changes)}.",
+    }
+    :reasoning(:circular(found)) => Explanation {
+      title: "Go around the circle",
+      premise: "Suppose that {name(found.cell)} is {found.digit}.",
+      scenes: links(found, game.limits()),
+      conclusion: "So {name(found.cell)} can’t be {found.digit}. She’s {spoken(hint.changes[0].after)}.",
+    }
+  }
+}
+
+fn explain_mistake(game: Game, cell: Cell, changes: List<Change>) -> Explanation {
+  current = Scene.of(game, cell)
+  own = current.limits[cell]
+  count = current.tally.range()
+  reason = if own.shared_with(count).is_empty() {
+    "As things stand, her count is {spoken(count)}."
+  } else {
+    "Her own report could be true, but not together with all the others."
+  }
+
+  Explanation {
+    title: "Look again at {name(cell)}",
+    scenes: [Scene { ..current, changes, reason }],
+    conclusion: "{name(cell)} isn’t {spoken(own)}.",
+  }
+}
+
+fn scene(found: Deduction, limits: [Digits]) -> Scene {
+  Scene {
+    speaker: found.step.speaker,
+    limits: limits.list(),
+    tally: found.tally,
+    changes: found.changes,
+  }
+}
+
+// Each link is shown on the board as it would be by then.
+fn links(found: Circle, limits: [Digits]) -> List<Scene> {
+  var supposed = circle.suppose(limits, found.cell, found.digit), scenes = List<Scene>()
+  for link in found.links {
+    ending = if link.is_contradiction() {
+      "But she has to be {spoken(supposed[link.step.speaker])}, so her report is false."
+    } else {
+      "Then {outcome(link.changes)}."
+    }
+
+    scenes.push(Scene { ..scene(link, supposed), reason: "{reason(link, supposed)} {ending}" })
+    deduction.apply(edit supposed, link.changes)
+  }
+
+  scenes
+}
+
+fn reason(found: Deduction, limits: [Digits]) -> Text {
+  tally = found.tally
+  own = spoken(found.step.supposed(limits))
+  match found.step.rule {
+    :bounded => "Her count is {extent(tally)}."
+    :cannot_be(_) => "If she were {own}, her count would be {extent(tally)}."
+    :all_needed => "She’s {own}, and only gets there if every possible contributor counts."
+    :none_needed if tally.definite.is_empty() => "She’s 0, so no possible contributor may count."
+    :none_needed => "She’s {own}, and has that many already, so no possible contributor may count."
+  }
+}
+
+fn extent(tally: Tally) -> Text {
+  if tally.possible.is_empty() { return "exactly {tally.least()}" }
+  if tally.definite.is_empty() { return "at most {tally.most()}" }
+  "at least {tally.least()} and at most {tally.most()}"
+}
+
+fn outcome(changes: [Change]) -> Text {
+  words.series(changes.map(change => "{name(change.cell)} is {spoken(change.after)}"), "and")
+}

@@ -1,0 +1,61 @@
+import ./deduction { Step }
+import ./helpers { first_game }
+import ./hint { hint_for }
+import ./levels { HiveId, compose }
+
+fn queens_game() -> Game { Game(compose(HiveId { level: :queen, number: 1 }), []) }
+
+// The hint that comes after this many others have been taken.
+fn nth_hint(take game: Game, skipped: Int) -> Explanation {
+  for _ in 0..skipped {
+    game.accept((hint_for(game) else panic("too few hints")).changes)
+  }
+
+  explain(game, hint_for(game) else panic("too few hints"))
+}
+
+fn prose(explanation: Explanation) -> Text {
+  reasons = explanation.scenes.map(scene => scene.reason).join(" ")
+  "{explanation.title}: {reasons} {explanation.conclusion}"
+}
+
+test "each rule has its own words" {
+  expect prose(nth_hint(first_game(), 0)) == "Listen to Gia: Her count is exactly 0. So Gia is 0."
+  expect prose(nth_hint(first_game(), 4))
+    == "Listen to Bea: Her count is at most 1. So Bea is 0 or 1."
+  expect prose(nth_hint(first_game(), 3))
+    == "Listen to Cy: She’s 2, and only gets there if every possible contributor counts. So Eve is 1."
+  expect prose(nth_hint(queens_game(), 3))
+    == "Listen to Cy: If she were 2, her count would be at most 1. So Cy is 0 or 1."
+  expect prose(nth_hint(queens_game(), 11))
+    == "Listen to Ada: Her count is at least 1 and at most 2. So Ada is 1 or 2."
+}
+
+test "a count that's already made up says so" {
+  var game = first_game()
+  game.write(3, :enter(1))
+  found = deduction.deduce(game.puzzle.hive, game.limits(), Step { speaker: 0, rule: :none_needed })
+  expect reason(found, game.limits())
+    == "She’s 1, and has that many already, so no possible contributor may count."
+}
+
+test "each link of a circle is shown with what the earlier ones supposed" {
+  explanation = nth_hint(queens_game(), 6)
+  expect explanation.premise == "Suppose that Cy is 0."
+  expect explanation.scenes.map(scene => scene.reason) == [
+    "She’s 0, so no possible contributor may count. Then Gia is 0 and Kit is 0.",
+    "Her count is exactly 2. But she has to be 0, so her report is false.",
+  ]
+  expect explanation.scenes.map(scene => words.brief(scene.limits[6])) == ["0–2", "0"]
+  expect explanation.conclusion == "So Cy can’t be 0. She’s 1."
+}
+
+test "a mistake is explained by its own report, if that shows it" {
+  var game = first_game()
+  game.write(1, :enter(0))
+  expect prose(nth_hint(game, 0))
+    == "Look again at Bea: Her own report could be true, but not together with all the others. Bea isn’t 0."
+  game.write(6, :enter(1))
+  expect prose(nth_hint(game, 0))
+    == "Look again at Gia: As things stand, her count is 0. Gia isn’t 1."
+}
