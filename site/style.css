@@ -16,6 +16,7 @@
   --cream: #fff3d9;
   --faded: #bfa782;
   --ink: #2b1700;
+  --supposed: #d7b3ff;
   --alarm: #ff7a66;
 }
 

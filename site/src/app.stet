@@ -1,6 +1,8 @@
 import widgets/toasts
 import widgets/tooltips
 import ./board { Board }
+import ./hint_card { HintCard }
+import ./session
 import ./speaker { Speaker }
 import ./toolbar { Meter, Toolbar }
 
@@ -12,7 +14,11 @@ view Page() {
       <div class="panel">
         <Meter/>
         <Toolbar/>
-        <Speaker/>
+        if session.explanation is some(explanation) {
+          <HintCard explanation={explanation}/>
+        } else {
+          <Speaker/>
+        }
       </div>
     </main>
     <toasts.ToastList/>

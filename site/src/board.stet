@@ -1,20 +1,21 @@
 // The comb, with the line of whoever is speaking marked on it.
 import ./comb { Cell }
 import ./game { Verdict }
+import ./hint_marks { HintMarks }
 import ./hive { Member }
 import ./layout { hexagon }
 import ./session
-import ./tally { Tally }
 import ./wax_cell { WaxCell, tint }
 import ./words
 
 pub view Board() {
   hive = session.puzzle.hive
-  speaker = hive.members[session.selected]
-  tally = Tally(hive, session.limits, session.selected, session.limits[session.selected])
+  scene = session.scene
+  speaker = hive.members[scene.speaker]
 
   <svg
     class="board rings-{session.id.level.radius} {tint(speaker.question)}"
+    class.hinting={session.explanation is not none}
     viewBox={layout.view_box(session.id.level.radius)}
     role="group"
     aria-label="The hive"
@@ -27,10 +28,12 @@ pub view Board() {
       <WaxCell
         cell={cell}
         member={member}
-        digits={session.limits[cell]}
+        digits={scene.limits[cell]}
         verdict={session.verdicts[cell]}
         is_starter={session.game.is_starter(cell)}
-        standing={if speaker.line.has(cell) { tally.standing_of(cell) } else { none }}
+        standing={if speaker.line.has(cell) { scene.tally.standing_of(cell) } else { none }}
+        class.speaking={cell == scene.speaker}
+        class.supposed={scene.limits[cell] != session.limits[cell]}
         id="cell-{cell}"
         role="button"
         tabindex={if cell == session.selected { 0 } else { -1 }}
@@ -40,6 +43,7 @@ pub view Board() {
         on.keydown.enter={session.select(cell)}
       />
     }
+    if session.explanation is some(explanation) { <HintMarks explanation={explanation}/> }
   </svg>
 }
 

@@ -14,10 +14,7 @@ pub fn center(spot: Spot) -> Point {
   Point { x: pitch * (F64(spot.q) + F64(spot.r) / 2.0), y: row_height * F64(spot.r) }
 }
 
-pub fn place(spot: Spot) -> Text {
-  at = center(spot)
-  "translate({at.x.to_fixed(1)} {at.y.to_fixed(1)})"
-}
+pub fn place(spot: Spot) -> Text { "translate({center(spot).text()})" }
 
 // The margin has room for the arrow at the end of a line.
 pub fn view_box(radius: Radius) -> Text {
@@ -27,3 +24,18 @@ pub fn view_box(radius: Radius) -> Text {
 
 // How far a line of this many cells reaches from its speaker's middle, to just outside the comb.
 pub fn reach(cells: Int) -> F64 { pitch * F64(cells) + 56.0 }
+
+// Where a note is pinned to a cell: its bottom corner, clear of everything that's written in it.
+pub fn foot(spot: Spot) -> Point { Point { x: center(spot).x, y: center(spot).y + 49.0 } }
+
+// A curve that bows to its left, so that one there and one back make a loop.
+pub fn arc(from: Point, to: Point) -> Text {
+  bow = Point {
+    x: (from.x + to.x) / 2.0 + (to.y - from.y) * 0.22,
+    y: (from.y + to.y) / 2.0 - (to.x - from.x) * 0.22,
+  }
+
+  "M{from.text()}Q{bow.text()} {to.text()}"
+}
+
+pub fn Point.text(self) -> Text { "{@x.to_fixed(1)} {@y.to_fixed(1)}" }

@@ -2,7 +2,9 @@
 import extra/undo
 import widgets/toasts
 import ./comb { Cell }
+import ./explain { Explanation, Scene, explain }
 import ./game { Game }
+import ./hint { Hint, hint_for }
 import ./levels { HiveId, compose }
 import ./mark { Edit, Mark }
 import ./words
@@ -11,13 +13,42 @@ pub var id = HiveId { level: :hatchling, number: 1 }
 var marks: List<Mark> = []
 pub var history = undo.History<List<Mark>>.new()
 pub var selected: Cell = 0
+var wants_hint = false
+
+// Which of the hint's scenes is on the board.
+pub var link = 0
 
 pub live puzzle = compose(@id)
 pub live game = Game(@puzzle, @marks)
 pub live limits = @game.limits()
 pub live verdicts = @game.verdicts()
 
-pub fn select(cell: Cell) { @selected = cell }
+live current_hint: Hint? = if @wants_hint { hint_for(@game) } else { none }
+pub live explanation: Explanation? = @current_hint.map(found => explain(@game, found))
+pub live scene: Scene = @explanation?.scenes.get(@link) else Scene.of(@game, @selected)
+
+pub fn select(cell: Cell) {
+  @selected = cell
+  close_hint()
+}
+
+// The cell that the hint is about gets selected, so that the player can fill it in by hand.
+pub fn show_hint() {
+  @wants_hint = true
+  @link = 0
+  if @current_hint is some(found) { @selected = found.changes[0].cell }
+}
+
+pub fn show_link(at: Int) { @link = at }
+
+pub fn close_hint() { @wants_hint = false }
+
+pub fn accept_hint() {
+  found = @current_hint else return
+  var next = copy @game
+  next.accept(found.changes)
+  play(next.marks)
+}
 
 pub fn write(change: Edit) {
   if refusal(change) is some(why) { return toasts.show(why, duration: 3s) }
@@ -61,4 +92,7 @@ fn play(new_marks: List<Mark>) {
   keep(new_marks)
 }
 
-fn keep(new_marks: List<Mark>) { @marks = new_marks }
+fn keep(new_marks: List<Mark>) {
+  @marks = new_marks
+  close_hint()
+}

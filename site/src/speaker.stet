@@ -11,7 +11,7 @@ import ./words
 pub view Speaker() {
   (hive, cell) = (session.puzzle.hive, session.selected)
   member = hive.members[cell]
-  tally = Tally(hive, session.limits, cell, session.limits[cell])
+  tally = session.scene.tally
 
   <section class="sheet speaker {tint(member.question)}" aria-label="Selected member">
     <p class="speech">

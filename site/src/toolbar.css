@@ -5,3 +5,5 @@
 
 .jar { height: .4rem; border-radius: 1rem; background: var(--wax); overflow: hidden }
 .jar div { height: 100%; background: var(--honey); transition: width .5s ease-out }
+
+.hint-button { margin-inline-start: auto; border-color: var(--honey); color: var(--honey) }

@@ -17,7 +17,18 @@ pub view Toolbar() {
     />
     <Tool label="Erase" icon={icons.eraser} on.click={session.write(:erase)}/>
     <Tool label="Start over" icon={icons.rotate_ccw} on.click={session.start_over()}/>
+    <button
+      class="hint-button"
+      aria-pressed={session.explanation is not none}
+      on.click={toggle_hint()}
+    >
+      <Icon name={icons.lightbulb}/>"Hint"
+    </button>
   </div>
+}
+
+fn toggle_hint() {
+  if session.explanation is none { session.show_hint() } else { session.close_hint() }
 }
 
 view Tool(label: Str, icon: icons.Drawing, ...button) {

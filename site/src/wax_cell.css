@@ -38,12 +38,17 @@ text { transition: fill .3s }
 [data-verdict=broken] :is(.number, .limits) { text-decoration: line-through }
 
 /* The speaker, and the cells on her line. */
-.cell[aria-pressed=true] .rim { stroke: var(--cream); stroke-width: 5 }
-[aria-pressed=true] .wax { fill: color-mix(in srgb, var(--wax), var(--cream) 14%) }
+.cell.speaking .rim { stroke: var(--cream); stroke-width: 5 }
+.speaking .wax { fill: color-mix(in srgb, var(--wax), var(--cream) 14%) }
 [data-standing] .wax { fill: color-mix(in srgb, #221a14, var(--line-tint) 20%) }
 .cell[data-standing] .rim { stroke: var(--line-tint) }
 [data-standing=definite] .rim { stroke-width: 4 }
 [data-standing=possible] .rim { stroke-width: 2.5; stroke-dasharray: 6 4 }
+
+/* While a hint is open, whoever has no part in it steps back. */
+.cell { transition: opacity .2s }
+:global(.hinting) .cell:not(.speaking, .supposed, [data-standing]) { opacity: .4 }
+.cell.supposed :is(.number, .limits) { fill: var(--supposed); font-style: italic }
 
 .count-badge circle { fill: var(--wall); stroke: var(--line-tint); stroke-width: 1.5 }
 .count-badge text { fill: var(--line-tint); font-size: 11.5px; font-weight: 700 }

@@ -1,0 +1,59 @@
+import test_tabs { css, open_tab }
+import ./page_helpers { cells, choose, enter, untouched }
+
+with test_tabs
+
+test "a hint lists its contributors, shows them on the board, and marks nothing until asked" {
+  tab = open_tab("/")
+  enter(tab, "Dot", 1)
+  enter(tab, "Cy", 2)
+  tab.click("Hint")
+  expect tab.texts(css(".hint :is(h2, .asks, dd, .conclusion)")) == [
+    "Listen to Cy",
+    "Cy counts the odd numbers to the east.",
+    "Dot 1",
+    "Eve 0–2",
+    "So Eve is 1.",
+  ]
+  expect tab.texts(css(".speaking .name")) == ["Cy"]
+  expect tab.texts(css("[data-standing=definite] .name")) == ["Dot"]
+  expect tab.texts(css("[data-standing=possible] .name")) == ["Eve"]
+  expect tab.texts(css(".new-limits[data-name=Eve]")) == ["→ 1"]
+  expect cells(tab) == "1 0–2 2 1 0–2 0–2 0–2"
+
+  tab.click("Mark it")
+  expect cells(tab) == "1 0–2 2 1 1 0–2 0–2" and tab.count(css(".hint")) == 0
+  tab.click("Undo")
+  expect cells(tab) == "1 0–2 2 1 0–2 0–2 0–2"
+}
+
+test "one hint can lead to the next, and some only tighten a limit" {
+  tab = open_tab("/")
+  tab.click("Hint")
+  for _ in 0..5 { tab.click("Mark it and hint again") }
+  expect cells(tab) == "1 0–1 2 1 1 0–2 0"
+  expect tab.texts(css(".conclusion")) == ["So Fay is 0."]
+}
+
+test "a hint points out a mistake, and takes it back" {
+  tab = open_tab("/")
+  enter(tab, "Gia", 2)
+  tab.click("Hint")
+  expect tab.texts(css(".hint :is(h2, dd)")) == ["Look again at Gia", "nobody", "nobody"]
+  tab.click("Mark it")
+  expect cells(tab) == untouched
+}
+
+test "a hint closes when the player does anything else" {
+  tab = open_tab("/")
+  enter(tab, "Gia", 0)
+  tab.click("Hint")
+  expect tab.count(css(".hint")) == 1
+  match each(0, 1, 2) {
+    0 => choose(tab, "Bea")
+    1 => tab.click("Undo")
+    else => tab.click("Hint")
+  }
+
+  expect tab.count(css(".hint, .hint-marks")) == 0
+}
