@@ -40,8 +40,6 @@ body {
   color: inherit;
 }
 
-.masthead { padding: 1rem 1.5rem }
-
 .play {
   display: grid;
   grid-template-columns: minmax(0, 1fr) 25rem;
@@ -72,3 +70,8 @@ body {
 @media (prefers-reduced-motion: reduce) {
   *, ::before, ::after { animation: none !important; transition: none !important }
 }
+
+dialog { background: var(--panel); color: var(--cream) }
+
+.dialog-top { display: flex; flex-direction: row; align-items: center; justify-content: space-between }
+.dialog-top h2 { margin: 0; font-size: 1.5rem }

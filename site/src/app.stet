@@ -1,16 +1,21 @@
+import site
 import widgets/toasts
 import widgets/tooltips
 import ./board { Board }
 import ./hint_card { HintCard }
+import ./masthead { Masthead }
 import ./session
 import ./speaker { Speaker }
 import ./toolbar { Meter, Toolbar }
 
+const config = site.Config { base: "./" }
+
 view Page() {
   <div class="page dark">
-    <header class="masthead"><h1>"The Hive Counts Itself"</h1></header>
+    <title>"{session.id.title()} · The Hive Counts Itself"</title>
+    <Masthead/>
     <main class="play">
-      <Board/>
+      <Board key={session.id.title()}/>
       <div class="panel">
         <Meter/>
         <Toolbar/>

@@ -35,6 +35,11 @@ pub fn Game.widest(self, cell: Cell) -> Digits {
 
 pub fn Game.limits(self) -> List<Digits> { @marks.map(mark => mark.digits()) }
 
+// The first cell that has no number yet, or else the first of all.
+pub fn Game.first_open(self) -> Cell {
+  @marks.find_where(mark => mark.digits().single() is none) else 0
+}
+
 pub fn Game.write(edit self, cell: Cell, change: Edit) {
   claim @puzzle == old @puzzle
   claim every other, mark in @marks { other == cell or mark == (old @marks)[other] }

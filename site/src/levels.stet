@@ -1,5 +1,6 @@
 // The numbered hives of each level. A level and a number always give the same puzzle, so a hive can
 // be shared by its address, and needn't be saved with the player's marks.
+import json { Json }
 import random
 import ./comb { Radius }
 import ./puzzle { Puzzle }
@@ -19,6 +20,16 @@ pub const last_number = 37
 pub type HiveNumber = Int where 1 <= it <= last_number
 
 pub data HiveId { level: Level, number: HiveNumber }
+
+Level is Json
+HiveId is Json
+
+// Reads the two parts of a hive's address.
+pub fn HiveId.parse(level: Str, number: Str) -> HiveId? {
+  HiveId { level: try Level.from_name(level), number: try HiveNumber.of(try number.to_int()) }
+}
+
+pub fn HiveId.title(self) -> Text { "{@level.title} {@number}" }
 
 // Enough circles to be the point of a puzzle, but not so many that it's a slog.
 const ideal_circles = 4

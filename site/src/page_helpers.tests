@@ -11,3 +11,9 @@ pub fn enter(tab: BrowserTab, name: Str, digit: Int) {
 pub fn cells(tab: BrowserTab) -> Text { tab.texts(css(".cell :is(.number, .limits)")).join(" ") }
 
 pub const untouched = "1 0–2 0–2 0–1 0–2 0–2 0–2"
+
+pub fn solve_first_hive(tab: BrowserTab) {
+  for (name, digit) in [("Bea", 1), ("Cy", 2), ("Dot", 1), ("Eve", 1), ("Fay", 0), ("Gia", 0)] {
+    enter(tab, name, digit)
+  }
+}

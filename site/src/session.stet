@@ -1,4 +1,6 @@
 // The state of the page: which hive is open, and what the player is doing in it.
+import router
+import storage
 import extra/undo
 import widgets/toasts
 import ./comb { Cell }
@@ -7,25 +9,52 @@ import ./game { Game }
 import ./hint { Hint, hint_for }
 import ./levels { HiveId, compose }
 import ./mark { Edit, Mark }
+import ./progress { Progress }
 import ./words
 
-pub var id = HiveId { level: :hatchling, number: 1 }
-var marks: List<Mark> = []
+// Undo would erase another tab's work, so its history ends when that tab saves.
+live saved = storage.slot("hive-counts-itself", Progress {}, on.outside_change: forget_moves())
+pub live progress = @saved.value
+
+// An address that names no hive opens the one that was played last.
+var resumed = @saved.value.last
+live addressed = HiveId.parse(router.query("level") else "", router.query("hive") else "")
+
+// This follows the address by `open`, so that it changes together with the vars that go with it.
+pub var id: HiveId = @addressed else @resumed
+pub live puzzle = compose(@id)
+pub live game = Game(@puzzle, @progress.record(@id).marks)
+pub live limits = @game.limits()
+pub live verdicts = @game.verdicts()
+
 pub var history = undo.History<List<Mark>>.new()
-pub var selected: Cell = 0
+pub var selected: Cell = @game.first_open()
 var wants_hint = false
 
 // Which of the hint's scenes is on the board.
 pub var link = 0
 
-pub live puzzle = compose(@id)
-pub live game = Game(@puzzle, @marks)
-pub live limits = @game.limits()
-pub live verdicts = @game.verdicts()
-
 live current_hint: Hint? = if @wants_hint { hint_for(@game) } else { none }
 pub live explanation: Explanation? = @current_hint.map(found => explain(@game, found))
 pub live scene: Scene = @explanation?.scenes.get(@link) else Scene.of(@game, @selected)
+
+task follow_address {
+  restart on @addressed
+
+  open(@addressed else @resumed)
+}
+
+fn open(next: HiveId) {
+  if next == @id { return }
+  @id = next
+  @selected = @game.first_open()
+  forget_moves()
+}
+
+fn forget_moves() {
+  @history.clear()
+  close_hint()
+}
 
 pub fn select(cell: Cell) {
   @selected = cell
@@ -93,6 +122,7 @@ fn play(new_marks: List<Mark>) {
 }
 
 fn keep(new_marks: List<Mark>) {
-  @marks = new_marks
+  (hive, is_finished) = (@id, Game(@puzzle, new_marks).is_finished())
+  @saved.change(it => it.keep(hive, new_marks, is_finished))
   close_hint()
 }

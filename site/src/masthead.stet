@@ -1,0 +1,52 @@
+// The top of the page, with the ways to another hive.
+import icons { Icon }
+import ./layout
+import ./levels { HiveId, Level }
+import ./picker { Picker, address }
+import ./session
+
+pub view Masthead() {
+  var is_picking = false
+
+  <header class="masthead">
+    <h1><Emblem/>"The Hive Counts Itself"</h1>
+    <nav aria-label="Levels">
+      for level in Level.all {
+        <a
+          href={address(entrance(level))}
+          aria-current={if level == session.id.level { "page" }}
+          data-tip={pitch(level)}
+        >
+          {level.title}
+        </a>
+      }
+    </nav>
+    <div class="extras">
+      <button class="ghost" aria-haspopup="dialog" on.click={@is_picking = true}>
+        "Hive {session.id.number}"<Icon name={icons.chevron_down}/>
+      </button>
+    </div>
+    if @is_picking { <Picker on.close={@is_picking = false}/> }
+  </header>
+}
+
+// Where a level's link leads.
+fn entrance(level: Level) -> HiveId {
+  if level == session.id.level { return session.id }
+  session.progress.first_unsolved(level) else HiveId { level, number: 1 }
+}
+
+table pitch(level: Level) -> Str {
+  :hatchling => "Seven members, to learn their ways"
+  :worker    => "Nineteen members"
+  :forager   => "Thirty-seven members"
+  :queen     => "Nineteen members, who argue in circles"
+}
+
+view Emblem() {
+  <svg viewBox="-100 -98 200 190" aria-hidden="true">
+    <polygon points={layout.hexagon} transform="translate(0 -46)"/>
+    <polygon points={layout.hexagon} transform="translate(-50 40)"/>
+    <polygon class="hollow" points={layout.hexagon} transform="translate(50 40) scale(.88)"/>
+  </svg>
+}

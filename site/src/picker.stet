@@ -1,0 +1,42 @@
+// A level's hives, laid out as a comb, with honey in those that are solved.
+import icons { Icon }
+import widgets/dialog
+import ./comb
+import ./layout { hexagon }
+import ./levels { HiveId }
+import ./progress { hives_of }
+import ./session
+
+pub fn address(id: HiveId) -> Href { "?level={id.level.name}&hive={id.number}" }
+
+pub view Picker(on.close) {
+  hives = hives_of(session.id.level)
+  solved = hives.count(id => session.progress.status(id) == :solved)
+
+  <dialog.Dialog aria-label="Choose a hive" on.close={on.close()}>
+    <header class="dialog-top">
+      <h2>"{session.id.level.title} hives"</h2>
+      <button class="ghost icon" aria-label="Close" on.click={on.close()}>
+        <Icon name={icons.x}/>
+      </button>
+    </header>
+    <svg class="picker" viewBox={layout.view_box(3)} role="group" aria-label="Hives">
+      for at, spot in comb.spots(3) key at {
+        id = hives[at]
+        status = session.progress.status(id)
+        <a
+          href={address(id)}
+          aria-label="Hive {id.number}, {status.name}"
+          aria-current={if id == session.id { "page" }}
+          data-status={status.name}
+          on.click={on.close()}
+        >
+          <g transform={layout.place(spot)}>
+            <polygon points={hexagon}/><text y="11">{id.number}</text>
+          </g>
+        </a>
+      }
+    </svg>
+    <p class="solved-count">"{solved} of {hives.size} solved"</p>
+  </dialog.Dialog>
+}

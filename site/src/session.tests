@@ -1,0 +1,90 @@
+import test_tabs { css, open_tab }
+import ./page_helpers { cells, choose, enter, solve_first_hive, untouched }
+
+with test_tabs
+
+test "each level opens a comb of its own size" {
+  tab = open_tab("/")
+  for (level, size) in [("Forager", 37), ("Worker", 19), ("Hatchling", 7), ("Queen", 19)] {
+    tab.click(level)
+    expect tab.count(css(".cell")) == size
+    expect tab.texts(css("nav [aria-current]")) == [level]
+  }
+}
+
+test "an address opens its hive, and one that names none opens the first" {
+  expect open_tab("/?level=worker&hive=12").is_visible("Hive 12")
+  query = each("level=worker&hive=0", "level=worker&hive=38", "level=drone&hive=1", "hive=x")
+  expect cells(open_tab("/?{query}")) == untouched
+}
+
+test "marks outlast a reload, and the page comes back to the hive that was played last" {
+  tab = open_tab("/?level=worker&hive=1")
+  enter(tab, "Ada", 2)
+  choose(tab, "Cy")
+  tab.click("Rule out 1")
+  played = cells(tab)
+  expect played.starts_with("2 3 0·2")
+  tab.reload()
+  expect cells(tab) == played
+  expect cells(open_tab("/")) == played
+}
+
+test "nothing of one hive is carried to another" {
+  tab = open_tab("/")
+  tab.click("Forager")
+  enter(tab, "Zoe", 1)
+  tab.click("Hint")
+  tab.back()
+  expect cells(tab) == untouched and tab.is_disabled("Undo") and tab.count(css(".hint")) == 0
+  tab.forward()
+  expect cells(tab).ends_with(" 1")
+}
+
+test "two tabs share their marks, and neither can undo the other's" {
+  (first, second) = (open_tab("/"), open_tab("/"))
+  enter(first, "Bea", 1)
+  enter(second, "Cy", 2)
+  expect cells(first) == "1 1 2 0–1 0–2 0–2 0–2" and cells(second) == cells(first)
+  expect first.is_disabled("Undo")
+}
+
+test "the game goes on when nothing can be saved" {
+  tab = open_tab("/")
+  tab.set_storage_full(true)
+  enter(tab, "Bea", 1)
+  enter(tab, "Cy", 2)
+  expect cells(tab) == "1 1 2 0–1 0–2 0–2 0–2"
+}
+
+test "a damaged save is set aside" {
+  tab = open_tab("/")
+  tab.store(
+    :local,
+    "hive-counts-itself",
+    `{"records":{"hatchling-1":{"marks":[{"notes":{"bits":0}}]}}}`,
+  )
+  tab.reload()
+  expect cells(tab) == untouched
+}
+
+test "the picker shows which hives are solved and begun, and opens one" {
+  tab = open_tab("/")
+  solve_first_hive(tab)
+  tab.visit("/?level=hatchling&hive=2")
+  enter(tab, "Ada", 0)
+  tab.click("Hive 2")
+  expect tab.texts(css("[data-status=solved]")) == ["1"]
+  expect tab.texts(css("[data-status=begun]")) == ["2"]
+  expect tab.is_visible("1 of 37 solved")
+  tab.click("Hive 30, untried")
+  expect tab.is_visible("Hive 30") and tab.count(css("dialog")) == 0
+}
+
+test "a level's link leads to its first unsolved hive" {
+  tab = open_tab("/")
+  solve_first_hive(tab)
+  tab.click("Worker")
+  tab.click("Hatchling")
+  expect tab.is_visible("Hive 2")
+}
