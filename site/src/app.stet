@@ -3,6 +3,7 @@ import widgets/toasts
 import widgets/tooltips
 import ./board { Board }
 import ./hint_card { HintCard }
+import ./keyboard
 import ./masthead { Masthead }
 import ./session
 import ./speaker { Speaker }
@@ -11,7 +12,7 @@ import ./toolbar { Meter, Toolbar }
 const config = site.Config { base: "./" }
 
 view Page() {
-  <div class="page dark">
+  <div class="page dark" on.keydown={keyboard.press(event)}>
     <title>"{session.id.title()} · The Hive Counts Itself"</title>
     <Masthead/>
     <main class="play">

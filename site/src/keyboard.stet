@@ -1,0 +1,74 @@
+// Playing by the keys.
+import widgets/shortcuts { Command }
+import ./comb { Direction }
+import ./hive { Digit }
+import ./mark { Edit }
+import ./session
+
+pub type Action = left | right | up | down | erase | hint | close_hint | undo | redo
+
+pub const commands: List<Command<Action>> = [
+  Command { id: :left, label: "Previous cell", keys: "left" },
+  Command { id: :right, label: "Next cell", keys: "right" },
+  Command { id: :up, label: "Row above", keys: "up" },
+  Command { id: :down, label: "Row below", keys: "down" },
+  Command { id: :erase, label: "Erase", keys: "backspace" },
+  Command { id: :hint, label: "Show a hint, or mark it", keys: "h" },
+  Command { id: :close_hint, label: "Close the hint", keys: "escape" },
+  Command { id: :undo, label: "Undo", keys: "mod+z" },
+  Command { id: :redo, label: "Redo", keys: "mod+shift+z" },
+]
+
+var listener = shortcuts.Listener()
+
+pub fn press(key: KeyEvent) {
+  if edit_for(key) is some(change) {
+    key.prevent_default()
+
+    // A held key would rule its digit out and in again many times a second.
+    if not key.repeat { session.write(change) }
+  } else if @listener.press(key, commands) is some(action) {
+    run(action)
+  }
+}
+
+// A digit's key enters it, and rules it out with Shift. That goes by the key's place, since what
+// Shift and a digit type differs from one keyboard to the next.
+fn edit_for(key: KeyEvent) -> Edit? {
+  if key.ctrl or key.meta or key.alt { return none }
+  if key.key == "Delete" { return :erase }
+
+  typed = key.code.strip_prefix("Digit") else key.key
+  digit = try Digit.of(try typed.to_int())
+  if key.shift { :rule_out_or_in(digit) } else { :enter(digit) }
+}
+
+fn run(action: Action) {
+  size = session.puzzle.hive.size()
+  match action {
+    :left => go_to((session.selected + size - 1) % size)
+    :right => go_to((session.selected + 1) % size)
+    :up => change_row([:north_west, :north_east])
+    :down => change_row([:south_west, :south_east])
+    :erase => session.write(:erase)
+    :hint => if session.explanation is none { session.show_hint() } else { session.accept_hint() }
+    :close_hint => session.close_hint()
+    :undo => session.step_back()
+    :redo => session.step_forward()
+  }
+}
+
+// No cell is straight above another, so the rows take turns leaning west and east.
+fn change_row(ways: [Direction]) {
+  spots = session.puzzle.hive.members.map(member => member.spot)
+  here = spots[session.selected]
+  preferred = if here.r % 2 == 0 { ways.list() } else { ways.reversed() }
+  if preferred.filter_map(way => spots.find(here.step(way, 1))).first() is some(cell) {
+    go_to(cell)
+  }
+}
+
+fn go_to(cell: comb.Cell) {
+  session.select(cell)
+  Window.focus("cell-{cell}")
+}

@@ -1,0 +1,55 @@
+import test_tabs { BrowserTab, css, open_tab }
+import ./page_helpers { cells, untouched }
+
+with test_tabs
+
+fn speaker_after(tab: BrowserTab, keys: Str) -> Text {
+  for key in keys.words() { tab.press(key) }
+  tab.texts(css(".speaking .name")).join("")
+}
+
+test "the arrows walk the comb, and stop at its top and bottom" {
+  tab = open_tab("/")
+  expect speaker_after(tab, "") == "Bea"
+  expect speaker_after(tab, "down") == "Eve" and tab.is_focused(css("#cell-4"))
+  expect speaker_after(tab, "down down") == "Gia"
+  expect speaker_after(tab, "up up up") == "Bea"
+  expect speaker_after(tab, "right right") == "Dot"
+  expect speaker_after(tab, "left left left left") == "Gia"
+}
+
+test "a digit is entered, ruled out with Shift, erased and undone" {
+  tab = open_tab("/")
+  tab.press("shift+2")
+  expect cells(tab).starts_with("1 0–1 ")
+  tab.press("1")
+  expect cells(tab).starts_with("1 1 ")
+  tab.press("backspace")
+  tab.press("delete")
+  expect cells(tab) == untouched
+  tab.press("ctrl+z")
+  expect cells(tab).starts_with("1 0–1 ")
+  tab.press("ctrl+shift+z")
+  expect cells(tab) == untouched
+}
+
+test "a digit that's too large is refused with the reason" {
+  tab = open_tab("/")
+  tab.press("3")
+  expect tab.is_visible("Bea sees only 2 cells, so she can't be 3.") and cells(tab) == untouched
+}
+
+test "the browser keeps its own shortcuts" {
+  tab = open_tab("/")
+  tab.press("ctrl+1")
+  expect cells(tab) == untouched
+}
+
+test "H shows a hint and then marks it, or the player can type it in" {
+  tab = open_tab("/")
+  tab.press("h")
+  tab.press("escape")
+  expect tab.count(css(".hint")) == 0
+  for key in ["h", "h", "h", "1"] { tab.press(key) }
+  expect cells(tab) == "1 0–2 0–2 1 0–2 0–2 0" and tab.count(css(".hint")) == 0
+}
