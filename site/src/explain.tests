@@ -3,7 +3,7 @@ import ./helpers { first_game }
 import ./hint { hint_for }
 import ./levels { HiveId, compose }
 
-fn queens_game() -> Game { Game(compose(HiveId { level: :queen, number: 1 }), []) }
+fn queens_game() -> Game { Game(compose(HiveId { level: :queen, number: 3 }), []) }
 
 // The hint that comes after this many others have been taken.
 fn nth_hint(take game: Game, skipped: Int) -> Explanation {
@@ -25,10 +25,10 @@ test "each rule has its own words" {
     == "Listen to Bea: Her count is at most 1. So Bea is 0 or 1."
   expect prose(nth_hint(first_game(), 3))
     == "Listen to Cy: She’s 2, and only gets there if every possible contributor counts. So Eve is 1."
-  expect prose(nth_hint(queens_game(), 3))
-    == "Listen to Cy: If she were 2, her count would be at most 1. So Cy is 0 or 1."
-  expect prose(nth_hint(queens_game(), 11))
-    == "Listen to Ada: Her count is at least 1 and at most 2. So Ada is 1 or 2."
+  expect prose(nth_hint(queens_game(), 5))
+    == "Listen to Ivy: If she were 2, her count would be at most 1. So Ivy is 0 or 1."
+  expect prose(nth_hint(queens_game(), 9))
+    == "Listen to Hana: Her count is at least 1 and at most 2. So Hana is 1 or 2."
 }
 
 test "a count that's already made up says so" {
@@ -40,14 +40,14 @@ test "a count that's already made up says so" {
 }
 
 test "each link of a circle is shown with what the earlier ones supposed" {
-  explanation = nth_hint(queens_game(), 6)
-  expect explanation.premise == "Suppose that Cy is 0."
+  explanation = nth_hint(queens_game(), 8)
+  expect explanation.premise == "Suppose that Lee is 0."
   expect explanation.scenes.map(scene => scene.reason) == [
-    "She’s 0, so no possible contributor may count. Then Gia is 0 and Kit is 0.",
+    "She’s 0, so no possible contributor may count. Then Lu is 0, Mae is 0 and Meg is 0.",
     "Her count is exactly 2. But she has to be 0, so her report is false.",
   ]
-  expect explanation.scenes.map(scene => words.brief(scene.limits[6])) == ["0–2", "0"]
-  expect explanation.conclusion == "So Cy can’t be 0. She’s 1."
+  expect explanation.scenes.map(scene => words.brief(scene.limits[14])) == ["0–2", "0"]
+  expect explanation.conclusion == "So Lee can’t be 0. She’s 1."
 }
 
 test "a mistake is explained by its own report, if that shows it" {

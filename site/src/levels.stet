@@ -3,15 +3,17 @@
 import json { Json }
 import random
 import ./comb { Radius }
+import ./hive { Hive }
 import ./puzzle { Puzzle }
 import ./sketch { sketch }
 
-// `max_links` is the longest circle to follow, and `tries` is how many puzzles to choose among.
-pub table Level | title: Str  | radius: Radius | max_links: Int | tries: Int {
-  hatchling     | "Hatchling" | 1              | 0              | 12
-  worker        | "Worker"    | 2              | 0              | 6
-  forager       | "Forager"   | 3              | 0              | 3
-  queen         | "Queen"     | 2              | 4              | 5
+// `max_links` is the longest circle to follow. Each puzzle is the best of `tries`, which is mostly
+// the one whose engine stalled closest to `ideal_starters` times.
+pub table Level | title: Str  | radius: Radius | max_links: Int | ideal_starters: Int | tries: Int {
+  hatchling     | "Hatchling" | 1              | 0              | 1                   | 12
+  worker        | "Worker"    | 2              | 0              | 3                   | 6
+  forager       | "Forager"   | 3              | 0              | 4                   | 3
+  queen         | "Queen"     | 2              | 4              | 0                   | 4
 }
 
 // A level's hives fill the largest comb, which is how they're offered.
@@ -39,22 +41,26 @@ pub fn compose(id: HiveId) -> Puzzle {
   var rng = random.stream(id.number, Int(level)), found = List<Puzzle>()
   while found.size < level.tries {
     drawn = sketch(edit rng, level.radius)
+    if not is_varied(drawn.hive) { continue }
     candidate = Puzzle.set(drawn.hive, drawn.answer, level.max_links) else continue
     if level.max_links == 0 or candidate.circles > 0 { found.push(candidate) }
   }
 
-  found.min_by(dullness) else panic("every level has at least one try")
+  found.min_by(puzzle => flaws(puzzle, level)) else panic("every level has at least one try")
 }
 
-// A good puzzle asks all three kinds of question, gives little away and isn't mostly zeros.
-fn dullness(puzzle: Puzzle) -> Int {
+// Each kind of question has a fair share, and asking for a digit doesn't take over.
+fn is_varied(hive: Hive) -> Bool {
+  odd = hive.members.count(member => member.question == :odd)
+  larger = hive.members.count(member => member.question == :larger)
+  equal = hive.size() - odd - larger
+  min(min(odd, larger), equal) >= hive.size() / 6 and equal * 5 <= hive.size() * 3
+}
+
+// A good puzzle is about as hard as its level says, and isn't mostly zeros.
+fn flaws(puzzle: Puzzle, level: Level) -> Int {
+  off_starters = (puzzle.starters.size - level.ideal_starters).abs()
+  off_circles = if level.max_links == 0 { 0 } else { (puzzle.circles - ideal_circles).abs() }
   spare_zeros = max(puzzle.answer.count(number => number == 0) - puzzle.answer.size / 3, 0)
-  off_ideal = if puzzle.circles == 0 { 0 } else { (puzzle.circles - ideal_circles).abs() }
-  10 * missing_kinds(puzzle) + 2 * puzzle.starters.size + spare_zeros + off_ideal
-}
-
-fn missing_kinds(puzzle: Puzzle) -> Int {
-  questions = puzzle.hive.members.map(member => member.question)
-  kinds = [questions.has(:odd), questions.has(:larger), questions.any(it => it is :equal(_))]
-  kinds.count(is_asked => not is_asked)
+  2 * off_starters + off_circles + spare_zeros
 }

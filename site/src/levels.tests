@@ -36,8 +36,8 @@ test "the hives stay the same from one release to the next" {
 
   expect answers == [
     "1121100",
-    "2302013231132211231",
-    "1012011212223323022200000232212322012",
-    "2212212222003030002",
+    "1122122222131321301",
+    "2111121204321024110323131223212124112",
+    "1022322111140030021",
   ]
 }

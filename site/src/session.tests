@@ -20,11 +20,11 @@ test "an address opens its hive, and one that names none opens the first" {
 
 test "marks outlast a reload, and the page comes back to the hive that was played last" {
   tab = open_tab("/?level=worker&hive=1")
-  enter(tab, "Ada", 2)
+  enter(tab, "Bea", 2)
   choose(tab, "Cy")
   tab.click("Rule out 1")
   played = cells(tab)
-  expect played.starts_with("2 3 0·2")
+  expect played.starts_with("1 2 0·2–4")
   tab.reload()
   expect cells(tab) == played
   expect cells(open_tab("/")) == played
