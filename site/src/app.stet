@@ -2,6 +2,7 @@ import site
 import widgets/toasts
 import widgets/tooltips
 import ./board { Board }
+import ./finale { Finale }
 import ./hint_card { HintCard }
 import ./keyboard
 import ./masthead { Masthead }
@@ -22,6 +23,8 @@ view Page() {
         <Toolbar/>
         if session.explanation is some(explanation) {
           <HintCard explanation={explanation}/>
+        } else if session.is_finished {
+          <Finale/>
         } else {
           <Speaker/>
         }

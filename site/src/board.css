@@ -14,6 +14,8 @@
 
 .rings-1 { max-width: 36rem }
 
-.wall { fill: var(--wall); stroke: var(--wall); stroke-width: 22; stroke-linejoin: round }
+.wall { fill: var(--wall); stroke: var(--wall); stroke-width: 22; stroke-linejoin: round; transition: 1.5s }
 
 .beam { fill: var(--line-tint); opacity: .45 }
+
+.finished .wall { fill: #7a4a08; stroke: #7a4a08 }

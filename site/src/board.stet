@@ -1,5 +1,6 @@
 // The comb, with the line of whoever is speaking marked on it.
 import ./comb { Cell }
+import ./finale { Swarm }
 import ./game { Verdict }
 import ./hint_marks { HintMarks }
 import ./hive { Member }
@@ -16,6 +17,7 @@ pub view Board() {
   <svg
     class="board rings-{session.id.level.radius} {tint(speaker.question)}"
     class.hinting={session.explanation is not none}
+    class.finished={session.is_finished}
     viewBox={layout.view_box(session.id.level.radius)}
     role="group"
     aria-label="The hive"
@@ -44,6 +46,7 @@ pub view Board() {
       />
     }
     if session.explanation is some(explanation) { <HintMarks explanation={explanation}/> }
+    if session.is_finished { <Swarm/> }
   </svg>
 }
 

@@ -41,3 +41,11 @@ pub fn hives_of(level: Level) -> List<HiveId> {
 pub fn Progress.first_unsolved(self, level: Level) -> HiveId? {
   hives_of(level).first_where(id => @status(id) != :solved)
 }
+
+// Where to go from a finished hive: another of its level, and one of the level above.
+pub fn Progress.onward(self, id: HiveId) -> List<HiveId> {
+  later = hives_of(id.level).first_where(it => it.number > id.number and @status(it) != :solved)
+  same = if later is none { @first_unsolved(id.level) } else { later }
+  harder = Level.all.get(Int(id.level) + 1)
+  [same, if harder is some(level) { @first_unsolved(level) } else { none }].filter_map(it => it)
+}

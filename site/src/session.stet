@@ -26,6 +26,7 @@ pub live puzzle = compose(@id)
 pub live game = Game(@puzzle, @progress.record(@id).marks)
 pub live limits = @game.limits()
 pub live verdicts = @game.verdicts()
+pub live is_finished = @game.is_finished()
 
 pub var history = undo.History<List<Mark>>.new()
 pub var selected: Cell = @game.first_open()
@@ -63,6 +64,7 @@ pub fn select(cell: Cell) {
 
 // The cell that the hint is about gets selected, so that the player can fill it in by hand.
 pub fn show_hint() {
+  if @is_finished { return }
   @wants_hint = true
   @link = 0
   if @current_hint is some(found) { @selected = found.changes[0].cell }
@@ -89,6 +91,8 @@ pub fn write(change: Edit) {
 
 // Why the selected cell can't take this change, if it can't.
 fn refusal(change: Edit) -> Text? {
+  if @is_finished { return "This hive is finished. Start over to play it again." }
+
   name = words.name(@selected)
   if @game.is_starter(@selected) {
     return "{name} has a starting number, which can't be changed."
@@ -116,13 +120,13 @@ pub fn step_forward() {
 
 // Makes a move that can be undone.
 fn play(new_marks: List<Mark>) {
-  if new_marks == @game.marks { return }
+  if new_marks == @game.marks { return close_hint() }
   @history.record(@game.marks)
   keep(new_marks)
 }
 
 fn keep(new_marks: List<Mark>) {
-  (hive, is_finished) = (@id, Game(@puzzle, new_marks).is_finished())
-  @saved.change(it => it.keep(hive, new_marks, is_finished))
+  (hive, finishes) = (@id, Game(@puzzle, new_marks).is_finished())
+  @saved.change(it => it.keep(hive, new_marks, finishes))
   close_hint()
 }

@@ -19,6 +19,7 @@ pub view Toolbar() {
     <Tool label="Start over" icon={icons.rotate_ccw} on.click={session.start_over()}/>
     <button
       class="hint-button"
+      disabled={session.is_finished}
       aria-pressed={session.explanation is not none}
       on.click={toggle_hint()}
     >

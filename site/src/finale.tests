@@ -1,0 +1,40 @@
+import test_tabs { css, open_tab }
+import ./page_helpers { cells, enter, solve_first_hive, untouched }
+
+with test_tabs
+
+test "a finished hive introduces itself, sends a bee for each count, and leads on" {
+  tab = open_tab("/")
+  solve_first_hive(tab)
+  expect tab.texts(css(".meter p")) == ["7 of 7 reports are true"]
+  expect tab.texts(css(".finale .line"))[0] == "We are 7, and 4 of us are odd."
+  expect tab.count(css(".bee")) == 6 and tab.is_disabled("Hint")
+  expect tab.texts(css(".finale a")) == ["Hatchling 2", "Worker 1"]
+  tab.click("Worker 1")
+  expect tab.count(css(".cell")) == 19 and tab.count(css(".finale, .bee")) == 0
+}
+
+test "a comb that's full but wrong isn't finished" {
+  tab = open_tab("/")
+  for name in ["Bea", "Cy", "Dot", "Eve", "Fay", "Gia"] { enter(tab, name, 1) }
+  expect tab.count(css(".finale")) == 0
+  expect tab.texts(css(".cell[data-verdict=holds] .name")).is_empty()
+}
+
+test "a stray key can't spoil a finished hive, but it can be played again" {
+  tab = open_tab("/")
+  solve_first_hive(tab)
+  tab.press("2")
+  expect cells(tab) == "1 1 2 1 1 0 0"
+  tab.click("Start over")
+  expect cells(tab) == untouched and tab.count(css(".finale")) == 0
+}
+
+test "the last hint finishes the hive, and leaves no hint waiting behind Undo" {
+  tab = open_tab("/")
+  tab.click("Hint")
+  for _ in 0..7 { tab.click("Mark it and hint again") }
+  expect tab.count(css(".finale")) == 1
+  tab.click("Undo")
+  expect tab.count(css(".finale, .hint")) == 0
+}
