@@ -1,6 +1,8 @@
+import random
 import ./digits { Digits }
 import ./helpers { first_game }
-import ./levels { HiveId, HiveNumber, Level, compose, last_number }
+import ./hive { Digit }
+import ./levels { HiveId, Level, compose, last_number }
 import ./mark { Edit }
 
 // Takes hints until there are no more, and checks that each one gets somewhere.
@@ -20,15 +22,25 @@ test "hints alone finish every hive that the page offers" {
   expect game.is_finished()
 }
 
-test "hints finish a hive from whatever the player has written" (
-  number: HiveNumber,
-  edits: List<(u8, Edit)>,
-) {
+fn scribble(edit game: Game, edit rng: random.Rng) {
+  for _ in 0..rng.below(60) {
+    digit = Digit(rng.below(5))
+    edits: List<Edit> = [:enter(digit), :rule_out_or_in(digit), :rule_out_or_in(digit), :erase]
+    game.write(rng.below(game.marks.size), edits[rng.below(edits.size)])
+  }
+}
+
+test "hints finish a hive from whatever the player has written" {
   set_time_limit(2m)
-  var game = Game(compose(HiveId { level: :queen, number }), [])
-  for (cell, change) in edits { game.write(cell % 19, change) }
-  follow_hints(edit game)
-  expect game.is_finished()
+  number = each(1..=last_number)
+  puzzle = compose(HiveId { level: :queen, number })
+  var rng = random.new(number)
+  for _ in 0..8 {
+    var game = Game(puzzle, [])
+    scribble(edit game, edit rng)
+    follow_hints(edit game)
+    expect game.is_finished()
+  }
 }
 
 test "a wrong entry is taken back, and the notes under it are kept" {
