@@ -40,15 +40,26 @@ body {
   color: inherit;
 }
 
+h2, h3 { font-family: var(--font-heading) }
+
 .play {
   display: grid;
-  grid-template-columns: minmax(0, 1fr) 25rem;
-  gap: 2rem;
+  grid-template: "board lede" auto "board panel" 1fr / minmax(0, 1fr) 25rem;
+  gap: 1rem 2rem;
   padding: 0 1.5rem 1rem;
 }
 
-/* It hangs from a fixed height, so that its buttons stay put whatever it has to say. */
-.panel { display: grid; align-content: start; gap: .75rem; padding-top: max(0rem, 50dvh - 23rem) }
+/* The side hangs from a fixed height, so that its buttons stay put whatever it has to say. */
+.lede {
+  grid-area: lede;
+  margin: max(0rem, 50dvh - 23.5rem) 0 0;
+  color: var(--faded);
+  font: 1.1rem/1.35 var(--font-heading);
+}
+
+.lede b { color: var(--cream); font-weight: 400 }
+
+.panel { grid-area: panel; display: grid; align-content: start; gap: .6rem }
 
 .sheet {
   display: grid;
@@ -62,8 +73,10 @@ body {
 .sheet :is(p, h2) { margin: 0 }
 
 @media (max-width: 52rem) {
-  .play { grid-template-columns: minmax(0, 1fr); align-content: start; gap: .25rem; padding-inline: .5rem }
-  .panel { gap: .4rem; width: min(100%, 32rem); margin-inline: auto; padding-top: 0 }
+  .play { grid-template: "lede" "board" "panel" 1fr / minmax(0, 1fr); gap: .25rem; padding-inline: .5rem }
+  .lede { margin: .25rem .5rem 0; font-size: .95rem; text-align: center }
+  .lede:not(.for-newcomer) { display: none }
+  .panel { gap: .4rem; width: min(100%, 32rem); margin-inline: auto }
   .sheet { gap: .6rem; padding: .8rem }
 }
 

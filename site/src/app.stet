@@ -17,6 +17,10 @@ view Page() {
     <title>"{session.id.title()} · The Hive Counts Itself"</title>
     <Masthead/>
     <main class="play">
+      <p class="lede" class.for-newcomer={session.id.level == :hatchling}>
+        "A hive mind is trying to introduce itself, but each member can only describe the others. "
+        <b>"Give each one the number she counts."</b>
+      </p>
       <Board key={session.id.title()}/>
       <div class="panel">
         <Meter/>

@@ -1,6 +1,7 @@
 .board {
   /* The board has the speaker's color, and each cell has its own. */
   --line-tint: var(--tint);
+  grid-area: board;
   display: block;
   width: 100%;
   max-height: calc(100dvh - 7rem);

@@ -26,9 +26,14 @@ nav a[aria-current] { background: var(--wax-edge); color: var(--cream) }
 
 .extras { display: flex; align-items: center }
 
+@media (max-width: 62rem) {
+  .help-words { display: none }
+}
+
 @media (max-width: 52rem) {
   .masthead { grid-template-columns: 1fr auto; gap: .25rem 0; padding: .4rem .5rem }
-  h1 { gap: .35em; font-size: clamp(.9rem, 4.6vw, 1.4rem) }
+  h1 { gap: .35em; font-size: clamp(.9rem, 4.4vw, 1.4rem) }
+  .extras button { padding-inline: .45rem }
   nav { grid-area: 2 / 1 / auto / -1 }
   nav a { padding: .3rem 0; font-size: .875rem }
 }

@@ -1,5 +1,6 @@
 // The top of the page, with the ways to another hive.
 import icons { Icon }
+import ./help { Help }
 import ./layout
 import ./levels { HiveId, Level }
 import ./picker { Picker, address }
@@ -7,6 +8,7 @@ import ./session
 
 pub view Masthead() {
   var is_picking = false
+  var is_helping = false
 
   <header class="masthead">
     <h1><Emblem/>"The Hive Counts Itself"</h1>
@@ -25,7 +27,16 @@ pub view Masthead() {
       <button class="ghost" aria-haspopup="dialog" on.click={@is_picking = true}>
         "Hive {session.id.number}"<Icon name={icons.chevron_down}/>
       </button>
+      <button
+        class="ghost"
+        aria-label="How to play"
+        aria-haspopup="dialog"
+        on.click={@is_helping = true}
+      >
+        <Icon name={icons.circle_help}/><span class="help-words">"How to play"</span>
+      </button>
     </div>
+    if @is_helping { <Help on.close={@is_helping = false}/> }
     if @is_picking { <Picker on.close={@is_picking = false}/> }
   </header>
 }

@@ -1,7 +1,7 @@
 // A level's hives, laid out as a comb, with honey in those that are solved.
-import icons { Icon }
 import widgets/dialog
 import ./comb
+import ./dialog_top { DialogTop }
 import ./layout { hexagon }
 import ./levels { HiveId }
 import ./progress { hives_of }
@@ -14,12 +14,7 @@ pub view Picker(on.close) {
   solved = hives.count(id => session.progress.status(id) == :solved)
 
   <dialog.Dialog aria-label="Choose a hive" on.close={on.close()}>
-    <header class="dialog-top">
-      <h2>"{session.id.level.title} hives"</h2>
-      <button class="ghost icon" aria-label="Close" on.click={on.close()}>
-        <Icon name={icons.x}/>
-      </button>
-    </header>
+    <DialogTop title="{session.id.level.title} hives" on.close={on.close()}/>
     <svg class="picker" viewBox={layout.view_box(3)} role="group" aria-label="Hives">
       for at, spot in comb.spots(3) key at {
         id = hives[at]
