@@ -20,3 +20,8 @@
 .beam { fill: var(--line-tint); opacity: .45 }
 
 .finished .wall { fill: #7a4a08; stroke: #7a4a08 }
+
+/* The comb stays in sight beside a hint that's taller than the window. */
+@media (min-width: 52.01rem) {
+  .board { position: sticky; top: 1rem; height: calc(100dvh - 7rem); margin-block: 0 }
+}

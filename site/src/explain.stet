@@ -51,7 +51,7 @@ fn explain_mistake(game: Game, cell: Cell, changes: List<Change>) -> Explanation
   reason = if own.shared_with(count).is_empty() {
     "As things stand, her count is {spoken(count)}."
   } else {
-    "Her own report could be true, but not together with all the others."
+    "With her like this, the reports can’t all be true together."
   }
 
   Explanation {

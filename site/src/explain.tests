@@ -54,7 +54,7 @@ test "a mistake is explained by its own report, if that shows it" {
   var game = first_game()
   game.write(1, :enter(0))
   expect prose(nth_hint(game, 0))
-    == "Look again at Bea: Her own report could be true, but not together with all the others. Bea isn’t 0."
+    == "Look again at Bea: With her like this, the reports can’t all be true together. Bea isn’t 0."
   game.write(6, :enter(1))
   expect prose(nth_hint(game, 0))
     == "Look again at Gia: As things stand, her count is 0. Gia isn’t 1."

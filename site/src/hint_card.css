@@ -1,13 +1,23 @@
-.hint { border-color: var(--wax-edge) }
+.hint { gap: .65rem; border-color: var(--wax-edge) }
 .hint h2 { color: var(--honey); font-size: 1.3rem }
 
-.premise, .report { display: grid; gap: .55rem }
-.premise p { color: var(--supposed); font-style: italic }
+.premise { color: var(--supposed); font-style: italic }
 
-.links { display: flex; flex-wrap: wrap; gap: .3rem }
-.links [aria-pressed=true] { border-color: var(--supposed); background: var(--supposed); color: var(--wall) }
+.report {
+  position: relative;
+  display: grid;
+  gap: .4rem;
+  padding-inline-start: .85rem;
+  border-inline-start: 3px solid var(--wax-edge);
+}
 
-.report { padding-inline-start: .85rem; border-inline-start: 3px solid var(--tint) }
+.report.shown { border-color: var(--tint) }
+.report:not(.shown, :hover) { opacity: .7 }
+
 .asks { color: var(--tint) }
+.asks button { padding: 0; text-align: start }
+
+/* The whole of a report is the button that puts it on the board. */
+.asks button::after { content: ""; position: absolute; inset: 0 }
 
 .conclusion { font: 700 1.2rem/1.3 var(--font-heading) }

@@ -9,12 +9,17 @@ pub view HintCard(explanation: Explanation) {
   <section class="sheet hint" aria-label="Hint" aria-live="polite">
     <h2>{explanation.title}</h2>
     if explanation.premise is some(premise) {
-      <div class="premise">
-        <p>{premise}</p>
-        <Links scenes={explanation.scenes}/>
-      </div>
+      <p class="premise">{premise}</p>
+      for at, scene in explanation.scenes key at {
+        <Report scene={scene} is_shown={at == session.link}>
+          <button class="plain" aria-pressed={at == session.link} on.click={session.show_link(at)}>
+            "{at + 1}. {heading(scene)}"
+          </button>
+        </Report>
+      }
+    } else {
+      <Report scene={session.scene} is_shown={true}>{heading(session.scene)}</Report>
     }
-    <Report scene={session.scene}/>
     <p class="conclusion">{explanation.conclusion}</p>
     <div class="row">
       <button class="primary" on.click={session.accept_hint()}>"Mark it"</button>
@@ -30,21 +35,16 @@ pub view HintCard(explanation: Explanation) {
   </section>
 }
 
-view Links(scenes: [Scene]) {
-  <div class="links" role="group" aria-label="Steps of the circle">
-    for at, scene in scenes key at {
-      <button class="small" aria-pressed={at == session.link} on.click={session.show_link(at)}>
-        "{at + 1}. {words.name(scene.speaker)}"
-      </button>
-    }
-  </div>
+fn heading(scene: Scene) -> Text {
+  "{words.name(scene.speaker)} {words.describe(session.puzzle.hive.members[scene.speaker])}."
 }
 
-view Report(scene: Scene) {
-  member = session.puzzle.hive.members[scene.speaker]
+// The board can show only one of a circle's reports at a time.
+view Report(scene: Scene, is_shown: Bool, children: view()) {
+  question = session.puzzle.hive.members[scene.speaker].question
 
-  <div class="report {tint(member.question)}">
-    <p class="asks">"{words.name(scene.speaker)} {words.describe(member)}."</p>
+  <div class="report {tint(question)}" class.shown={is_shown}>
+    <p class="asks">children()</p>
     <Contributors tally={scene.tally} limits={scene.limits}/>
     <p class="reason">{scene.reason}</p>
   </div>

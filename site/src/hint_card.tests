@@ -57,3 +57,24 @@ test "a hint closes when the player does anything else" {
 
   expect tab.count(css(".hint, .hint-marks")) == 0
 }
+
+test "a circle lists the contributors of every link, and puts any one on the board" {
+  tab = open_tab("/?level=queen&hive=3")
+  tab.click("Hint")
+  for _ in 0..8 { tab.click("Mark it and hint again") }
+  expect tab.texts(css(".premise")) == ["Suppose that Lee is 0."]
+  expect tab.texts(css(".report.shown .possible .member")) == ["Lu 0–1", "Mae 0–2", "Meg 0–3"]
+  expect tab.texts(css(".report:not(.shown) .definite .member")) == ["Lu 0", "Lee 0"]
+  expect tab.texts(css(".supposed .name")) == ["Lee"] and tab.count(css(".trail")) == 2
+  expect tab.texts(css(".new-limits")) == ["→ 0", "→ 0", "→ 0"]
+
+  tab.click("2. Mae counts the zeros to the west.")
+  expect tab.texts(css(".speaking .name")) == ["Mae"]
+  expect tab.texts(css(".supposed .name")) == ["Lee", "Lu", "Mae", "Meg"]
+  expect tab.texts(css(".new-limits[data-name=Mae]")) == ["✕"]
+
+  // Only the conclusion is marked, and nothing that was supposed.
+  tab.click("Mark it")
+  expect tab.texts(css(":is(#cell-12, #cell-13, #cell-14, #cell-15) :is(.number, .limits)"))
+    == ["1", "0–1", "0–2", "0–3"]
+}

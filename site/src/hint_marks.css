@@ -13,7 +13,7 @@
   stroke-width: 3.5;
   stroke-linecap: round;
   stroke-dasharray: .1 8;
-  animation: march 1.2s linear infinite;
+  animation: march 1.2s linear 5;
 }
 
 @keyframes march {
