@@ -44,7 +44,7 @@ h2, h3 { font-family: var(--font-heading) }
 
 .play {
   display: grid;
-  grid-template: "board lede" auto "board panel" 1fr / minmax(0, 1fr) 25rem;
+  grid-template: "board lede" auto "board panel" 1fr / minmax(0, 1fr) clamp(20rem, 33vw, 25rem);
   gap: 1rem 2rem;
   padding: 0 1.5rem 1rem;
 }

@@ -20,3 +20,16 @@ test "choosing a member marks her line, and who on it might count" {
   expect tab.attribute(css(".beam"), "transform") == "translate(-50.0 86.6) rotate(300)"
   expect tab.attribute(css("#cell-5 .pointer"), "transform") == "rotate(300)"
 }
+
+test "the largest comb and its keypad fit a phone" {
+  tab = open_tab("/?level=forager&hive=1")
+  tab.resize(360, 740)
+  expect not tab.overflows_horizontally(css("html"))
+  keypad = tab.bounding_box(css(".keypad"))
+  expect keypad.y + keypad.height <= 740.0
+}
+
+test "nothing that a player does at random breaks the page" {
+  set_time_limit(2m)
+  open_tab(each("/", "/?level=worker&hive=2")).run_random_steps(80)
+}

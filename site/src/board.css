@@ -17,11 +17,17 @@
 
 .wall { fill: var(--wall); stroke: var(--wall); stroke-width: 22; stroke-linejoin: round; transition: 1.5s }
 
-.beam { fill: var(--line-tint); opacity: .45 }
+.beam { fill: var(--line-tint) }
+.beam rect { opacity: .45 }
 
 .finished .wall { fill: #7a4a08; stroke: #7a4a08 }
 
 /* The comb stays in sight beside a hint that's taller than the window. */
 @media (min-width: 52.01rem) {
   .board { position: sticky; top: 1rem; height: calc(100dvh - 7rem); margin-block: 0 }
+}
+
+@media (max-width: 52rem) {
+  .board { max-height: max(52dvh, 16rem) }
+  .rings-1 { max-height: max(36dvh, 14rem) }
 }

@@ -65,9 +65,8 @@ table remark(verdict: Verdict) -> Str {
 view Beam(member: Member) {
   end = layout.reach(member.line.size)
 
-  <path
-    class="beam"
-    d="M0 -20H{end - 4.0}L{end + 14.0} 0 {end - 4.0} 20H0Z"
-    transform="{layout.place(member.spot)} rotate({member.direction.degrees})"
-  />
+  <g class="beam" transform="{layout.place(member.spot)} rotate({member.direction.degrees})">
+    <rect y="-18" width={end - 6.0} height="36"/>
+    <path d="M{end - 6.0} -18l19 18 -19 18z"/>
+  </g>
 }

@@ -1,6 +1,7 @@
 .help { width: min(36rem, 100vw - 1.5rem); max-width: none }
 
 figure { display: flex; flex-wrap: wrap; align-items: center; gap: 0 1rem; margin-block: .25rem }
+figure + p { margin-top: 1rem }
 figcaption { color: var(--tint); font-size: .875rem }
 svg { width: 19rem; max-width: 100%; text-anchor: middle; stroke-linejoin: round; pointer-events: none }
 

@@ -24,7 +24,7 @@ test "marks outlast a reload, and the page comes back to the hive that was playe
   choose(tab, "Cy")
   tab.click("Rule out 1")
   played = cells(tab)
-  expect played.starts_with("1 2 0·2–4")
+  expect played.starts_with("1 2 0, 2–4")
   tab.reload()
   expect cells(tab) == played
   expect cells(open_tab("/")) == played

@@ -29,7 +29,7 @@ pub view Speaker() {
       {so_far(tally, session.verdicts[cell])}
     </p>
     <p class="watchers">
-      "On the line of "
+      "Watched by "
       for watcher in hive.watchers(cell) {
         <button class="link" on.click={session.select(watcher)}>{words.name(watcher)}</button>
       }

@@ -33,7 +33,7 @@ test "ruling out digits tightens a cell's limits, until one is left" {
   tab = open_tab("/")
   choose(tab, "Cy")
   tab.click("Rule out 1")
-  expect cells(tab) == "1 0–2 0·2 0–1 0–2 0–2 0–2"
+  expect cells(tab) == "1 0–2 0, 2 0–1 0–2 0–2 0–2"
   tab.click("Rule out 0")
   expect cells(tab) == "1 0–2 2 0–1 0–2 0–2 0–2" and tab.is_disabled("Rule out 2")
   tab.click("Erase")

@@ -39,6 +39,7 @@ text { transition: fill .3s }
 
 /* The speaker, and the cells on her line. */
 .cell.speaking .rim { stroke: var(--cream); stroke-width: 5 }
+.cell:focus-visible .rim { stroke: white; stroke-width: 7 }
 .speaking .wax { fill: color-mix(in srgb, var(--wax), var(--cream) 14%) }
 [data-standing] .wax { fill: color-mix(in srgb, #221a14, var(--line-tint) 20%) }
 .cell[data-standing] .rim { stroke: var(--line-tint) }
@@ -54,6 +55,15 @@ text { transition: fill .3s }
 .count-badge text { fill: var(--line-tint); font-size: 11.5px; font-weight: 700 }
 [data-standing=definite] .count-badge circle { fill: var(--line-tint); stroke: var(--wall) }
 [data-standing=definite] .count-badge text { fill: var(--wall) }
+
+/* A phone has little room for the largest comb, so its words are larger, and most names go. */
+@media (max-width: 34rem) {
+  :global(.rings-3) .question { font-size: 18px }
+  :global(.rings-3) .limits { font-size: 22px; translate: 0 3px }
+  :global(.rings-3) .limits.long { font-size: 15px }
+  :global(.rings-3) .name { font-size: 17px; translate: 0 2px }
+  :global(.rings-3) .cell:not(.speaking, [data-standing]) .name { opacity: 0 }
+}
 
 @keyframes land {
   from { scale: 1.6; opacity: 0 }

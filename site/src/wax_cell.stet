@@ -47,7 +47,7 @@ pub view WaxCell(
       <text class="number" y="13.5" key={number}>{number}</text>
     } else {
       brief = words.brief(digits)
-      <text class="limits" class.long={brief.char_count() > 5} y="9">{brief}</text>
+      <text class="limits" class.long={brief.char_count() > 6} y="9">{brief}</text>
     }
     <text class="name" y="33">{words.name(cell)}</text>
     if standing == :definite { <Badge text="+1"/> }

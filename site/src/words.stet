@@ -44,14 +44,14 @@ pub fn describe(member: Member) -> Text {
   "counts the {subject(member.question, "hers")} to the {member.direction.label}"
 }
 
-// Digits as they fit in a cell, such as "2", "0–3" or "0·2–4".
+// Digits as they fit in a cell, such as "2", "0–3" or "0, 2–4".
 pub fn brief(digits: Digits) -> Text {
   var text = ""
   for digit in digits.list() {
     follows = digit > 0 and digits.has(digit - 1)
     is_followed = digit < longest_line and digits.has(digit + 1)
     if not follows {
-      text.add(if text.is_empty() { "{digit}" } else { "·{digit}" })
+      text.add(if text.is_empty() { "{digit}" } else { ", {digit}" })
     }
 
     if follows and not is_followed { text.add("–{digit}") }

@@ -8,7 +8,7 @@ expect names.size == comb.spots(3).size and names.is_sorted() and Set.of(names).
 
 expect brief(set_of([2])) == "2"
 expect brief(set_of([0, 1, 2, 3])) == "0–3"
-expect brief(set_of([0, 2, 3, 5, 6])) == "0·2–3·5–6"
+expect brief(set_of([0, 2, 3, 5, 6])) == "0, 2–3, 5–6"
 
 expect spoken(set_of([2])) == "2"
 expect spoken(set_of([1, 2])) == "1 or 2"
