@@ -103,6 +103,8 @@ pub fn apply(edit limits: List<Digits>, changes: [Change]) {
 // Whether this leaves a cell with no number that it could hold.
 pub fn Deduction.is_contradiction(self) -> Bool { @changes.any(change => change.after.is_empty()) }
 
+pub fn Deduction.fills_a_cell(self) -> Bool { @changes.any(change => change.after.size() == 1) }
+
 // The first thing that can be learned from this member's report, if anything can.
 pub fn listen(hive: Hive, limits: [Digits], speaker: Cell) -> Deduction? {
   require speaker < hive.size() and limits.size == hive.size()

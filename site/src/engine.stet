@@ -35,8 +35,7 @@ pub fn next_insight(hive: Hive, limits: [Digits], max_links: Int) -> Insight? {
 
 // Filling a cell matters most, and after that, how many digits are ruled out.
 fn worth(found: Deduction) -> (Bool, Int) {
-  fills_a_cell = found.changes.any(change => change.after.size() == 1)
-  (fills_a_cell, found.changes.sum(change => change.before.size() - change.after.size()))
+  (found.fills_a_cell(), found.changes.sum(change => change.before.size() - change.after.size()))
 }
 
 // Narrows the limits until the engine stalls, and returns how many circles that took.

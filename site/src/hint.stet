@@ -1,8 +1,11 @@
 // Chooses a hint for the player's own marks.
 import ./comb { Cell }
-import ./deduction { Change }
+import ./deduction { Change, deduce }
+import ./digits { Digits }
 import ./engine { Insight, next_insight }
 import ./game { Game, verdict }
+import ./hive { Hive }
+import ./lead { find_lead }
 import ./tally { allow }
 
 // A hint goes around however long a circle it takes, so that there's one from any position.
@@ -32,8 +35,13 @@ pub fn hint_for(game: Game) -> Hint? {
 
   limits = game.limits()
   prove allow(limits, answer)
-  insight = try next_insight(game.puzzle.hive, limits, any_length)
+  insight = try best_insight(game.puzzle.hive, limits)
   Hint { grounds: :reasoning(insight), changes: insight.changes(limits) }
+}
+
+fn best_insight(hive: Hive, limits: [Digits]) -> Insight? {
+  if find_lead(hive, limits) is some(step) { return :direct(deduce(hive, limits, step)) }
+  next_insight(hive, limits, any_length)
 }
 
 // A mistake whose own report is visibly false is the easiest to understand, so it's preferred.
