@@ -1,7 +1,13 @@
 import test_tabs { BrowserTab, css, open_tab }
-import ./page_helpers { cells, untouched }
+import ./page_helpers { cells, choose, untouched }
 
 with test_tabs
+
+fn open_at_bea() -> BrowserTab {
+  tab = open_tab("/")
+  choose(tab, "Bea")
+  tab
+}
 
 fn speaker_after(tab: BrowserTab, keys: Str) -> Text {
   for key in keys.words() { tab.press(key) }
@@ -9,7 +15,7 @@ fn speaker_after(tab: BrowserTab, keys: Str) -> Text {
 }
 
 test "the arrows walk the comb, and stop at its top and bottom" {
-  tab = open_tab("/")
+  tab = open_at_bea()
   expect speaker_after(tab, "") == "Bea"
   expect speaker_after(tab, "down") == "Eve" and tab.is_focused(css("#cell-4"))
   expect speaker_after(tab, "down down") == "Gia"
@@ -19,7 +25,7 @@ test "the arrows walk the comb, and stop at its top and bottom" {
 }
 
 test "a digit is entered, ruled out with Shift, erased and undone" {
-  tab = open_tab("/")
+  tab = open_at_bea()
   tab.press("shift+2")
   expect cells(tab).starts_with("1 0–1 ")
   tab.press("1")
@@ -34,22 +40,29 @@ test "a digit is entered, ruled out with Shift, erased and undone" {
 }
 
 test "a digit that's too large is refused with the reason" {
-  tab = open_tab("/")
+  tab = open_at_bea()
   tab.press("3")
   expect tab.is_visible("Bea sees only 2 cells, so she can't be 3.") and cells(tab) == untouched
 }
 
 test "the browser keeps its own shortcuts" {
-  tab = open_tab("/")
+  tab = open_at_bea()
   tab.press("ctrl+1")
   expect cells(tab) == untouched
 }
 
 test "H shows a hint and then marks it, or the player can type it in" {
-  tab = open_tab("/")
+  tab = open_at_bea()
   tab.press("h")
   tab.press("escape")
   expect tab.count(css(".hint")) == 0
   for key in ["h", "h", "h", "1"] { tab.press(key) }
   expect cells(tab) == "1 0–2 0–2 1 0–2 0–2 0" and tab.count(css(".hint")) == 0
+}
+
+test "the first key that a beginner presses can be the right one" {
+  tab = open_tab("/")
+  expect tab.texts(css(".so-far")) == ["As things stand, her count is 0."]
+  tab.press("0")
+  expect tab.texts(css(".cell[data-verdict=holds] .name")) == ["Gia"]
 }

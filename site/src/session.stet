@@ -7,7 +7,8 @@ import ./comb { Cell }
 import ./explain { Explanation, Scene, explain }
 import ./game { Game }
 import ./hint { Hint, hint_for }
-import ./levels { HiveId, compose }
+import ./lead { find_lead }
+import ./levels { HiveId, Level, compose }
 import ./mark { Edit, Mark }
 import ./progress { Progress }
 import ./words
@@ -29,7 +30,7 @@ pub live verdicts = @game.verdicts()
 pub live is_finished = @game.is_finished()
 
 pub var history = undo.History<List<Mark>>.new()
-pub var selected: Cell = @game.first_open()
+pub var selected: Cell = opening_cell(@game, @id.level)
 var wants_hint = false
 
 // Which of the hint's scenes is on the board.
@@ -48,8 +49,14 @@ task follow_address {
 fn open(next: HiveId) {
   if next == @id { return }
   @id = next
-  @selected = @game.first_open()
+  @selected = opening_cell(@game, @id.level)
   forget_moves()
+}
+
+// A beginner is started at a member who has something to tell.
+fn opening_cell(opened: Game, level: Level) -> Cell {
+  if level != :hatchling { return opened.first_open() }
+  find_lead(opened.puzzle.hive, opened.limits())?.speaker else opened.first_open()
 }
 
 fn forget_moves() {
