@@ -32,6 +32,12 @@ pub type Hive { pub readonly members: List<Member> }
   claim every member in @members {
     member.line.size <= longest_line and every seen in member.line { seen < @members.size }
   }
+  // A member's line runs straight from her, the way that she looks.
+  claim every member in @members {
+    every at, seen in member.line {
+      seen < @members.size and @members[seen].spot == member.spot.step(member.direction, at + 1)
+    }
+  }
 
 // `clues` has one for each cell, in reading order.
 pub fn Hive.new(radius: Radius, clues: [Clue]) -> Hive {
