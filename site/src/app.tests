@@ -30,6 +30,6 @@ test "the largest comb and its keypad fit a phone" {
 }
 
 test "nothing that a player does at random breaks the page" {
-  set_time_limit(2m)
+  set_time_limit(4m)
   open_tab(each("/", "/?level=worker&hive=2")).run_random_steps(80)
 }

@@ -5,6 +5,7 @@ import ./deduction { Change, Deduction }
 import ./digits { Digits }
 import ./game { Game }
 import ./hint { Hint }
+import ./hive { Hive }
 import ./tally { Tally }
 import ./words { name, spoken }
 
@@ -24,8 +25,14 @@ pub fn Scene.of(game: Game, speaker: Cell) -> Scene {
   Scene { speaker, limits, tally }
 }
 
-// A circle has a premise, and a scene for each of its links. Any other hint has just one scene.
-pub data Explanation { title: Text, premise: Text? = none, scenes: List<Scene>, conclusion: Text }
+// A circle has a premise, a trail, and a scene for each link. Any other hint has just one scene.
+pub data Explanation {
+  title: Text,
+  premise: Text? = none,
+  trail: List<Stride> = [],
+  scenes: List<Scene>,
+  conclusion: Text,
+}
 
 pub fn explain(game: Game, hint: Hint) -> Explanation {
   match hint.grounds {
@@ -37,7 +44,8 @@ pub fn explain(game: Game, hint: Hint) -> Explanation {
     }
     :reasoning(:circular(found)) => Explanation {
       title: "Go around the circle",
-      premise: "Suppose that {name(found.cell)} is {found.digit}.",
+      premise: "Suppose that {name(found.cell)} is {found.digit}, and follow {reports(found)}.",
+      trail: trail(game.puzzle.hive, found),
       scenes: links(found, game.limits()),
       conclusion: "So {name(found.cell)} can’t be {found.digit}. She’s {spoken(hint.changes[0].after)}.",
     }
@@ -70,6 +78,8 @@ fn scene(found: Deduction, limits: [Digits]) -> Scene {
   }
 }
 
+fn reports(found: Circle) -> Text { found.links.size.with_noun("report", "reports") }
+
 // Each link is shown on the board as it would be by then.
 fn links(found: Circle, limits: [Digits]) -> List<Scene> {
   var supposed = circle.suppose(limits, found.cell, found.digit), scenes = List<Scene>()
@@ -85,6 +95,26 @@ fn links(found: Circle, limits: [Digits]) -> List<Scene> {
   }
 
   scenes
+}
+
+pub data Stride { from: Cell, to: Cell }
+
+// How the speakers of a circle depend on one another. A stride leads to each speaker from whoever
+// narrowed her, and from her to whoever narrowed a cell on her line.
+fn trail(hive: Hive, found: Circle) -> List<Stride> {
+  var narrowed_by = Map<Cell, Cell>(), strides = Set<Stride>()
+  narrowed_by[found.cell] = found.cell
+  for link in found.links {
+    speaker = link.step.speaker
+    if narrowed_by.get(speaker) is some(from) { strides.add(Stride { from, to: speaker }) }
+    for seen in hive.members[speaker].line {
+      if narrowed_by.get(seen) is some(to) { strides.add(Stride { from: speaker, to }) }
+    }
+
+    for change in link.changes { narrowed_by[change.cell] = speaker }
+  }
+
+  strides.keys().filter(stride => stride.from != stride.to)
 }
 
 fn reason(found: Deduction, limits: [Digits]) -> Text {

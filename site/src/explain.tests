@@ -41,7 +41,7 @@ test "a count that's already made up says so" {
 
 test "each link of a circle is shown with what the earlier ones supposed" {
   explanation = nth_hint(queens_game(), 8)
-  expect explanation.premise == "Suppose that Lee is 0."
+  expect explanation.premise == "Suppose that Lee is 0, and follow 2 reports."
   expect explanation.scenes.map(scene => scene.reason) == [
     "She’s 0, so no possible contributor may count. Then Lu is 0, Mae is 0 and Meg is 0.",
     "Her count is exactly 2. But she has to be 0, so her report is false.",
@@ -58,4 +58,11 @@ test "a mistake is explained by its own report, if that shows it" {
   game.write(6, :enter(1))
   expect prose(nth_hint(game, 0))
     == "Look again at Gia: As things stand, her count is 0. Gia isn’t 1."
+}
+
+// Cy's 0 makes Ada 0, and Ada's makes Hana 0. But Hana sees Kit, who counts Cy.
+test "a circle's trail follows who depends on whom" {
+  explanation = nth_hint(Game(compose(HiveId { level: :queen, number: 8 }), []), 10)
+  expect explanation.trail.map(stride => "{name(stride.from)}>{name(stride.to)}")
+    == ["Kit>Cy", "Cy>Ada", "Ada>Hana", "Hana>Kit"]
 }

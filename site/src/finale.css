@@ -7,7 +7,7 @@
 .swarm { pointer-events: none }
 
 /* A bee is only seen in flight, so the comb is left clear once they've all landed. */
-.flight { opacity: 0; animation: fly 3s ease-in-out 3 }
+.flight { opacity: 0; animation: fly 3s ease-in-out 2 }
 
 .wing { fill: white; fill-opacity: .8; stroke: var(--ink); stroke-width: .8 }
 .body { fill: var(--honey-pale); stroke: var(--ink); stroke-width: 2 }
@@ -20,6 +20,6 @@
 
 @keyframes fly {
   from { scale: .3 }
-  15%, 85% { opacity: 1; scale: 1 }
+  15%, 85% { opacity: 1; scale: .8 }
   to { translate: var(--x) var(--y); scale: .3 }
 }

@@ -21,3 +21,15 @@
 .asks button::after { content: ""; position: absolute; inset: 0 }
 
 .conclusion { font: 700 1.2rem/1.3 var(--font-heading) }
+
+/* A long circle runs off the window, but where it leads stays in sight. */
+footer {
+  position: sticky;
+  bottom: 0;
+  display: grid;
+  gap: .65rem;
+  margin-bottom: -.6rem;
+  border-top: 1px solid var(--wax-edge);
+  padding-block: .6rem;
+  background: var(--panel);
+}

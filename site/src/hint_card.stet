@@ -20,18 +20,20 @@ pub view HintCard(explanation: Explanation) {
     } else {
       <Report scene={session.scene} is_shown={true}>{heading(session.scene)}</Report>
     }
-    <p class="conclusion">{explanation.conclusion}</p>
-    <div class="row">
-      <button class="primary" on.click={session.accept_hint()}>"Mark it"</button>
-      <button
-        on.click={
-          session.accept_hint()
-          session.show_hint()
-        }
-      >
-        "Mark it and hint again"
-      </button>
-    </div>
+    <footer>
+      <p class="conclusion">{explanation.conclusion}</p>
+      <div class="row">
+        <button class="primary" on.click={session.accept_hint()}>"Mark it"</button>
+        <button
+          on.click={
+            session.accept_hint()
+            session.show_hint()
+          }
+        >
+          "Mark it and hint again"
+        </button>
+      </div>
+    </footer>
   </section>
 }
 

@@ -62,7 +62,7 @@ test "a circle lists the contributors of every link, and puts any one on the boa
   tab = open_tab("/?level=queen&hive=3")
   tab.click("Hint")
   for _ in 0..8 { tab.click("Mark it and hint again") }
-  expect tab.texts(css(".premise")) == ["Suppose that Lee is 0."]
+  expect tab.texts(css(".premise")) == ["Suppose that Lee is 0, and follow 2 reports."]
   expect tab.texts(css(".report.shown .possible .member")) == ["Lu 0–1", "Mae 0–2", "Meg 0–3"]
   expect tab.texts(css(".report:not(.shown) .definite .member")) == ["Lu 0", "Lee 0"]
   expect tab.texts(css(".supposed .name")) == ["Lee"] and tab.count(css(".trail")) == 2

@@ -1,17 +1,13 @@
 // What a hint draws over the board: the new limits, and the circle that leads to them.
 import ./comb { Cell }
-import ./explain { Explanation }
+import ./explain { Explanation, Stride }
 import ./layout { Point }
 import ./session
 import ./words
 
 pub view HintMarks(explanation: Explanation) {
-  is_circle = explanation.premise is not none
-
-  <g class="hint-marks" class.supposing={is_circle} aria-hidden="true">
-    if is_circle {
-      <Trail stops={explanation.scenes.map(scene => scene.speaker)}/>
-    }
+  <g class="hint-marks" class.supposing={explanation.premise is not none} aria-hidden="true">
+    <Trail strides={explanation.trail}/>
     for change in session.scene.changes key change.cell {
       text = if change.after.is_empty() { "✕" } else { "→ {words.brief(change.after)}" }
       width = 16.0 + 8.5 * F64(text.char_count())
@@ -28,16 +24,12 @@ pub view HintMarks(explanation: Explanation) {
   </g>
 }
 
-// Joins the members who speak in a circle, from the first around to the first again.
-view Trail(stops: List<Cell>) {
-  for at, stop in stops key at {
-    next = stops[(at + 1) % stops.size]
-    if next != stop {
-      <path class="trail" d={layout.arc(foot(stop), foot(next))}/>
-    }
-  }
-  for at, stop in stops key at {
-    <circle class="stop" r="5" transform="translate({foot(stop).text()})"/>
+view Trail(strides: [Stride]) {
+  for at, stride in strides key at {
+    (from, to) = (foot(stride.from), foot(stride.to))
+    <path class="trail" d={layout.arc(from, to)}/>
+    <circle class="stop" r="5" cx={from.x} cy={from.y}/>
+    <circle class="stop" r="5" cx={to.x} cy={to.y}/>
   }
 }
 

@@ -42,7 +42,7 @@ test "a digit is entered, ruled out with Shift, erased and undone" {
 test "a digit that's too large is refused with the reason" {
   tab = open_at_bea()
   tab.press("3")
-  expect tab.is_visible("Bea sees only 2 cells, so she can't be 3.") and cells(tab) == untouched
+  expect tab.is_visible("Bea sees only 2 cells, so she can’t be 3.") and cells(tab) == untouched
 }
 
 test "the browser keeps its own shortcuts" {

@@ -102,12 +102,12 @@ fn refusal(change: Edit) -> Text? {
 
   name = words.name(@selected)
   if @game.is_starter(@selected) {
-    return "{name} has a starting number, which can't be changed."
+    return "{name} has a starting number, which can’t be changed."
   }
 
   seen = @puzzle.hive.members[@selected].line.size
   if change is :enter(digit) | :rule_out_or_in(digit) and digit > seen {
-    return "{name} sees only {seen.with_noun("cell", "cells")}, so she can't be {digit}."
+    return "{name} sees only {seen.with_noun("cell", "cells")}, so she can’t be {digit}."
   }
 
   none

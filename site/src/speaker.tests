@@ -45,7 +45,7 @@ test "a starting number has no keys, and can't be erased" {
   choose(tab, "Ada")
   expect tab.count(css(".key")) == 0
   tab.click("Erase")
-  expect tab.is_visible("Ada has a starting number, which can't be changed.")
+  expect tab.is_visible("Ada has a starting number, which can’t be changed.")
   expect cells(tab) == untouched
 }
 
