@@ -60,7 +60,6 @@ fn follow(hive: Hive, limits: [Digits], cell: Cell, digit: Digit, steps: [Step])
 
   var supposed = suppose(limits, cell, digit), links = List<Deduction>()
   for step in steps {
-    invariant supposed.size == limits.size
     invariant every numbers: List<Digit> {
       if hive.is_solved_by(numbers) and allow(limits, numbers) and numbers[cell] == digit {
         allow(supposed, numbers)

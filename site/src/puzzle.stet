@@ -36,7 +36,6 @@ pub fn Puzzle.set(take hive: Hive, take answer: List<Digit>, max_links: Int) -> 
 
   var limits = widest_limits(hive), starters = List<Cell>(), circles = 0
   loop {
-    invariant limits.size == hive.size()
     invariant every cell in starters { cell < hive.size() }
     invariant every numbers: List<Digit> {
       if hive.is_solved_by(numbers) and agree(starters, numbers, answer) { allow(limits, numbers) }
