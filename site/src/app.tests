@@ -18,7 +18,17 @@ test "choosing a member marks her line, and who on it might count" {
   expect tab.texts(css("[data-standing] .name")) == ["Bea", "Dot"]
   expect tab.texts(css("[data-standing=possible] .name")) == ["Bea"]
   expect tab.attribute(css(".beam"), "transform") == "translate(-50.0 86.6) rotate(300)"
+  expect tab.attribute(css(".beam rect"), "width") == "250"
   expect tab.attribute(css("#cell-5 .pointer"), "transform") == "rotate(300)"
+}
+
+test "a screen reader is told each member's number, question and verdict" {
+  tab = open_tab("/")
+  tab.press("0")
+  expect tab.attribute(css("#cell-3"), "aria-label")
+    == "Dot is 0 or 1, and counts the numbers larger than hers to the west"
+  expect tab.attribute(css("#cell-6"), "aria-label")
+    == "Gia is 0, and counts the twos to the north-west. Her report is true"
 }
 
 test "the largest comb and its keypad fit a phone" {

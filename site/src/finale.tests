@@ -9,6 +9,11 @@ test "a finished hive introduces itself, sends a bee for each count, and leads o
   expect tab.texts(css(".meter p")) == ["7 of 7 reports are true"]
   expect tab.texts(css(".finale .line"))[0] == "We are 7, and 4 of us are odd."
   expect tab.count(css(".bee")) == 6 and tab.is_disabled("Hint")
+
+  // The first bee flies from Dot, in the middle, to Ada, who counts her.
+  expect tab.attribute(css(".swarm > :first-child"), "transform") == "translate(0.0 0.0)"
+  expect tab.attribute(css(".swarm > :first-child .bee"), "transform") == "rotate(240)"
+
   expect tab.texts(css(".finale a")) == ["Hatchling 2", "Worker 1"]
   tab.click("Worker 1")
   expect tab.count(css(".cell")) == 19 and tab.count(css(".finale, .bee")) == 0

@@ -19,6 +19,7 @@ test "a hint lists its contributors, shows them on the board, and marks nothing 
   expect tab.texts(css("[data-standing=definite] .name")) == ["Dot"]
   expect tab.texts(css("[data-standing=possible] .name")) == ["Eve"]
   expect tab.texts(css(".new-limits[data-name=Eve]")) == ["→ 1"]
+  expect tab.attribute(css(".new-limits"), "transform") == "translate(100.0 49.0)"
   expect cells(tab) == "1 0–2 2 1 0–2 0–2 0–2"
 
   tab.click("Mark it")
@@ -72,6 +73,11 @@ test "a circle lists the contributors of every link, and puts any one on the boa
   expect tab.texts(css(".speaking .name")) == ["Mae"]
   expect tab.texts(css(".supposed .name")) == ["Lee", "Lu", "Mae", "Meg"]
   expect tab.texts(css(".new-limits[data-name=Mae]")) == ["✕"]
+
+  // Asking again begins at the first link.
+  tab.click("Hint")
+  tab.click("Hint")
+  expect tab.texts(css(".speaking .name")) == ["Lee"]
 
   // Only the conclusion is marked, and nothing that was supposed.
   tab.click("Mark it")

@@ -45,6 +45,14 @@ test "a digit that's too large is refused with the reason" {
   expect tab.is_visible("Bea sees only 2 cells, so she can’t be 3.") and cells(tab) == untouched
 }
 
+test "a key that's held down rules its digit out just once" {
+  tab = open_at_bea()
+  tab.key_down("shift")
+  tab.key_down("2")
+  tab.key_repeat("2")
+  expect cells(tab).starts_with("1 0–1 ")
+}
+
 test "the browser keeps its own shortcuts" {
   tab = open_at_bea()
   tab.press("ctrl+1")

@@ -21,6 +21,7 @@ test "a true report fills with honey, and a false one is marked" {
   expect tab.texts(css(".cell[data-verdict=holds] .name")) == ["Gia"]
   expect tab.texts(css(".so-far")) == ["Her count is 0, so her report is true."]
   expect tab.texts(css(".meter p")) == ["1 of 7 reports are true"]
+  expect (tab.attribute(css(".jar div"), "style") else "").contains("14%")
 
   // Ada is 1, but now has no odd number to count.
   enter(tab, "Dot", 0)
@@ -34,7 +35,9 @@ test "ruling out digits tightens a cell's limits, until one is left" {
   choose(tab, "Cy")
   tab.click("Rule out 1")
   expect cells(tab) == "1 0–2 0, 2 0–1 0–2 0–2 0–2"
+  expect tab.texts(css(".strike[aria-pressed=true]")) == ["1"]
   tab.click("Rule out 0")
+  expect tab.texts(css(".key[aria-pressed=true]")) == ["2"]
   expect cells(tab) == "1 0–2 2 0–1 0–2 0–2 0–2" and tab.is_disabled("Rule out 2")
   tab.click("Erase")
   expect cells(tab) == untouched
