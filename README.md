@@ -6,8 +6,8 @@ her own, or equal to a given digit. That count is her number, which others are c
 Find the numbers that make every report true together.
 
 Choose a cell, and say what she is or what she isn't. A cell fills with honey when its report is
-true, and turns red when it can't be. **Hint** shows one step of reasoning from your own marks. The
-digits, the arrows and H do the same from a keyboard, and **How to play** has the rest.
+true, and turns red when it's plainly false. **Hint** shows one step of reasoning from your own
+marks. The digits, the arrows and H do the same from a keyboard, and **How to play** has the rest.
 
 There are four levels of 37 hives each. A hatchling's hive has 7 cells, a worker's 19 and a
 forager's 37, and each can be solved one report at a time. A queen's has 19, and can't: you have to
