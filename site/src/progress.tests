@@ -1,3 +1,7 @@
+import ./hive { Question }
+import ./levels { compose }
+import ./puzzle { Puzzle }
+
 fn solved(level: Level, numbers: [HiveNumber]) -> Progress {
   var progress = Progress {}
   for number in numbers { progress.keep(HiveId { level, number }, [], true) }
@@ -20,4 +24,30 @@ test "a hive stays solved when it's started over" {
   progress.keep(HiveId { level: :worker, number: 5 }, [], false)
   expect progress.status(HiveId { level: :worker, number: 5 }) == :solved
   expect progress.status(HiveId { level: :queen, number: 5 }) == :untried
+}
+
+// Every hive that has been released, with the name that its marks are saved under. Lines are only
+// ever added: a hive that changes needs a new name, or it would show the old one's marks.
+const released: [u8] = embed "released_hives.txt"
+
+// Each member's arrow and question, then the answer, then the cells that have starting numbers.
+fn portrait(puzzle: Puzzle) -> Text {
+  clues = puzzle.hive.members.map(member => "{Int(member.direction)}{letter(member.question)}")
+  answer = puzzle.answer.map(number => "{number}")
+  "{clues.join("")} {answer.join("")} [{puzzle.starters.map(cell => "{cell}").join(",")}]"
+}
+
+fn letter(question: Question) -> Text {
+  match question {
+    :odd => "o"
+    :larger => "l"
+    :equal(digit) => "{digit}"
+  }
+}
+
+test "the name that marks are saved under means the same hive in every release" {
+  set_time_limit(5m)
+  id = hives_of(Level.all[each(0..4)])[each(0..last_number)]
+  expect released.utf8_lossy().lines().filter(line => line.starts_with("{key(id)} "))
+    == ["{key(id)} {portrait(compose(id))}"]
 }
