@@ -84,3 +84,16 @@ test "a circle lists the contributors of every link, and puts any one on the boa
   expect tab.texts(css(":is(#cell-12, #cell-13, #cell-14, #cell-15) :is(.number, .limits)"))
     == ["1", "0–1", "0–2", "0–3"]
 }
+
+test "the hints that finish Queen 12 go around a circle" {
+  tab = open_tab("/?level=queen&hive=12")
+  var titles = List<Text>()
+  tab.click("Hint")
+  while tab.texts(css(".hint h2")) is [title] {
+    titles.push(title)
+    tab.click("Mark it and hint again")
+  }
+
+  expect titles.has("Go around the circle")
+  expect tab.is_visible("19 of 19 reports are true")
+}
