@@ -5,21 +5,28 @@ import ./hive { Digit }
 import ./levels { HiveId, Level, compose, last_number }
 import ./mark { Edit }
 
-// Takes hints until there are no more, and checks that each one gets somewhere.
-fn follow_hints(edit game: Game) {
+// Takes hints until there are no more, and checks that each one gets somewhere. Returns how many
+// reports each of their circles had.
+fn follow_hints(edit game: Game) -> ignorable List<Int> {
+  var circles = List<Int>()
   while hint_for(game) is some(hint) {
+    if hint.grounds is :reasoning(:circular(circle)) { circles.push(circle.links.size) }
     before = game.limits()
     game.accept(hint.changes)
     expect game.limits() != before
   }
+
+  circles
 }
 
-test "hints alone finish every hive that the page offers" {
+test "hints alone finish every hive, with circles of up to four reports in just the queen's" {
   set_time_limit(5m)
-  var game =
-    Game(compose(HiveId { level: Level.all[each(0..4)], number: each(1..=last_number) }), [])
-  follow_hints(edit game)
+  level = Level.all[each(0..4)]
+  var game = Game(compose(HiveId { level, number: each(1..=last_number) }), [])
+  circles = follow_hints(edit game)
   expect game.is_finished()
+  expect circles.is_empty() == (level != :queen)
+  expect circles.all(reports => reports <= 4)
 }
 
 fn scribble(edit game: Game, edit rng: random.Rng) {

@@ -37,6 +37,9 @@ pub fn HiveId.title(self) -> Text { "{@level.title} {@number}" }
 const ideal_circles = 4
 
 pub fn compose(id: HiveId) -> Puzzle {
+  // Single reports finish every hive but a queen's.
+  claim result.needs_circle() == (id.level == :queen)
+
   level = id.level
   var rng = random.stream(id.number, Int(level)), found = List<Puzzle>()
   while found.size < level.tries {

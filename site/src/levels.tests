@@ -1,5 +1,7 @@
+import ./deduction { listen }
 import ./digits { Digits }
 import ./engine
+import ./game { Game }
 import ./tally { widest_limits }
 
 // How far the engine gets with only the first few starting numbers.
@@ -22,10 +24,27 @@ test "each starting number fills a cell that the engine couldn't, and together t
     == puzzle.answer.map(Digits.only)
 }
 
-test "a queen's hive can't be finished without going around a circle" {
-  set_time_limit(120s)
-  puzzle = compose(HiveId { level: :queen, number: each(1..=5) })
-  expect limits_after(puzzle, puzzle.starters.size, 0).any(digits => digits.size() > 1)
+// A player needn't take the reports in the order that the engine or the hints would.
+fn listen_at_random(edit game: Game, edit rng: random.Rng) {
+  hive = copy game.puzzle.hive
+  loop {
+    limits = game.limits()
+    steps = hive.cells().filter_map(speaker => listen(hive, limits, speaker))
+    if steps.is_empty() { return }
+    game.accept(steps[rng.below(steps.size)].changes)
+  }
+}
+
+test "single reports, in any order, finish every hive but a queen's" {
+  set_time_limit(5m)
+  id = HiveId { level: Level.all[each(0..4)], number: each(1..=last_number) }
+  puzzle = compose(id)
+  var rng = random.new(id.number)
+  for _ in 0..4 {
+    var game = Game(puzzle, [])
+    listen_at_random(edit game, edit rng)
+    expect game.is_finished() == (id.level != :queen)
+  }
 }
 
 // Saved marks and shared addresses name a hive only by its level and number.

@@ -51,6 +51,14 @@ pub fn Puzzle.set(take hive: Hive, take answer: List<Digit>, max_links: Int) -> 
   Puzzle { hive, answer, starters, circles }
 }
 
+// Whether single reports leave a cell open, for a player who sees every starting number at once.
+pub fn Puzzle.needs_circle(self) -> Bool {
+  var limits = widest_limits(@hive)
+  for cell in @starters { limits[cell] = Digits.only(@answer[cell]) }
+  engine.run(@hive, edit limits, 0)
+  limits.any(digits => digits.single() is none)
+}
+
 // The open cell whose number would take the engine furthest.
 fn choose_starter(hive: Hive, limits: [Digits], answer: [Digit], max_links: Int) -> Cell {
   require limits.size == hive.size() and answer.size == hive.size()
