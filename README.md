@@ -12,7 +12,10 @@ marks. The digits, the arrows and H do the same from a keyboard, and **How to pl
 There are four levels of 37 hives each. A hatchling's hive has 7 cells, a worker's 19 and a
 forager's 37, and each can be solved one report at a time. A queen's has 19, and can't: you have to
 suppose that a cell is at one of its limits, and follow the reports around a circle until one fails.
-Each hive has an address, such as `?level=queen&hive=3`, and your marks stay in your browser.
+Each hive has an address, such as `?level=queen&hive=3`, and your marks stay in your browser. They
+only ever show on the hive that you made them in. Queen 12, 16, 18, 19, 20, 21, 25, 30, 32 and 34
+replace earlier hives at the same addresses. Each opens untouched, and counts as solved if the
+earlier one was.
 
     stet run --watch    # serves it at http://127.0.0.1:8080
     stet test           # runs the tests, a few of which need Chromium
@@ -36,6 +39,10 @@ These are proved, for every call that returns.
 - **A starting number is only chosen when the engine has stalled,** and only for a cell that's still
   open. For a queen's hive the engine follows circles of up to four reports, and for the others
   none. That it doesn't stall sooner than it should is only tested.
+- **A queen's hive needs a circle, and no other does.** With all of its starting numbers showing, the
+  engine's single reports leave a cell open in a queen's hive, and in no other. That's checked each
+  time a hive is composed, by a small function that the claim shares with the code. That it agrees
+  with the board that the player opens, and with other orders of the reports, is only tested.
 - **A line's definite and possible contributors are exactly right.** The definite ones count however
   the open cells are filled within their limits, and the possible ones could go either way. That a
   hint shows those lists, for each report in it, is only tested.
@@ -46,11 +53,14 @@ These are proved, for every call that returns.
 
 These are only tested.
 
-- All 148 hives can be composed, and hints alone finish each one. They also finish the queen's hives
-  from random marks, right and wrong.
-- A level and a number give the same hive from one release to the next, going by the first of each
-  level. Saved marks and shared addresses rely on that, so changing sketch.stet, levels.stet or the
-  engine's strength changes people's hives.
+- All 148 hives can be composed, and hints alone finish each one from its opening board. In every
+  queen's hive they go around a circle, of at most four reports, and in the others they never do.
+  They also finish the queen's hives from random marks, right and wrong.
+- Each hive's questions, arrows, starting numbers and answer are as they were released, going by
+  site/src/released_hives.txt. Saved marks and shared addresses rely on that, and changing
+  sketch.stet, levels.stet or the engine's strength can change people's hives. To replace one on
+  purpose, raise its `edition` in levels.stet, and add a line for it to that file.
+- Marks don't pass between a replaced hive and its replacement, but being solved carries forward.
 - Everything that the page draws and says, the keys, Undo, and saving, with two tabs and with
   storage that's full or damaged.
 

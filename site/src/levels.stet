@@ -1,5 +1,5 @@
-// The numbered hives of each level. A level and a number always give the same puzzle, so a hive can
-// be shared by its address, and needn't be saved with the player's marks.
+// The numbered hives of each level. A level and a number give the same puzzle every time, so a hive
+// can be shared by its address, and needn't be saved with the player's marks.
 import json { Json }
 import random
 import ./comb { Radius }
@@ -33,6 +33,11 @@ pub fn HiveId.parse(level: Str, number: Str) -> HiveId? {
 
 pub fn HiveId.title(self) -> Text { "{@level.title} {@number}" }
 
+// This goes up when a release puts a different puzzle at the same address.
+pub fn HiveId.edition(self) -> Int {
+  if @level == :queen and @number is 12 | 16 | 18..=21 | 25 | 30 | 32 | 34 { 2 } else { 1 }
+}
+
 // Enough circles to be the point of a puzzle, but not so many that it's a slog.
 const ideal_circles = 4
 
@@ -41,15 +46,20 @@ pub fn compose(id: HiveId) -> Puzzle {
   claim result.needs_circle() == (id.level == :queen)
 
   level = id.level
-  var rng = random.stream(id.number, Int(level)), found = List<Puzzle>()
-  while found.size < level.tries {
+  var rng = random.stream(id.number, Int(level)), tried = 0, found = List<Puzzle>()
+  while tried < level.tries or found.is_empty() {
     drawn = sketch(edit rng, level.radius)
     if not is_varied(drawn.hive) { continue }
     candidate = Puzzle.set(drawn.hive, drawn.answer, level.max_links) else continue
-    if level.max_links == 0 or candidate.circles > 0 { found.push(candidate) }
+    if level.max_links > 0 and candidate.circles == 0 { continue }
+
+    // A puzzle whose starting numbers make its circles needless still uses up a try. Drawing
+    // another in its place would change hives that have been released.
+    tried += 1
+    if candidate.needs_circle() == (level.max_links > 0) { found.push(candidate) }
   }
 
-  found.min_by(puzzle => flaws(puzzle, level)) else panic("every level has at least one try")
+  found.min_by(puzzle => flaws(puzzle, level)) else panic("the search only ends with a puzzle")
 }
 
 // Each kind of question has a fair share, and asking for a digit doesn't take over.

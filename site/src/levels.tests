@@ -47,6 +47,17 @@ test "single reports, in any order, finish every hive but a queen's" {
   }
 }
 
+fn starters_and_answer(number: HiveNumber) -> (List<Int>, Text) {
+  puzzle = compose(HiveId { level: :queen, number })
+  (puzzle.starters.map(cell => Int(cell)), puzzle.answer.map(digit => "{digit}").join(""))
+}
+
+test "a queen's hive that needs a circle is kept, with or without a starting number" {
+  expect starters_and_answer(3) == ([], "2222001121011102221")
+  expect starters_and_answer(9) == ([0], "1212212000012101022")
+  expect starters_and_answer(33) == ([0], "2221032102100212200")
+}
+
 // Saved marks and shared addresses name a hive only by its level and number.
 test "the hives stay the same from one release to the next" {
   answers = Level.all.map(level => {

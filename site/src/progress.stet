@@ -3,7 +3,7 @@ import json { Json }
 import ./levels { HiveId, HiveNumber, Level, last_number }
 import ./mark { Mark }
 
-// A hive stays solved even if it's started over.
+// A hive stays solved even if it's started over, or replaced.
 pub data Record { marks: List<Mark> = [], is_solved: Bool = false }
 
 pub data Progress {
@@ -14,12 +14,18 @@ pub data Progress {
 Record is Json
 Progress is Json
 
-fn key(id: HiveId) -> Text { "{id.level.name}-{id.number}" }
+// Each edition of a hive has its own record, so that marks stay with the puzzle they were made in,
+// even while a tab from an earlier release is open.
+fn key(id: HiveId, edition: Int) -> Text {
+  if edition == 1 { "{id.level.name}-{id.number}" } else { "{id.level.name}-{id.number}-{edition}" }
+}
 
-pub fn Progress.record(self, id: HiveId) -> Record { @records.get(key(id)) else Record {} }
+pub fn Progress.marks(self, id: HiveId) -> List<Mark> {
+  @records.get(key(id, id.edition()))?.marks else []
+}
 
 pub fn Progress.keep(edit self, id: HiveId, marks: [Mark], is_finished: Bool) {
-  edit record = @records.get_or_insert(key(id), Record {})
+  edit record = @records.get_or_insert(key(id, id.edition()), Record {})
   record.marks = marks.list()
   if is_finished { record.is_solved = true }
   @last = id
@@ -28,9 +34,11 @@ pub fn Progress.keep(edit self, id: HiveId, marks: [Mark], is_finished: Bool) {
 pub type Status = untried | begun | solved
 
 pub fn Progress.status(self, id: HiveId) -> Status {
-  record = @record(id)
-  if record.is_solved { return :solved }
-  if record.marks.is_empty() { :untried } else { :begun }
+  for edition in 1..=id.edition() {
+    if @records.get(key(id, edition))?.is_solved == true { return :solved }
+  }
+
+  if @marks(id).is_empty() { :untried } else { :begun }
 }
 
 pub fn hives_of(level: Level) -> List<HiveId> {

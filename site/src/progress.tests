@@ -1,3 +1,4 @@
+import ./game { Game }
 import ./hive { Question }
 import ./levels { compose }
 import ./puzzle { Puzzle }
@@ -26,6 +27,28 @@ test "a hive stays solved when it's started over" {
   expect progress.status(HiveId { level: :queen, number: 5 }) == :untried
 }
 
+test "marks never pass between a replaced hive and its replacement, even if they'd fit" {
+  id = HiveId { level: :queen, number: each(12, 16, 18, 19, 20, 21, 25, 30, 32, 34) }
+  var game = Game(compose(id), [])
+  game.write(game.first_open(), :enter(0))
+  earlier = Record { marks: game.marks, is_solved: each(false, true) }
+  var progress = Progress {}
+  progress.records["queen-{id.number}"] = earlier
+  expect progress.marks(id).is_empty()
+  expect progress.status(id) == if earlier.is_solved { :solved } else { :untried }
+
+  game.write(game.first_open(), :enter(1))
+  progress.keep(id, game.marks, false)
+  expect progress.marks(id) == game.marks
+  expect progress.status(id) == if earlier.is_solved { :solved } else { :begun }
+
+  // This is all that a tab from the earlier release looks at.
+  expect progress.records.get("queen-{id.number}") == earlier
+
+  progress.keep(id, game.marks, true)
+  expect progress.status(id) == :solved
+}
+
 // Every hive that has been released, with the name that its marks are saved under. Lines are only
 // ever added: a hive that changes needs a new name, or it would show the old one's marks.
 const released: [u8] = embed "released_hives.txt"
@@ -48,6 +71,7 @@ fn letter(question: Question) -> Text {
 test "the name that marks are saved under means the same hive in every release" {
   set_time_limit(5m)
   id = hives_of(Level.all[each(0..4)])[each(0..last_number)]
-  expect released.utf8_lossy().lines().filter(line => line.starts_with("{key(id)} "))
-    == ["{key(id)} {portrait(compose(id))}"]
+  name = key(id, id.edition())
+  expect released.utf8_lossy().lines().filter(line => line.starts_with("{name} "))
+    == ["{name} {portrait(compose(id))}"]
 }

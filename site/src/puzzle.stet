@@ -10,7 +10,8 @@ pub type Puzzle {
   pub readonly answer: List<Digit>,
   // The cells whose numbers are shown from the start.
   pub readonly starters: List<Cell>,
-  // How many circles the engine went around to solve it.
+  // How many circles the engine went around while it was set. A player may need fewer, or none,
+  // since she has all of the starting numbers from her first move.
   pub readonly circles: Int,
 }
   // Every finished entry is the exact count that its question asks for.

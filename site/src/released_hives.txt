@@ -146,3 +146,13 @@ queen-34 2o21201l0012230o5o133l3o015l4o3l50505o 2121200310132101222 [0]
 queen-35 221o3l000o3l3l0l501o4o3l525l403040403l 0210211102112110021 []
 queen-36 022o1o1o2o233l0o015l402l00005043414o4o 2222101431112200012 []
 queen-37 21203l10023l2l0112124o2o5o51313l5o5032 0210001221010201222 []
+queen-12-2 1l2o2l1l1010331l003o41305o5l4l4o0o5233 1011220020030110000 []
+queen-16-2 221l321l112o30110o4l4o40520l3o400o524l 0101220121122000101 []
+queen-18-2 1o2133021o3o321l1l0l2l3o00504243504342 2202202111141220203 []
+queen-19-2 2o2o131210203l505l30204o0l03413o0l505o 1300121110011021112 [10]
+queen-20-2 01222l0l2o2130520o0l2l3o5202304200413l 1211021021122102021 []
+queen-21-2 0l1o1l0l0l1o220l0221302o5l40404o42503o 1211120110121011011 []
+queen-25-2 212l1o0o1o222o50503l204o5l0o4l3l524l52 0100222201001211210 [2]
+queen-30-2 0l1o3l0l121l3o1l1000304o50503l410l4o42 1211012100212111120 []
+queen-32-2 2o223l1l1l223o0o002l2o3o0l4o5l315o515l 2011102301131113322 []
+queen-34-2 2220201l01102o510l3o2l4050404l300l5o51 0121002112101011121 [6]

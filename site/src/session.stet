@@ -24,7 +24,7 @@ live addressed = HiveId.parse(router.query("level") else "", router.query("hive"
 // This follows the address by `open`, so that it changes together with the vars that go with it.
 pub var id: HiveId = @addressed else @resumed
 pub live puzzle = compose(@id)
-pub live game = Game(@puzzle, @progress.record(@id).marks)
+pub live game = Game(@puzzle, @progress.marks(@id))
 pub live limits = @game.limits()
 pub live verdicts = @game.verdicts()
 pub live is_finished = @game.is_finished()

@@ -1,4 +1,4 @@
-import test_tabs { css, open_tab }
+import test_tabs { BrowserTab, css, open_tab }
 import ./page_helpers { cells, choose, enter, solve_first_hive, untouched }
 
 with test_tabs
@@ -87,4 +87,43 @@ test "a level's link leads to its first unsolved hive" {
   tab.click("Worker")
   tab.click("Hatchling")
   expect tab.is_visible("Hive 2")
+}
+
+// The page wrote these before Queen 12 and 16 were replaced. Ada is 2 in Queen 3 in the first, and
+// in Queen 16 in the second.
+const queen_12_solved: [u8] = embed "old_saves/queen_12_solved.json"
+const queen_16_begun: [u8] = embed "old_saves/queen_16_begun.json"
+
+fn open_with(save: [u8], address: Str) -> BrowserTab {
+  tab = open_tab("/")
+  tab.store(:local, "hive-counts-itself", save.utf8_lossy())
+  tab.visit(address)
+  tab
+}
+
+fn opening_board(address: Str) -> Text { cells(open_tab(address, browser: "another")) }
+
+test "a solved hive's replacement opens untouched and stays solved, and other marks are kept" {
+  tab = open_with(queen_12_solved, "/?level=queen&hive=12")
+  expect cells(tab) == opening_board("/?level=queen&hive=12")
+  enter(tab, "Ada", 1)
+  tab.click("Hive 12")
+  expect tab.texts(css("[data-status=solved]")) == ["12"]
+  expect tab.is_visible("1 of 37 solved")
+  tab.click("Hive 3, begun")
+  expect cells(tab).starts_with("2 0–3 ")
+}
+
+test "a begun hive's replacement is untried, until marks are made in it" {
+  tab = open_with(queen_16_begun, "/?level=queen&hive=16")
+  expect cells(tab) == opening_board("/?level=queen&hive=16")
+  tab.click("Hive 16")
+  tab.click("Hive 16, untried")
+  enter(tab, "Bea", 1)
+  played = cells(tab)
+  expect played.starts_with("0–2 1 ")
+  tab.reload()
+  expect cells(tab) == played
+  tab.click("Hive 16")
+  expect tab.texts(css("[data-status=begun]")) == ["16"]
 }
