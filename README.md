@@ -50,6 +50,8 @@ These are proved, for every call that returns.
   the hint into the marks is only tested.
 - **A report is only judged true or false when no filling of the open cells could change that.** That
   it's judged as soon as its contributors show this is only tested.
+- **Keeping one hive's marks changes no other hive's,** and they read back as they were kept. That
+  the page keeps and shows them for the hive that's open is only tested.
 
 These are only tested.
 

@@ -25,6 +25,10 @@ pub fn Progress.marks(self, id: HiveId) -> List<Mark> {
 }
 
 pub fn Progress.keep(edit self, id: HiveId, marks: [Mark], is_finished: Bool) {
+  // Marks are kept for the hive that they were made in, and no other hive's marks change.
+  claim @marks(id) == marks
+  claim every other: HiveId { other == id or @marks(other) == (old self).marks(other) }
+
   edit record = @records.get_or_insert(key(id, id.edition()), Record {})
   record.marks = marks.list()
   if is_finished { record.is_solved = true }
