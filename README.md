@@ -10,7 +10,7 @@ true, and turns red when it's plainly false. **Hint** shows one step of reasonin
 marks. The digits, the arrows and H do the same from a keyboard, and **How to play** has the rest.
 
 There are four levels of 37 hives each. A hatchling's hive has 7 cells, a worker's 19 and a
-forager's 37, and each can be solved one report at a time. A queen's has 19, and can't: you have to
+forager's 37, and each can be solved by the two kinds of step below. A queen's has 19, and can't:
 suppose that a cell is at one of its limits, and follow the reports around a circle until one fails.
 Each hive has an address, such as `?level=queen&hive=3`, and your marks stay in your browser. They
 only ever show on the hive that you made them in. Queen 12, 16, 18, 19, 20, 21, 25, 30, 32 and 34
@@ -24,6 +24,30 @@ earlier one was.
 
 It's written in Stet, and needs Node 22.15 or later to run and test. Stet's pages are experimental,
 and this one has only been tried in Chromium.
+
+## The steps that it means
+
+A cell's *limits* are the digits that it could still hold, and a *filling* gives each cell one of
+those. A *step* listens to one member's report, and is of one of two kinds.
+
+1. **It narrows the speaker.** She can't be a digit if no filling of her line would make her report
+   true with it.
+2. **Once her number is known, it narrows her line.** A cell there can't be a digit if no filling
+   that has it would make her report true.
+
+The engine has *stalled* when neither kind rules anything out, for any member. For one who counts
+larger numbers, it may take the first kind in several parts.
+
+**No step narrows a line while its speaker is still open,** though her report alone sometimes could,
+if she counts larger numbers. In Queen 34 after nine hints, Jo is 0–1 and sees Mae 0–1 and Nia 0–2.
+If Nia were 1, Jo could be neither 0 nor 1, but the next hint is a circle. With such reasoning
+Queen 34 can be finished without a circle, and no other queen's hive can.
+
+A *circle* supposes that an open cell is at its lower or upper limit, and takes steps until a report
+can't be true. That rules the digit out. A hint may follow a circle of any length. When a queen's
+hive is set, the engine tries one route from each supposition, and takes it if it has at most four
+reports. So it can miss a short circle: Queen 9 and 33 each got their starting number while one of
+at most four steps was left, and no other hive did.
 
 ## The rules that it keeps
 
@@ -55,6 +79,9 @@ These are proved, for every call that returns.
 
 These are only tested.
 
+- The engine stalls just where a plain solver does, with no circles and with circles of any length.
+  That solver, site/src/model.tests, tries fillings, and shares no code with the engine. What's said
+  above of Queen 9, 33 and 34 is its finding.
 - All 148 hives can be composed, and hints alone finish each one from its opening board. In every
   queen's hive they go around a circle, of at most four reports, and in the others they never do.
   They also finish the queen's hives from random marks, right and wrong.

@@ -1,4 +1,6 @@
 import ./helpers { knowing, small_hive }
+import ./hive { Clue, Question }
+import ./model
 
 fn outcome(found: Deduction?) -> List<(Cell, List<Digit>)> {
   (found else return []).changes.map(change => (change.cell, change.after.list()))
@@ -41,4 +43,24 @@ test "a report that can't be true is a contradiction" {
 
 test "a member with nothing to add says nothing" {
   expect listen(small_hive(), knowing([]), 2) is none
+}
+
+// Cell 2 looks at cells 3 and 4. They're given every set of the digits 0 to 3, possible or not.
+test "one report rules out just what the two kinds of step do, whatever the limits" {
+  question: Question = each(:odd, :larger, :equal(0), :equal(1), :equal(2))
+  hive = Hive(1, List.filled(7, Clue { direction: :east, question }))
+  report = model.reports_of(hive)[2]
+  for code in 0..15.pow(3) {
+    var limits = knowing([])
+    for at in 0..3 {
+      limits[2 + at] = Digits { bits: u8(code / 15.pow(at) % 15 + 1) }
+    }
+
+    expected = model.settled([report], model.board_of(limits))
+    while not limits[2].is_empty() and listen(hive, limits, 2) is some(found) {
+      apply(edit limits, found.changes)
+    }
+
+    expect model.board_of(limits) == expected
+  }
 }

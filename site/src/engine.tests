@@ -1,5 +1,8 @@
-import ./helpers { answers_by_trial, knowing, small_answers, small_hive }
+import random
+import ./comb { Radius }
+import ./helpers { answers_by_trial, knowing, random_position, small_answers, small_hive }
 import ./hive { Clue }
+import ./model
 import ./tally { widest_limits }
 
 test "one starting number is enough to finish the small hive" {
@@ -22,4 +25,22 @@ test "the engine never loses an answer that trying everything finds" (clues: [Cl
   for answer in answers_by_trial(hive) {
     for cell, number in answer { expect limits[cell].has(number) }
   }
+}
+
+test "without circles, the engine stalls just where the model does" (seed: u32, radius: Radius) {
+  var rng = random.new(seed)
+  (hive, start) = random_position(edit rng, radius)
+  var limits = copy start
+  run(hive, edit limits, 0)
+  expect model.board_of(limits) == model.settled(model.reports_of(hive), model.board_of(start))
+}
+
+test "with circles of any length, it also stalls just where the model does" {
+  set_time_limit(2m)
+  var rng = random.new(each(0..200))
+  (hive, start) = random_position(edit rng, each(1, 2))
+  var limits = copy start
+  run(hive, edit limits, 99)
+  expect model.board_of(limits)
+    == model.settled_with_circles(model.reports_of(hive), model.board_of(start))
 }

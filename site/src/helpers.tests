@@ -1,8 +1,10 @@
-import ./comb { Cell }
+import random
+import ./comb { Cell, Radius }
 import ./digits { Digits }
 import ./game { Game }
 import ./hive { Clue, Digit, Hive }
 import ./levels { HiveId, compose }
+import ./sketch { sketch }
 import ./tally { widest_limits }
 
 // A hive that's small enough to work out by hand.
@@ -49,3 +51,15 @@ pub fn knowing(numbers: [(Cell, Digit)]) -> List<Digits> {
 //        Fay Gia        Eve: larger among Dot Cy    Fay: 2s among Dot Bea           0 0
 //                       Gia: 2s among Dot Ada
 pub fn first_game() -> Game { Game(compose(HiveId { level: :hatchling, number: 1 }), []) }
+
+// A hive that needn't have been released, with some of its wrong digits ruled out at random.
+pub fn random_position(edit rng: random.Rng, radius: Radius) -> (Hive, List<Digits>) {
+  drawn = sketch(edit rng, radius)
+  var limits = widest_limits(drawn.hive)
+  for _ in 0..rng.below(5 * limits.size) {
+    (cell, digit) = (rng.below(limits.size), Digit(rng.below(7)))
+    if digit != drawn.answer[cell] { limits[cell] = limits[cell].without(Digits.only(digit)) }
+  }
+
+  (drawn.hive, limits)
+}
