@@ -53,12 +53,13 @@ at most four steps was left, and no other hive did.
 
 These are proved, for every call that returns.
 
-- **No cell counts itself,** and its line runs straight the way that it points. That the line goes
-  all the way to the edge is only tested.
-- **Every finished entry is the exact count that its question asks for.** Each puzzle's answer is
-  checked by counting as it's set, and so is the rule that every cell is on someone's line. A game
-  is finished exactly when its entries are that answer. What the three questions mean is one small
-  function that the claims share with the code, and it's only tested.
+- **No cell counts itself, and its line runs all the way to the edge.** The cells fill a hexagon, and
+  a member counts each one that's ahead of her once, and no other. That her arrow is drawn and named
+  that way is only tested.
+- **Every finished entry is the exact count that its question asks for.** Odd means 1, 3 or 5,
+  larger means at least one more than her own, and a digit means just that digit. Each puzzle's
+  answer is checked by counting as it's set, and so is the rule that every cell is on someone's
+  line. A game is finished exactly when its entries are that answer.
 - **A puzzle has just one answer,** given its starting numbers, and a player can't change those.
 - **A starting number is only chosen when the engine has stalled,** and only for a cell that's still
   open. For a queen's hive the engine follows circles of up to four reports, and for the others

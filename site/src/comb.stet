@@ -28,7 +28,34 @@ pub fn Spot.step(self, direction: Direction, distance: Int) -> Spot {
 // How many steps this is from the middle.
 pub fn Spot.ring(self) -> Int { max(max(@q.abs(), @r.abs()), (@q + @r).abs()) }
 
+pub spec fn is_within(spot: Spot, radius: Radius) -> Bool {
+  -radius <= spot.q <= radius
+    and -radius <= spot.r <= radius
+    and -radius <= spot.q + spot.r <= radius
+}
+
+// Whether one who looks this way from `from` sees `to`, however far off it is.
+pub spec fn is_ahead(from: Spot, direction: Direction, to: Spot) -> Bool {
+  match direction {
+    :east => to.r == from.r and to.q > from.q
+    :west => to.r == from.r and to.q < from.q
+    :south_east => to.q == from.q and to.r > from.r
+    :north_west => to.q == from.q and to.r < from.r
+    :south_west => to.q + to.r == from.q + from.r and to.r > from.r
+    :north_east => to.q + to.r == from.q + from.r and to.r < from.r
+  }
+}
+
+// Whether these are all of a hexagon's spots, once each.
+pub spec fn is_comb(comb: [Spot], radius: Radius) -> Bool {
+  (every spot: Spot { comb.has(spot) == is_within(spot, radius) }) and every later in 0..comb.size {
+    every earlier in 0..later { comb[earlier] != comb[later] }
+  }
+}
+
 pub fn spots(radius: Radius) -> List<Spot> {
+  claim is_comb(result, radius)
+
   var found = List<Spot>()
   for r in -radius..=radius {
     for q in -radius..=radius {
@@ -50,6 +77,11 @@ pub fn line(comb: [Spot], start: Cell, direction: Direction) -> List<Cell> {
 
   claim result.size == longest_line or not comb.has(comb[start].step(direction, result.size + 1))
   claim not result.has(start)
+  claim every radius: Radius {
+    if is_comb(comb, radius) {
+      every cell, spot in comb { result.has(cell) == is_ahead(comb[start], direction, spot) }
+    }
+  }
 
   var seen = List<Cell>()
   while seen.size < longest_line {
