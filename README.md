@@ -61,9 +61,8 @@ These are proved, for every call that returns.
   answer is checked by counting as it's set, and so is the rule that every cell is on someone's
   line. A game is finished exactly when its entries are that answer.
 - **A puzzle has just one answer,** given its starting numbers, and a player can't change those.
-- **A starting number is only chosen when the engine has stalled,** and only for a cell that's still
-  open. For a queen's hive the engine follows circles of up to four reports, and for the others
-  none. That it doesn't stall sooner than it should is only tested.
+- **A starting number is only chosen when no step rules anything out,** and only for a cell that's
+  still open. The claims take the steps from site/src/stall.stet, which doesn't use the engine.
 - **A queen's hive needs a circle, and no other does.** With all of its starting numbers showing, the
   engine's single reports leave a cell open in a queen's hive, and in no other. That's checked each
   time a hive is composed, by a small function that the claim shares with the code. That it agrees
@@ -96,12 +95,13 @@ These are only tested.
 
 ## The code
 
-It's all in site/src. The rules have no vars or views.
+It's all in site/src. The rules have no vars or views, and their longer lemmas are in proofs/ there.
 
 | Files | What they have |
 |-|-|
 | comb, hive | The board's shape, the questions, and when a report is true |
 | digits, tally | Limits, and the contributors that follow from them |
+| stall | What it means to have stalled, for the claims alone |
 | deduction, circle, engine | The deduction engine: one report, a circle of them, and running until it stalls |
 | sketch, puzzle, levels | Inventing a hive, giving it starting numbers, and choosing a good one |
 | mark, game, progress | What the player has written, and what's saved |

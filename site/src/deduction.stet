@@ -1,8 +1,11 @@
 // One step of reasoning: listening to one member's report, and narrowing the limits to suit it.
 import ./comb { Cell, longest_line }
 import ./digits { Digits }
-import ./hive { Digit, Hive }
-import ./tally { Tally, allow, tally_holds, wanted }
+import ./hive { Digit, Hive, Member, Question }
+import ./stall { fewest, fits, is_forced, is_quiet, may_count, most, must_count, none_empty }
+import ./tally { Tally, allow, standing, tally_holds, wanted }
+
+part proofs/deduction
 
 pub type Rule =
   // The speaker's number lies between its tally's least and most.
@@ -40,6 +43,7 @@ pub fn deduce(hive: Hive, limits: [Digits], step: Step) -> Deduction {
   require step.speaker < hive.size() and limits.size == hive.size()
   claim keep_answers(result.changes, hive, limits)
   claim result.tally == Tally(hive, limits, step.speaker, step.supposed(limits))
+  claim if result.changes.is_empty() and none_empty(limits) { is_spent(hive, limits, step) }
 
   own = step.supposed(limits)
   tally = Tally(hive, limits, step.speaker, own)
@@ -53,6 +57,11 @@ pub fn deduce(hive: Hive, limits: [Digits], step: Step) -> Deduction {
     if hive.is_solved_by(numbers) and allow(limits, numbers) { spare(changes, numbers) }
   } by {
     if own.has(numbers[step.speaker]) { tally_holds(hive, limits, step.speaker, own, numbers) }
+  }
+
+  proof tally_is_exact(hive, limits, step.speaker, own)
+  prove if step.rule is :all_needed | :none_needed and not changes.is_empty() {
+    changes[0].after != changes[0].before
   }
 
   Deduction { step, tally, changes: changes.filter(change => change.after != change.before) }
@@ -110,15 +119,23 @@ pub fn listen(hive: Hive, limits: [Digits], speaker: Cell) -> Deduction? {
   require speaker < hive.size() and limits.size == hive.size()
   claim if result is some(found) { keep_answers(found.changes, hive, limits) }
 
-  for rule in rules_to_try(hive, limits[speaker], speaker) {
+  // It overlooks no step of either kind.
+  claim if result is none and none_empty(limits) { is_quiet(hive, limits, speaker) }
+
+  rules = rules_to_try(hive, limits[speaker], speaker)
+  for rule in rules {
     found = deduce(hive, limits, Step { speaker, rule })
     if not found.changes.is_empty() { return found }
   }
 
+  proof if none_empty(limits) { spent_is_quiet(hive, limits, speaker, rules) }
   none
 }
 
 fn rules_to_try(hive: Hive, own: Digits, speaker: Cell) -> List<Rule> {
+  require speaker < hive.size()
+  claim are_enough(result, hive.members[speaker].question, own)
+
   if own.single() is not none { return [:bounded, :all_needed, :none_needed] }
 
   var rules: List<Rule> = [:bounded]
@@ -126,9 +143,23 @@ fn rules_to_try(hive: Hive, own: Digits, speaker: Cell) -> List<Rule> {
 
   // The widest suppositions come first, since they rule out the most.
   digits = own.list()
+  prove digits.first() == own.lowest() and digits.last() == own.highest()
+  prove if own.lowest() is some(lowest) { own != Digits.only(lowest) and own.highest() != lowest }
+  prove digits.size != 1
   for width in reverse 1..digits.size {
+    invariant rules.has(:bounded)
+    invariant if width == 1 and digits.size > 1 {
+      rules.has(:cannot_be(Digits.only(digits[0])))
+        and rules.has(:cannot_be(Digits.only(digits[digits.size - 1])))
+    }
+
     too_low = Digits.between(0, digits[width - 1])
     too_high = Digits.between(digits[digits.size - width], longest_line)
+    prove if width == 1 { own.shared_with(too_low) == Digits.only(digits[0]) }
+    prove if width == 1 {
+      own.shared_with(too_high) == Digits.only(digits[digits.size - 1])
+    }
+
     rules.push(:cannot_be(own.shared_with(too_low)))
     rules.push(:cannot_be(own.shared_with(too_high)))
   }

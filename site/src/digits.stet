@@ -88,5 +88,10 @@ pub fn Digits.single(self) -> Digit? {
 }
 
 pub fn Digits.list(self) -> List<Digit> {
+  claim every digit: Digit { result.has(digit) == @has(digit) }
+  claim every later in 0..result.size {
+    every earlier in 0..later { result[earlier] < result[later] }
+  }
+
   List.filled_by(longest_line + 1, digit => Digit(digit)).filter(digit => @has(digit))
 }

@@ -3,6 +3,7 @@ import ./circle { Circle, find_circle }
 import ./deduction { Change, Deduction, apply, keep_answers, listen }
 import ./digits { Digits }
 import ./hive { Digit, Hive }
+import ./stall { is_stalled, none_empty }
 import ./tally { allow }
 
 // Something that the engine has worked out.
@@ -20,6 +21,7 @@ pub fn Insight.changes(self, limits: [Digits]) -> List<Change> {
 pub fn next_insight(hive: Hive, limits: [Digits], max_links: Int) -> Insight? {
   require limits.size == hive.size()
   claim if result is some(insight) { keep_answers(insight.changes(limits), hive, limits) }
+  claim if none_empty(limits) and result is none | some(:circular(_)) { is_stalled(hive, limits) }
 
   var best: Deduction? = none
   for speaker in 0..hive.size() {

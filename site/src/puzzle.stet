@@ -3,6 +3,7 @@ import ./comb { Cell }
 import ./digits { Digits }
 import ./engine { next_insight }
 import ./hive { Digit, Hive }
+import ./stall { is_stalled }
 import ./tally { allow, widest_limits }
 
 pub type Puzzle {
@@ -49,6 +50,7 @@ pub fn Puzzle.set(take hive: Hive, take answer: List<Digit>, max_links: Int) -> 
     starters.push(cell)
   }
 
+  prove every cell in 0..hive.size() { limits[cell] == Digits.only(answer[cell]) }
   Puzzle { hive, answer, starters, circles }
 }
 
@@ -66,6 +68,7 @@ fn choose_starter(hive: Hive, limits: [Digits], answer: [Digit], max_links: Int)
 
   // A starting number is only added when the engine has stalled.
   proved require next_insight(hive, limits, max_links) is none
+  proved require is_stalled(hive, limits)
   claim result < limits.size and limits[result].single() is none
 
   open = hive.cells().filter(cell => limits[cell].single() is none)
