@@ -61,12 +61,15 @@ These are proved, for every call that returns.
   answer is checked by counting as it's set, and so is the rule that every cell is on someone's
   line. A game is finished exactly when its entries are that answer.
 - **A puzzle has just one answer,** given its starting numbers, and a player can't change those.
-- **A starting number is only chosen when no step rules anything out,** and only for a cell that's
-  still open. The claims take the steps from site/src/stall.stet, which doesn't use the engine.
-- **A queen's hive needs a circle, and no other does.** With all of its starting numbers showing, the
-  engine's single reports leave a cell open in a queen's hive, and in no other. That's checked each
-  time a hive is composed, by a small function that the claim shares with the code. That it agrees
-  with the board that the player opens, and with other orders of the reports, is only tested.
+- **The engine takes just the two kinds of step.** It doesn't stall while one is left, and its single
+  reports never get past a stalled board, in any order. The claims take the steps from
+  site/src/stall.stet, which doesn't use the engine, and puts them in terms of the lowest and highest
+  counts. That this comes to the same as trying fillings is only tested.
+- **A starting number is only chosen when the engine has stalled,** and it fills a cell that steps
+  can't fill from the earlier ones. Which circles were tried first is only tested.
+- **A queen's hive needs a circle, and no other does.** With all of its starting numbers showing,
+  steps leave a cell open in a queen's hive, and in no other. That's checked each time a hive is
+  composed, and the check is proved to mean this.
 - **A line's definite and possible contributors are exactly right.** The definite ones count however
   the open cells are filled within their limits, and the possible ones could go either way. That a
   hint shows those lists, for each report in it, is only tested.

@@ -4,6 +4,7 @@ import ./comb { Cell }
 import ./deduction { Change, Deduction, Step, apply, deduce, keep_answers, listen }
 import ./digits { Digits }
 import ./hive { Digit, Hive }
+import ./stall { is_at_limit }
 import ./tally { allow }
 
 // Supposing that `cell` holds `digit` leads through `links`, the last of which is a contradiction.
@@ -31,6 +32,8 @@ pub fn find_circle(hive: Hive, limits: [Digits], max_links: Int) -> Circle? {
   claim if result is some(found) {
     found.cell < limits.size and is_refuted(hive, limits, found.cell, found.digit)
   }
+
+  claim if result is some(found) { is_at_limit(limits[found.cell], found.digit) }
 
   var best: Circle? = none
   for cell, digits in limits {

@@ -2,8 +2,10 @@
 import ./comb { Cell, longest_line }
 import ./digits { Digits }
 import ./hive { Digit, Hive, Member, Question }
-import ./stall { fewest, fits, is_forced, is_quiet, may_count, most, must_count, none_empty }
-import ./tally { Tally, allow, standing, tally_holds, wanted }
+import ./stall {
+  fewest, fits, is_forced, is_inside, is_quiet, is_stalled, may_count, most, must_count, none_empty,
+}
+import ./tally { Tally, allow, sort_out, standing, tally_holds, wanted }
 
 part proofs/deduction
 
@@ -38,10 +40,42 @@ spec fn spare(changes: [Change], numbers: [Digit]) -> Bool {
   }
 }
 
+// Whether these changes rule out nothing that's left on any stalled board inside the limits. No run
+// of such changes, in any order, gets further than the two kinds of step do.
+pub spec fn keep_stalls(changes: [Change], hive: Hive, limits: [Digits]) -> Bool {
+  every stalled: List<Digits> {
+    if is_stalled(hive, stalled) and is_inside(stalled, limits) { leave(changes, stalled) }
+  }
+}
+
+pub spec fn leave(changes: [Change], board: [Digits]) -> Bool {
+  every change in changes {
+    change.cell < board.size and board[change.cell].is_among(change.after)
+  }
+}
+
+// Whether each change rules something out of a different cell, and lets nothing back in.
+pub spec fn are_narrowing(changes: [Change], limits: [Digits]) -> Bool {
+  are_apart(changes) and every change in changes {
+    change.cell < limits.size
+      and change.before == limits[change.cell]
+      and change.after.is_among(change.before)
+      and change.after != change.before
+  }
+}
+
+pub spec fn are_apart(changes: [Change]) -> Bool {
+  every later in 0..changes.size {
+    every earlier in 0..later { changes[earlier].cell != changes[later].cell }
+  }
+}
+
 // Any step may be tried. One whose rule doesn't apply just changes nothing.
 pub fn deduce(hive: Hive, limits: [Digits], step: Step) -> Deduction {
   require step.speaker < hive.size() and limits.size == hive.size()
   claim keep_answers(result.changes, hive, limits)
+  claim keep_stalls(result.changes, hive, limits)
+  claim are_narrowing(result.changes, limits)
   claim result.tally == Tally(hive, limits, step.speaker, step.supposed(limits))
   claim if result.changes.is_empty() and none_empty(limits) { is_spent(hive, limits, step) }
 
@@ -59,11 +93,14 @@ pub fn deduce(hive: Hive, limits: [Digits], step: Step) -> Deduction {
     if own.has(numbers[step.speaker]) { tally_holds(hive, limits, step.speaker, own, numbers) }
   }
 
-  proof tally_is_exact(hive, limits, step.speaker, own)
-  prove if step.rule is :all_needed | :none_needed and not changes.is_empty() {
-    changes[0].after != changes[0].before
+  prove every stalled: List<Digits> {
+    if is_stalled(hive, stalled) and is_inside(stalled, limits) { leave(changes, stalled) }
+  } by {
+    tally_holds_stall(hive, limits, step.speaker, own, stalled)
   }
 
+  proof tally_is_exact(hive, limits, step.speaker, own)
+  prove are_narrowing(changes, limits) or changes.size == 1
   Deduction { step, tally, changes: changes.filter(change => change.after != change.before) }
 }
 
@@ -84,20 +121,46 @@ fn bound_speaker(limits: [Digits], speaker: Cell, own: Digits, tally: Tally) -> 
 fn settle_possible(hive: Hive, limits: [Digits], step: Step, tally: Tally) -> List<Change> {
   require step.speaker < hive.size() and limits.size == hive.size()
   require every cell in tally.possible { cell < limits.size }
+  proved require tally == Tally(hive, limits, step.speaker, limits[step.speaker])
+  claim are_narrowing(result, limits)
+  claim keep_stalls(result, hive, limits)
 
   number = limits[step.speaker].single() else return []
-  must_count = step.rule == :all_needed
-  if number != if must_count { tally.most() } else { tally.least() } { return [] }
+  all_count = step.rule == :all_needed
+  if number != if all_count { tally.most() } else { tally.least() } { return [] }
 
   counted = wanted(hive.members[step.speaker].question, number)
-  tally.possible.map(cell => {
+  changes = tally.possible.map(cell => {
     before = limits[cell]
     Change {
       cell,
       before,
-      after: if must_count { before.shared_with(counted) } else { before.without(counted) },
+      after: if all_count { before.shared_with(counted) } else { before.without(counted) },
     }
   })
+
+  prove limits[step.speaker] == Digits.only(number)
+  prove every stalled: List<Digits> {
+    if is_stalled(hive, stalled) and is_inside(stalled, limits) { leave(changes, stalled) }
+  } by {
+    tally_holds_stall(hive, limits, step.speaker, limits[step.speaker], stalled)
+    prove every cell in tally.possible {
+      spec question = hive.members[step.speaker].question
+      if all_count {
+        must_count(question, number, stalled[cell])
+      } else {
+        not may_count(question, number, stalled[cell])
+      }
+    }
+  }
+
+  prove are_apart(changes)
+  prove every cell in tally.possible {
+    not limits[cell].shared_with(counted).is_empty()
+      and not limits[cell].without(counted).is_empty()
+  }
+
+  changes
 }
 
 pub fn apply(edit limits: List<Digits>, changes: [Change]) {
@@ -105,6 +168,12 @@ pub fn apply(edit limits: List<Digits>, changes: [Change]) {
   claim every numbers: List<Digit> {
     if allow(old limits, numbers) and spare(changes, numbers) { allow(limits, numbers) }
   }
+
+  claim every board: List<Digits> {
+    if is_inside(board, old limits) and leave(changes, board) { is_inside(board, limits) }
+  }
+
+  claim if are_narrowing(changes, old limits) { is_inside(limits, old limits) }
 
   for change in changes { limits[change.cell] = change.after }
 }
@@ -118,6 +187,10 @@ pub fn Deduction.fills_a_cell(self) -> Bool { @changes.any(change => change.afte
 pub fn listen(hive: Hive, limits: [Digits], speaker: Cell) -> Deduction? {
   require speaker < hive.size() and limits.size == hive.size()
   claim if result is some(found) { keep_answers(found.changes, hive, limits) }
+  claim if result is some(found) { keep_stalls(found.changes, hive, limits) }
+  claim if result is some(found) {
+    not found.changes.is_empty() and are_narrowing(found.changes, limits)
+  }
 
   // It overlooks no step of either kind.
   claim if result is none and none_empty(limits) { is_quiet(hive, limits, speaker) }

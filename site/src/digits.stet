@@ -42,6 +42,12 @@ pub fn Digits.is_empty(self) -> Bool {
   @bits == 0
 }
 
+pub spec fn Digits.is_among(self, others: Digits) -> Bool {
+  every digit in 0..7 {
+    if @has(digit) { others.has(digit) }
+  }
+}
+
 pub fn Digits.size(self) -> Int { @bits.count_ones() }
 
 pub fn Digits.shared_with(self, other: Digits) -> Digits {

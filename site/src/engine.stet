@@ -1,9 +1,9 @@
 // The deduction engine, which both sets the puzzles and gives the hints.
 import ./circle { Circle, find_circle }
-import ./deduction { Change, Deduction, apply, keep_answers, listen }
+import ./deduction { Change, Deduction, apply, are_narrowing, keep_answers, keep_stalls, listen }
 import ./digits { Digits }
 import ./hive { Digit, Hive }
-import ./stall { is_stalled, none_empty }
+import ./stall { is_inside, is_stalled, none_empty }
 import ./tally { allow }
 
 // Something that the engine has worked out.
@@ -22,6 +22,12 @@ pub fn next_insight(hive: Hive, limits: [Digits], max_links: Int) -> Insight? {
   require limits.size == hive.size()
   claim if result is some(insight) { keep_answers(insight.changes(limits), hive, limits) }
   claim if none_empty(limits) and result is none | some(:circular(_)) { is_stalled(hive, limits) }
+  claim if result is some(:direct(found)) { keep_stalls(found.changes, hive, limits) }
+  claim if result is some(insight) {
+    not insight.changes(limits).is_empty() and are_narrowing(insight.changes(limits), limits)
+  }
+
+  claim if result is some(:circular(_)) { max_links != 0 }
 
   var best: Deduction? = none
   for speaker in 0..hive.size() {
@@ -44,9 +50,19 @@ fn worth(found: Deduction) -> (Bool, Int) {
 pub fn run(hive: Hive, edit limits: List<Digits>, max_links: Int) -> ignorable Int {
   require limits.size == hive.size()
   claim limits.size == hive.size()
+  claim is_inside(limits, old limits)
   claim next_insight(hive, limits, max_links) is none
   claim every numbers: List<Digit> {
     if hive.is_solved_by(numbers) and allow(old limits, numbers) { allow(limits, numbers) }
+  }
+
+  claim if none_empty(limits) { is_stalled(hive, limits) }
+
+  // Without circles, it gets no further than the two kinds of step do.
+  claim every stalled: List<Digits> {
+    if max_links == 0 and is_stalled(hive, stalled) and is_inside(stalled, old limits) {
+      is_inside(stalled, limits)
+    }
   }
 
   var circles = 0
@@ -63,8 +79,13 @@ pub fn run(hive: Hive, edit limits: List<Digits>, max_links: Int) -> ignorable I
 fn sweep(hive: Hive, edit limits: List<Digits>) {
   require limits.size == hive.size()
   claim limits.size == hive.size()
+  claim is_inside(limits, old limits)
   claim every numbers: List<Digit> {
     if hive.is_solved_by(numbers) and allow(old limits, numbers) { allow(limits, numbers) }
+  }
+
+  claim every stalled: List<Digits> {
+    if is_stalled(hive, stalled) and is_inside(stalled, old limits) { is_inside(stalled, limits) }
   }
 
   for speaker in 0..hive.size() {

@@ -48,6 +48,8 @@ pub fn compose(id: HiveId) -> Puzzle {
   level = id.level
   var rng = random.stream(id.number, Int(level)), tried = 0, found = List<Puzzle>()
   while tried < level.tries or found.is_empty() {
+    invariant every puzzle in found { puzzle.needs_circle() == (level == :queen) }
+
     drawn = sketch(edit rng, level.radius)
     if not is_varied(drawn.hive) { continue }
     candidate = Puzzle.set(drawn.hive, drawn.answer, level.max_links) else continue

@@ -3,7 +3,7 @@ import ./comb { Cell }
 import ./digits { Digits }
 import ./engine { next_insight }
 import ./hive { Digit, Hive }
-import ./stall { is_stalled }
+import ./stall { is_inside, is_stalled, none_empty }
 import ./tally { allow, widest_limits }
 
 pub type Puzzle {
@@ -22,6 +22,8 @@ pub type Puzzle {
     if @hive.is_solved_by(numbers) and agree(@starters, numbers, @answer) { numbers == @answer }
   }
   claim every cell in @starters { cell < @hive.size() }
+  // Each starting number fills a cell that steps can't, given the ones before it.
+  claim every at, cell in @starters { is_left_open(@hive, @answer, @starters[..at], cell) }
   // Everyone is counted by someone.
   claim every cell in 0..@hive.size() {
     any member in @hive.members { member.line.has(cell) }
@@ -29,6 +31,47 @@ pub type Puzzle {
 
 spec fn agree(cells: [Cell], a: [Digit], b: [Digit]) -> Bool {
   every cell in cells { cell < a.size and cell < b.size and a[cell] == b[cell] }
+}
+
+spec fn shows(board: [Digits], cells: [Cell], answer: [Digit]) -> Bool {
+  every cell in cells {
+    cell < board.size and cell < answer.size and board[cell] == Digits.only(answer[cell])
+  }
+}
+
+// Whether there's a stalled board that shows these starting numbers, on which the cell is open. No
+// step gets past such a board.
+spec fn is_left_open(hive: Hive, answer: [Digit], starters: [Cell], cell: Cell) -> Bool {
+  any board: List<Digits> {
+    is_stalled(hive, board)
+      and shows(board, starters, answer)
+      and cell < board.size
+      and board[cell].single() is none
+  }
+}
+
+proof fn stall_leaves_open(
+  hive: Hive,
+  answer: [Digit],
+  starters: [Cell],
+  cell: Cell,
+  board: List<Digits>,
+) {
+  require is_stalled(hive, board) and shows(board, starters, answer)
+  require cell < board.size and board[cell].single() is none
+  claim is_left_open(hive, answer, starters, cell)
+}
+
+proof fn filled_has_one_inside(board: [Digits], filled: [Digits]) {
+  require none_empty(board) and is_inside(board, filled)
+  require every digits in filled { digits.single() is not none }
+  claim board == filled
+
+  prove every cell in 0..board.size { board[cell] == filled[cell] } by {
+    prove board[cell].is_among(filled[cell])
+      and not board[cell].is_empty()
+      and filled[cell].single() is not none
+  }
 }
 
 // Runs the engine from an empty hive, and gives it a starting number each time that it stalls.
@@ -43,9 +86,15 @@ pub fn Puzzle.set(take hive: Hive, take answer: List<Digit>, max_links: Int) -> 
       if hive.is_solved_by(numbers) and agree(starters, numbers, answer) { allow(limits, numbers) }
     }
 
+    invariant every at, cell in starters { is_left_open(hive, answer, starters[..at], cell) }
+    invariant shows(limits, starters, answer)
+
     circles += engine.run(hive, edit limits, max_links)
+    prove allow(limits, answer)
+    prove shows(limits, starters, answer)
     if limits.all(digits => digits.single() is not none) { break }
     cell = choose_starter(hive, limits, answer, max_links)
+    proof stall_leaves_open(hive, answer, starters, cell, limits)
     limits[cell] = Digits.only(answer[cell])
     starters.push(cell)
   }
@@ -56,9 +105,39 @@ pub fn Puzzle.set(take hive: Hive, take answer: List<Digit>, max_links: Int) -> 
 
 // Whether single reports leave a cell open, for a player who sees every starting number at once.
 pub fn Puzzle.needs_circle(self) -> Bool {
+  claim result == any cell in 0..@hive.size() { is_left_open(@hive, @answer, @starters, cell) }
+
   var limits = widest_limits(@hive)
-  for cell in @starters { limits[cell] = Digits.only(@answer[cell]) }
+  for at, cell in @starters {
+    invariant limits.size == @hive.size()
+      and allow(limits, @answer)
+      and shows(limits, @starters[..at], @answer)
+    invariant every board: List<Digits> {
+      if is_stalled(@hive, board) and shows(board, @starters, @answer) { is_inside(board, limits) }
+    }
+
+    limits[cell] = Digits.only(@answer[cell])
+  }
+
   engine.run(@hive, edit limits, 0)
+  prove allow(limits, @answer)
+  prove shows(limits, @starters, @answer)
+  prove every cell in 0..@hive.size() {
+    if limits[cell].single() is none { is_left_open(@hive, @answer, @starters, cell) }
+  } by {
+    stall_leaves_open(@hive, @answer, @starters, cell, limits)
+  }
+
+  prove every board: List<Digits> {
+    if is_stalled(@hive, board)
+        and shows(board, @starters, @answer)
+        and limits.all(digits => digits.single() is not none) {
+      board == limits
+    }
+  } by {
+    filled_has_one_inside(board, limits)
+  }
+
   limits.any(digits => digits.single() is none)
 }
 

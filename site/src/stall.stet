@@ -54,3 +54,13 @@ pub spec fn is_stalled(hive: Hive, limits: [Digits]) -> Bool {
     and none_empty(limits)
     and every speaker in 0..hive.size() { is_quiet(hive, limits, speaker) }
 }
+
+// Whether `outer` allows every digit that `inner` does.
+pub spec fn is_inside(inner: [Digits], outer: [Digits]) -> Bool {
+  inner.size == outer.size and every cell in 0..inner.size { inner[cell].is_among(outer[cell]) }
+}
+
+// What a circle may suppose of a cell.
+pub spec fn is_at_limit(digits: Digits, digit: Digit) -> Bool {
+  digits.lowest() == digit or digits.highest() == digit
+}

@@ -4,12 +4,17 @@
 import ./comb { Cell, longest_line }
 import ./digits { Digits }
 import ./hive { Digit, Hive, Question }
+import ./stall { is_inside, is_quiet, is_stalled }
 
 // Before any reasoning, a count is only limited by the length of its line.
 pub fn widest_limits(hive: Hive) -> List<Digits> {
   claim result.size == hive.size()
   claim every numbers: List<Digit> {
     if hive.is_solved_by(numbers) { allow(result, numbers) }
+  }
+
+  claim every board: List<Digits> {
+    if is_stalled(hive, board) { is_inside(board, result) }
   }
 
   hive.members.map(member => Digits.between(0, member.line.size))
@@ -65,6 +70,12 @@ pub fn Tally.standing_of(self, cell: Cell) -> Standing {
   if @possible.has(cell) { :possible } else { :never_counts }
 }
 
+spec fn are_distinct(cells: [Cell]) -> Bool {
+  every later in 0..cells.size {
+    every earlier in 0..later { cells[earlier] != cells[later] }
+  }
+}
+
 // Sorts out the speaker's line, supposing that its own number is among `own`.
 pub fn Tally.new(hive: Hive, limits: [Digits], speaker: Cell, own: Digits) -> Tally {
   require speaker < hive.size() and limits.size == hive.size()
@@ -80,12 +91,18 @@ pub fn Tally.new(hive: Hive, limits: [Digits], speaker: Cell, own: Digits) -> Ta
       and result.possible.has(seen) == (found == :possible)
   }
 
+  claim are_distinct(result.definite) and are_distinct(result.possible)
+
   member = hive.members[speaker]
+  prove are_distinct(member.line)
   sort_out(member.question, member.line, own, limits)
 }
 
-fn sort_out(question: Question, line: [Cell], own: Digits, limits: [Digits]) -> Tally {
+pub fn sort_out(question: Question, line: [Cell], own: Digits, limits: [Digits]) -> Tally {
   require every seen in line { seen < limits.size }
+  claim if are_distinct(line) {
+    are_distinct(result.definite) and are_distinct(result.possible)
+  }
 
   Tally {
     definite: line.filter(seen => standing(question, own, limits[seen]) == :definite),

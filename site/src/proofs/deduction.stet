@@ -107,3 +107,80 @@ proof fn line_is_exact(
     line_is_exact(question, line[..line.size - 1], own, limits, digit)
   }
 }
+
+// On a stalled board inside the limits, the speaker's digits lie within her tally. If one is at an
+// end of it, that board has already settled the possible contributors.
+proof fn tally_holds_stall(
+  hive: Hive,
+  limits: [Digits],
+  speaker: Cell,
+  own: Digits,
+  stalled: [Digits],
+) {
+  require speaker < hive.size() and is_stalled(hive, stalled) and is_inside(stalled, limits)
+
+  spec member = hive.members[speaker]
+  spec tally = Tally(hive, limits, speaker, own)
+  claim every digit in 0..7 {
+    if own.has(digit) and stalled[speaker].has(digit) { tally.least() <= digit <= tally.most() }
+  }
+
+  claim every digit in 0..7 {
+    if own == Digits.only(digit) and limits[speaker] == own {
+      every seen in tally.possible {
+        seen < stalled.size
+          and (if digit == tally.most() { must_count(member.question, digit, stalled[seen]) })
+          and if digit == tally.least() { not may_count(member.question, digit, stalled[seen]) }
+      }
+    }
+  }
+
+  prove is_quiet(hive, stalled, speaker)
+  prove every digit in 0..7 {
+    if own.has(digit) {
+      encloses(tally, member.question, member.line, digit, stalled)
+    }
+  } by {
+    line_holds_stall(member.question, member.line, own, limits, digit, stalled)
+  }
+
+  prove if limits[speaker].single() is some(digit) { stalled[speaker] == Digits.only(digit) }
+}
+
+spec fn encloses(
+  tally: Tally,
+  question: Question,
+  line: [Cell],
+  own: Digit,
+  board: [Digits],
+) -> Bool {
+  spec low = line.count(seen => seen < board.size and must_count(question, own, board[seen]))
+  spec high = line.count(seen => seen < board.size and may_count(question, own, board[seen]))
+  tally.least() <= low <= high <= tally.most() and every seen in tally.possible {
+    seen < board.size
+      and (must_count(question, own, board[seen]) or low < tally.most())
+      and if may_count(question, own, board[seen]) { high > tally.least() }
+  }
+}
+
+proof fn line_holds_stall(
+  question: Question,
+  line: [Cell],
+  own: Digits,
+  limits: [Digits],
+  digit: Digit,
+  board: [Digits],
+) {
+  require none_empty(board) and is_inside(board, limits) and own.has(digit)
+  require every seen in line { seen < limits.size }
+  claim encloses(sort_out(question, line, own, limits), question, line, digit, board)
+
+  if line.last() is some(last) {
+    prove board[last].is_among(limits[last]) and not board[last].is_empty()
+    spec found = standing(question, own, limits[last])
+    prove if found == :definite { must_count(question, digit, board[last]) }
+    prove if must_count(question, digit, board[last]) { may_count(question, digit, board[last]) }
+    prove if may_count(question, digit, board[last]) { found != :never_counts }
+    line_holds_stall(question, line[..line.size - 1], own, limits, digit, board)
+  }
+}
