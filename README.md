@@ -70,9 +70,10 @@ These are proved, for every call that returns.
 - **A queen's hive needs a circle, and no other does.** With all of its starting numbers showing,
   steps leave a cell open in a queen's hive, and in no other. That's checked each time a hive is
   composed, and the check is proved to mean this.
-- **A line's definite and possible contributors are exactly right.** The definite ones count however
-  the open cells are filled within their limits, and the possible ones could go either way. That a
-  hint shows those lists, for each report in it, is only tested.
+- **Each report in a hint lists just its definite and possible contributors,** once each. The
+  definite ones count however the cells are filled, and the possible ones could go either way. In a
+  circle that's on the board as the earlier links leave it, and where a hint says "If she were 2",
+  it's with her at 2. That the page draws those lists is only tested.
 - **No hint rules out the right number,** and a mark is only called a mistake if it is one. Writing
   the hint into the marks is only tested.
 - **A report is only judged true or false when no filling of the open cells could change that.** That
@@ -87,7 +88,8 @@ These are only tested.
   above of Queen 9, 33 and 34 is its finding.
 - All 148 hives can be composed, and hints alone finish each one from its opening board. In every
   queen's hive they go around a circle, of at most four reports, and in the others they never do.
-  They also finish the queen's hives from random marks, right and wrong.
+  They also finish the queen's hives from random marks, right and wrong. The plain solver checks
+  each of their steps.
 - Each hive's questions, arrows, starting numbers and answer are as they were released, going by
   site/src/released_hives.txt. Saved marks and shared addresses rely on that, and changing
   sketch.stet, levels.stet or the engine's strength can change people's hives. To replace one on

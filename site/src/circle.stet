@@ -1,7 +1,7 @@
 // Reasoning around a circle of dependence. When no single report says any more, suppose that a cell
 // is at one of its limits, and follow the reports from there until one of them can't be true.
 import ./comb { Cell }
-import ./deduction { Change, Deduction, Step, apply, deduce, keep_answers, listen }
+import ./deduction { Change, Deduction, Step, applied, apply, deduce, keep_answers, listen }
 import ./digits { Digits }
 import ./hive { Digit, Hive }
 import ./stall { is_at_limit }
@@ -15,6 +15,26 @@ pub fn Circle.conclusion(self, limits: [Digits]) -> Change {
 
   before = limits[@cell]
   Change { cell: @cell, before, after: before.without(Digits.only(@digit)) }
+}
+
+// Whether each link is drawn from the board that the supposition and the earlier links leave.
+pub spec fn Circle.is_drawn_from(self, hive: Hive, limits: [Digits]) -> Bool {
+  @cell < limits.size
+    and not @links.is_empty()
+    and every at, link in @links { link.is_drawn_from(hive, @board_before(at, limits)) }
+}
+
+pub spec fn Circle.board_before(self, at: Int, limits: [Digits]) -> [Digits] {
+  require @cell < limits.size and 0 <= at <= @links.size
+
+  board_after(limits.with_item_at(@cell, Digits.only(@digit)), @links[..at])
+}
+
+pub spec fn board_after(limits: [Digits], links: [Deduction]) -> [Digits] {
+  claim result.size == limits.size
+
+  last = links.last() else return limits
+  applied(board_after(limits, links[..links.size - 1]), last.changes)
 }
 
 // Whether no answer within the limits has this digit in this cell.
@@ -34,6 +54,7 @@ pub fn find_circle(hive: Hive, limits: [Digits], max_links: Int) -> Circle? {
   }
 
   claim if result is some(found) { is_at_limit(limits[found.cell], found.digit) }
+  claim if result is some(found) { found.is_drawn_from(hive, limits) }
 
   var best: Circle? = none
   for cell, digits in limits {
@@ -61,8 +82,13 @@ fn follow(hive: Hive, limits: [Digits], cell: Cell, digit: Digit, steps: [Step])
     found.cell == cell and found.digit == digit and is_refuted(hive, limits, cell, digit)
   }
 
+  claim if result is some(found) { found.is_drawn_from(hive, limits) }
+
+  spec start = limits.with_item_at(cell, Digits.only(digit))
   var supposed = suppose(limits, cell, digit), links = List<Deduction>()
   for step in steps {
+    invariant supposed == board_after(start, links)
+    invariant every at, link in links { link.is_drawn_from(hive, board_after(start, links[..at])) }
     invariant every numbers: List<Digit> {
       if hive.is_solved_by(numbers) and allow(limits, numbers) and numbers[cell] == digit {
         allow(supposed, numbers)

@@ -27,6 +27,15 @@ pub data Change { cell: Cell, before: Digits, after: Digits }
 // A step, with the evidence for it and what follows from it.
 pub data Deduction { step: Step, tally: Tally, changes: List<Change> }
 
+// Whether this lists the speaker's contributors on this board, and narrows that board.
+pub spec fn Deduction.is_drawn_from(self, hive: Hive, limits: [Digits]) -> Bool {
+  @step.speaker < hive.size()
+    and limits.size == hive.size()
+    and @tally == Tally(hive, limits, @step.speaker, @step.supposed(limits))
+    and not @changes.is_empty()
+    and are_narrowing(@changes, limits)
+}
+
 // Whether every answer that the limits allow is still allowed after these changes.
 pub spec fn keep_answers(changes: [Change], hive: Hive, limits: [Digits]) -> Bool {
   every numbers: List<Digit> {
@@ -163,7 +172,16 @@ fn settle_possible(hive: Hive, limits: [Digits], step: Step, tally: Tally) -> Li
   changes
 }
 
+pub spec fn applied(limits: [Digits], changes: [Change]) -> [Digits] {
+  claim result.size == limits.size
+
+  last = changes.last() else return limits
+  earlier = applied(limits, changes[..changes.size - 1])
+  if last.cell < earlier.size { earlier.with_item_at(last.cell, last.after) } else { earlier }
+}
+
 pub fn apply(edit limits: List<Digits>, changes: [Change]) {
+  claim limits == applied(old limits, changes)
   claim limits.size == (old limits).size
   claim every numbers: List<Digit> {
     if allow(old limits, numbers) and spare(changes, numbers) { allow(limits, numbers) }
@@ -188,9 +206,7 @@ pub fn listen(hive: Hive, limits: [Digits], speaker: Cell) -> Deduction? {
   require speaker < hive.size() and limits.size == hive.size()
   claim if result is some(found) { keep_answers(found.changes, hive, limits) }
   claim if result is some(found) { keep_stalls(found.changes, hive, limits) }
-  claim if result is some(found) {
-    not found.changes.is_empty() and are_narrowing(found.changes, limits)
-  }
+  claim if result is some(found) { found.is_drawn_from(hive, limits) }
 
   // It overlooks no step of either kind.
   claim if result is none and none_empty(limits) { is_quiet(hive, limits, speaker) }

@@ -16,6 +16,13 @@ pub fn Insight.changes(self, limits: [Digits]) -> List<Change> {
   }
 }
 
+pub spec fn Insight.is_drawn_from(self, hive: Hive, limits: [Digits]) -> Bool {
+  match self {
+    :direct(found) => found.is_drawn_from(hive, limits)
+    :circular(found) => found.is_drawn_from(hive, limits)
+  }
+}
+
 // The most useful thing that follows from the limits, or none if the engine has stalled. It only
 // goes around a circle, of at most `max_links`, when no single report has anything to add.
 pub fn next_insight(hive: Hive, limits: [Digits], max_links: Int) -> Insight? {
@@ -27,6 +34,7 @@ pub fn next_insight(hive: Hive, limits: [Digits], max_links: Int) -> Insight? {
     not insight.changes(limits).is_empty() and are_narrowing(insight.changes(limits), limits)
   }
 
+  claim if result is some(insight) { insight.is_drawn_from(hive, limits) }
   claim if result is some(:circular(_)) { max_links != 0 }
 
   var best: Deduction? = none

@@ -1,7 +1,7 @@
 // Puts a hint into words and pictures.
 import ./circle { Circle }
 import ./comb { Cell }
-import ./deduction { Change, Deduction }
+import ./deduction { Change, Deduction, Step }
 import ./digits { Digits }
 import ./game { Game }
 import ./hint { Hint }
@@ -34,7 +34,38 @@ pub data Explanation {
   conclusion: Text,
 }
 
+// Whether this shows the speaker on this board, with just her definite and possible contributors
+// when her own number is among `own`.
+spec fn Scene.lists(self, hive: Hive, board: [Digits], speaker: Cell, own: Digits) -> Bool {
+  speaker < hive.size()
+    and board.size == hive.size()
+    and @speaker == speaker
+    and @limits == board
+    and @tally == Tally(hive, board, speaker, own)
+}
+
+spec fn Scene.reports(self, hive: Hive, board: [Digits], step: Step) -> Bool {
+  step.speaker < board.size and @lists(hive, board, step.speaker, step.supposed(board))
+}
+
 pub fn explain(game: Game, hint: Hint) -> Explanation {
+  spec hive = game.puzzle.hive
+  spec board = game.limits()
+
+  // Each report in a hint lists the right contributors, for the board as it would be by then.
+  claim if hint.is_drawn_from(game) {
+    match hint.grounds {
+      :mistake(cell) =>
+        result.scenes is [only] and cell < board.size and only.lists(hive, board, cell, board[cell])
+      :reasoning(:direct(found)) =>
+        result.scenes is [only] and only.reports(hive, board, found.step)
+      :reasoning(:circular(found)) => result.scenes.size == found.links.size
+        and every at, link in found.links {
+          result.scenes[at].reports(hive, found.board_before(at, board), link.step)
+        }
+    }
+  }
+
   match hint.grounds {
     :mistake(cell) => explain_mistake(game, cell, hint.changes)
     :reasoning(:direct(found)) => Explanation {
@@ -82,8 +113,18 @@ fn reports(found: Circle) -> Text { found.links.size.with_noun("report", "report
 
 // Each link is shown on the board as it would be by then.
 fn links(found: Circle, limits: [Digits]) -> List<Scene> {
+  require found.cell < limits.size
+  claim result.size == found.links.size
+  claim every at, link in found.links {
+    result[at].speaker == link.step.speaker
+      and result[at].tally == link.tally
+      and result[at].limits == found.board_before(at, limits)
+  }
+
   var supposed = circle.suppose(limits, found.cell, found.digit), scenes = List<Scene>()
-  for link in found.links {
+  for at, link in found.links {
+    invariant supposed == found.board_before(at, limits)
+
     ending = if link.is_contradiction() {
       "But she has to be {spoken(supposed[link.step.speaker])}, so her report is false."
     } else {

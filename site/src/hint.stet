@@ -15,6 +15,11 @@ pub type Grounds = mistake(Cell) | reasoning(Insight)
 
 pub data Hint { grounds: Grounds, changes: List<Change> }
 
+// Whether its reasoning starts from the player's own marks.
+pub spec fn Hint.is_drawn_from(self, game: Game) -> Bool {
+  if @grounds is :reasoning(insight) { insight.is_drawn_from(game.puzzle.hive, game.limits()) }
+}
+
 // Nothing sound follows from a wrong mark, so one of those is pointed out first.
 pub fn hint_for(game: Game) -> Hint? {
   spec answer = game.puzzle.answer
@@ -30,6 +35,8 @@ pub fn hint_for(game: Game) -> Hint? {
   claim if result?.grounds is some(:mistake(cell)) {
     cell < answer.size and not game.marks[cell].digits().has(answer[cell])
   }
+
+  claim if result is some(hint) { hint.is_drawn_from(game) }
 
   if find_mistake(game) is some(cell) { return correction(game, cell) }
 

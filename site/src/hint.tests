@@ -1,16 +1,58 @@
 import random
+import ./deduction { Deduction }
 import ./digits { Digits }
 import ./helpers { first_game }
 import ./hive { Digit }
 import ./levels { HiveId, Level, compose, last_number }
 import ./mark { Edit }
+import ./model { Board, Report }
 
-// Takes hints until there are no more, and checks that each one gets somewhere. Returns how many
-// reports each of their circles had.
+// Takes one of a hint's steps on the model's board. It mustn't rule out more than the model's does.
+fn take_step(reports: [Report], edit board: Board, found: Deduction) {
+  report = reports[found.step.speaker]
+  var furthest = copy board
+  if found.step.rule is :all_needed | :none_needed {
+    report.narrow_line(edit furthest)
+  } else {
+    report.narrow_speaker(edit furthest)
+  }
+
+  // It only says "If she were 2" when she could be.
+  if found.step.rule is :cannot_be(digits) {
+    expect digits.list().all(digit => board[report.speaker].has(digit))
+  }
+
+  for change in found.changes {
+    board[change.cell].retain(digit => change.after.has(Digit(digit)))
+    expect furthest[change.cell].all(digit => board[change.cell].has(digit))
+  }
+}
+
+fn check_insight(reports: [Report], take board: Board, insight: Insight) {
+  match insight {
+    :direct(found) => take_step(reports, edit board, found)
+    :circular(circle) => {
+      expect model.settled(reports, board) == board
+      expect model.suppositions(board).has((circle.cell, circle.digit))
+      board[circle.cell] = [circle.digit]
+      for link in circle.links { take_step(reports, edit board, link) }
+
+      // The hint ends by saying that its last speaker's report is false.
+      expect board[circle.links[circle.links.size - 1].step.speaker].is_empty()
+    }
+  }
+}
+
+// Takes hints until there are no more, and checks that each one gets somewhere by steps that the
+// model allows. Returns how many reports each of their circles had.
 fn follow_hints(edit game: Game) -> ignorable List<Int> {
   var circles = List<Int>()
   while hint_for(game) is some(hint) {
     if hint.grounds is :reasoning(:circular(circle)) { circles.push(circle.links.size) }
+    if hint.grounds is :reasoning(insight) {
+      check_insight(model.reports_of(game.puzzle.hive), model.board_of(game.limits()), insight)
+    }
+
     before = game.limits()
     game.accept(hint.changes)
     expect game.limits() != before

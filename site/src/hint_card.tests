@@ -1,4 +1,6 @@
-import test_tabs { css, open_tab }
+import test_tabs { BrowserTab, css, open_tab }
+import ./levels { HiveId, Level, compose }
+import ./model { Board }
 import ./page_helpers { cells, choose, enter, untouched }
 
 with test_tabs
@@ -95,5 +97,67 @@ test "the hints that finish Queen 12 go around a circle" {
   }
 
   expect titles.has("Go around the circle")
+  expect tab.is_visible("19 of 19 reports are true")
+}
+
+// Reads digits as the page writes them, such as "0, 2–4", "1 or 2" or "between 0 and 3".
+fn read_digits(text: Str) -> List<Int> {
+  text
+    .replace("between ", "")
+    .replace(" and ", "–")
+    .replace(" or ", ", ")
+    .split_text(", ")
+    .list()
+    .flat_map(run => {
+      (low, high) = (Int(run[0] - '0'), Int(run[run.size - 1] - '0'))
+      List.filled_by(high - low + 1, at => low + at)
+    })
+}
+
+fn read_board(tab: BrowserTab) -> Board {
+  tab.texts(css(".cell :is(.number, .limits)")).map(text => read_digits(text))
+}
+
+// Holds the report that's on the board to the model, going only by what the page shows.
+fn check_contributors(tab: BrowserTab, reports: [model.Report]) {
+  (names, shown) = (tab.texts(css(".cell .name")), tab.texts(css(".cell :is(.number, .limits)")))
+  speaker = names.find(tab.texts(css(".speaking .name"))[0]) else panic("nobody is speaking")
+  expect tab.has_text(css(".report.shown .asks"), "{names[speaker]} counts")
+
+  board = read_board(tab)
+  supposed = tab.texts(css(".report.shown .reason"))[0].strip_prefix("If she were ")
+  own = if supposed is some(text) {
+    read_digits(text.cut_text(", her count").0)
+  } else {
+    board[speaker]
+  }
+
+  (definite, possible) = reports[speaker].contributors(own, board)
+  expect tab.texts(css(".report.shown .definite .member"))
+    == definite.map(cell => "{names[cell]} {shown[cell]}")
+  expect tab.texts(css(".report.shown .possible .member"))
+    == possible.map(cell => "{names[cell]} {shown[cell]}")
+  expect tab.texts(css("[data-standing=definite] .name"))
+    == definite.map(cell => names[cell]).sorted()
+  expect tab.texts(css("[data-standing=possible] .name"))
+    == possible.map(cell => names[cell]).sorted()
+}
+
+test "every report of every hint shows the model's contributors, from the first hint to the last" {
+  set_time_limit(4m)
+  (level, number): (Level, Int) = each((:worker, 1), (:queen, 8), (:queen, 34))
+  reports = model.reports_of(compose(HiveId { level, number }).hive)
+  tab = open_tab("/?level={level.name}&hive={number}")
+  tab.click("Hint")
+  while tab.count(css(".hint")) == 1 {
+    check_contributors(tab, reports)
+    for link in tab.texts(css(".report:not(.shown) button")) {
+      tab.click(link)
+      check_contributors(tab, reports)
+    }
+
+    tab.click("Mark it and hint again")
+  }
+
   expect tab.is_visible("19 of 19 reports are true")
 }

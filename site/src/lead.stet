@@ -6,6 +6,8 @@ import ./hive { Hive }
 
 // The first step of such a way, unless single reports can't fill any cell.
 pub fn find_lead(hive: Hive, limits: [Digits]) -> Step? {
+  claim if result is some(step) { not deduce(hive, limits, step).changes.is_empty() }
+
   var steps = try way_to_fill(hive, limits)
   for at in reverse 0..steps.size {
     shorter = steps[..at].list() + steps[at + 1..].list()

@@ -35,6 +35,17 @@ fn is_counted(question: Question, own: Int, other: Int) -> Bool {
   }
 }
 
+// Who counts however the cells are filled, and who could go either way, if she's among `own`.
+pub fn Report.contributors(self, own: [Int], board: Board) -> (List<Int>, List<Int>) {
+  var definite = List<Int>(), possible = List<Int>()
+  for seen in @line {
+    ways = own.flat_map(mine => board[seen].map(theirs => is_counted(@question, mine, theirs)))
+    if not ways.has(false) { definite.push(seen) } else if ways.has(true) { possible.push(seen) }
+  }
+
+  (definite, possible)
+}
+
 // Whether some filling of these cells gives a speaker whose number is `own` this count.
 fn can_reach(count: Int, question: Question, own: Int, cells: [Int], board: Board) -> Bool {
   first = cells.first() else return count == 0
