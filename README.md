@@ -74,8 +74,13 @@ These are proved, for every call that returns.
   definite ones count however the cells are filled, and the possible ones could go either way. In a
   circle that's on the board as the earlier links leave it, and where a hint says "If she were 2",
   it's with her at 2. That the page draws those lists is only tested.
-- **No hint rules out the right number,** and a mark is only called a mistake if it is one. Writing
-  the hint into the marks is only tested.
+- **No hint rules out the right number,** and a mark is only called a mistake if it is one. Such a
+  hint changes just that cell, to let its right number back in.
+- **Every other hint rules something out,** and lets nothing back in. It only goes around a circle
+  when no step is left.
+- **"Mark it" writes just the hint's new limits,** and changes no other cell. They're still there
+  when the game is made again from its marks. That the hint's words give those limits, and that the
+  button saves them, is only tested.
 - **A report is only judged true or false when no filling of the open cells could change that.** That
   it's judged as soon as its contributors show this is only tested.
 - **Keeping one hive's marks changes no other hive's,** and they read back as they were kept. That

@@ -1,6 +1,6 @@
 // A puzzle that's being played: the player's marks, and what they make of each report.
 import ./comb { Cell }
-import ./deduction { Change }
+import ./deduction { Change, are_apart }
 import ./digits { Digits }
 import ./hive { Digit, Hive }
 import ./mark { Edit, Mark }
@@ -11,16 +11,36 @@ pub type Game { pub readonly puzzle: Puzzle, pub readonly marks: List<Mark> }
   claim @marks.size == @puzzle.hive.size()
   // A starting number can't be changed.
   claim every cell in @puzzle.starters { @marks[cell].entry == @puzzle.answer[cell] }
+  claim are_fitting(@marks, @puzzle)
+
+// No mark has a digit that's too large for its line, and a starting number has no other notes.
+spec fn are_fitting(marks: [Mark], puzzle: Puzzle) -> Bool {
+  marks.size == puzzle.hive.size() and every cell, mark in marks {
+    mark.notes.is_among(Digits.between(0, puzzle.hive.members[cell].line.size))
+      and if puzzle.starters.has(cell) {
+        mark.entry == puzzle.answer[cell] and mark.notes == Digits.only(puzzle.answer[cell])
+      }
+  }
+}
 
 // Takes up a game from its saved marks. With none, or with some that don't fit, it starts afresh.
 pub fn Game.new(take puzzle: Puzzle, saved: [Mark]) -> Game {
   claim result.puzzle == puzzle
 
+  // The page makes its game afresh after each move, and that never loses the move.
+  claim if are_fitting(saved, puzzle) { result.marks == saved }
+
   widest = tally.widest_limits(puzzle.hive)
   fits = saved.size == widest.size
     and puzzle.hive.cells().all(cell => saved[cell].notes.without(widest[cell]).is_empty())
   var marks = if fits { saved.list() } else { widest.map(notes => Mark { notes }) }
+  prove allow(widest, puzzle.answer)
+  prove if are_fitting(saved, puzzle) { fits }
   for cell in puzzle.starters {
+    invariant if are_fitting(saved, puzzle) { marks == saved }
+    invariant marks.size == widest.size
+      and every at, mark in marks { mark.notes.is_among(widest[at]) }
+
     marks[cell] = Mark { entry: puzzle.answer[cell], notes: Digits.only(puzzle.answer[cell]) }
   }
 
@@ -50,7 +70,20 @@ pub fn Game.write(edit self, cell: Cell, change: Edit) {
 
 // Writes what a hint has found into the marks.
 pub fn Game.accept(edit self, changes: [Change]) {
+  require every change in changes {
+    change.cell < @marks.size and change.after.without(@widest(change.cell)).is_empty()
+  }
+
   claim @puzzle == old @puzzle
+  claim every change in changes {
+    if are_apart(changes) and not @is_starter(change.cell) {
+      @marks[change.cell].entry is none and @marks[change.cell].notes == change.after
+    }
+  }
+
+  claim every cell, mark in @marks {
+    mark == (old @marks)[cell] or any change in changes { change.cell == cell }
+  }
 
   for change in changes {
     if not @is_starter(change.cell) { @marks[change.cell] = Mark { notes: change.after } }

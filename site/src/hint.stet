@@ -1,11 +1,13 @@
 // Chooses a hint for the player's own marks.
 import ./comb { Cell }
-import ./deduction { Change, deduce }
+import ./deduction { Change, are_apart, are_narrowing, deduce }
 import ./digits { Digits }
 import ./engine { Insight, next_insight }
 import ./game { Game, verdict }
 import ./hive { Hive }
 import ./lead { find_lead }
+import ./mark { Mark }
+import ./stall { is_stalled }
 import ./tally { allow }
 
 // A hint goes around however long a circle it takes, so that there's one from any position.
@@ -15,9 +17,40 @@ pub type Grounds = mistake(Cell) | reasoning(Insight)
 
 pub data Hint { grounds: Grounds, changes: List<Change> }
 
-// Whether its reasoning starts from the player's own marks.
+// Whether its reasoning starts from the player's own marks, and it only changes cells that she
+// could.
 pub spec fn Hint.is_drawn_from(self, game: Game) -> Bool {
-  if @grounds is :reasoning(insight) { insight.is_drawn_from(game.puzzle.hive, game.limits()) }
+  are_apart(@changes)
+    and (every change in @changes {
+      change.cell < game.marks.size
+        and not game.is_starter(change.cell)
+        and change.after.is_among(game.widest(change.cell))
+    })
+    and if @grounds is :reasoning(insight) {
+      insight.is_drawn_from(game.puzzle.hive, game.limits())
+    }
+}
+
+// The marks that "Mark it" leaves.
+pub fn Hint.marks(self, game: Game) -> List<Mark> {
+  // The hint's cells are as it said, and no other has changed.
+  claim result.size == game.marks.size
+  claim every change in @changes {
+    if @is_drawn_from(game) {
+      change.cell < result.size and result[change.cell].digits() == change.after
+    }
+  }
+
+  claim every cell, mark in result {
+    mark == game.marks[cell] or any change in @changes { change.cell == cell }
+  }
+
+  // The page makes its game again from these, and loses none of them.
+  claim if Game(game.puzzle, result) returns reopened { reopened.marks == result }
+
+  var next = copy game
+  next.accept(@changes)
+  next.marks
 }
 
 // Nothing sound follows from a wrong mark, so one of those is pointed out first.
@@ -36,6 +69,21 @@ pub fn hint_for(game: Game) -> Hint? {
     cell < answer.size and not game.marks[cell].digits().has(answer[cell])
   }
 
+  // A mistake is taken back, and any other hint rules something out and lets nothing back in.
+  claim if result is some(hint) {
+    match hint.grounds {
+      :mistake(cell) => hint.changes is [only] and only.cell == cell
+      :reasoning(insight) => hint.changes == insight.changes(game.limits())
+        and not hint.changes.is_empty()
+        and are_narrowing(hint.changes, game.limits())
+    }
+  }
+
+  // It only goes around a circle when no step is left.
+  claim if result?.grounds is some(:reasoning(:circular(_))) {
+    is_stalled(game.puzzle.hive, game.limits())
+  }
+
   claim if result is some(hint) { hint.is_drawn_from(game) }
 
   if find_mistake(game) is some(cell) { return correction(game, cell) }
@@ -43,7 +91,13 @@ pub fn hint_for(game: Game) -> Hint? {
   limits = game.limits()
   prove allow(limits, answer)
   insight = try best_insight(game.puzzle.hive, limits)
-  Hint { grounds: :reasoning(insight), changes: insight.changes(limits) }
+  changes = insight.changes(limits)
+  prove are_narrowing(changes, limits)
+  prove every change in changes { change.after.has(answer[change.cell]) }
+  prove every change in changes { limits[change.cell] != Digits.only(answer[change.cell]) }
+  prove every change in changes { not game.is_starter(change.cell) }
+  prove every cell, digits in limits { digits.is_among(game.widest(cell)) }
+  Hint { grounds: :reasoning(insight), changes }
 }
 
 fn best_insight(hive: Hive, limits: [Digits]) -> Insight? {

@@ -161,3 +161,36 @@ test "every report of every hint shows the model's contributors, from the first 
 
   expect tab.is_visible("19 of 19 reports are true")
 }
+
+// Takes a hint's last sentence at its word, as in "So Lu is 0 and Mae is 1 or 2."
+fn as_promised(take board: Board, conclusion: Str, names: [Text]) -> Board {
+  var said = conclusion.replace("So ", "|").replace(".", "")
+  for name in names {
+    said = said.replace(", {name} ", "|{name} ").replace(" and {name} ", "|{name} ")
+  }
+
+  for part in said.split('|').list()[1..] {
+    cell = names.find(part.cut(' ').0) else panic("{part} names nobody")
+    if part.cut_text(" She’s ") is (denial, some(left)) {
+      board[cell].retain(digit => not denial.ends_with("can’t be {digit}"))
+      expect board[cell] == read_digits(left)
+    } else {
+      board[cell] = read_digits(part.cut_text(" is ").1 else panic("{part} has no digits"))
+    }
+  }
+
+  board
+}
+
+test "“Mark it” writes what the hint's last sentence says, and nothing else" {
+  set_time_limit(4m)
+  tab = open_tab(each("/?level=worker&hive=2", "/?level=queen&hive=18"))
+  names = tab.texts(css(".cell .name"))
+  while not tab.is_disabled("Hint") {
+    before = read_board(tab)
+    tab.click("Hint")
+    promised = as_promised(before, tab.texts(css(".conclusion"))[0], names)
+    tab.click("Mark it")
+    expect read_board(tab) == promised and promised != before
+  }
+}

@@ -83,9 +83,7 @@ pub fn close_hint() { @wants_hint = false }
 
 pub fn accept_hint() {
   found = @current_hint else return
-  var next = copy @game
-  next.accept(found.changes)
-  play(next.marks)
+  play(found.marks(@game))
 }
 
 pub fn write(change: Edit) {

@@ -9,6 +9,7 @@ import ./stall { is_inside, is_quiet, is_stalled }
 // Before any reasoning, a count is only limited by the length of its line.
 pub fn widest_limits(hive: Hive) -> List<Digits> {
   claim result.size == hive.size()
+  claim every cell, member in hive.members { result[cell] == Digits.between(0, member.line.size) }
   claim every numbers: List<Digit> {
     if hive.is_solved_by(numbers) { allow(result, numbers) }
   }
