@@ -1,11 +1,13 @@
 // Reasoning around a circle of dependence. When no single report says any more, suppose that a cell
 // is at one of its limits, and follow the reports from there until one of them can't be true.
 import ./comb { Cell }
-import ./deduction { Change, Deduction, Step, applied, apply, deduce, keep_answers, listen }
+import ./deduction { Change, Deduction, Step, applied, apply, deduce, keep_answers, leave, listen }
 import ./digits { Digits }
 import ./hive { Digit, Hive }
-import ./stall { is_at_limit }
+import ./stall { is_at_limit, is_dead_end, is_inside, is_stalled, survives }
 import ./tally { allow }
+
+part proofs/circle
 
 // Supposing that `cell` holds `digit` leads through `links`, the last of which is a contradiction.
 pub data Circle { cell: Cell, digit: Digit, links: List<Deduction> }
@@ -55,6 +57,7 @@ pub fn find_circle(hive: Hive, limits: [Digits], max_links: Int) -> Circle? {
 
   claim if result is some(found) { is_at_limit(limits[found.cell], found.digit) }
   claim if result is some(found) { found.is_drawn_from(hive, limits) }
+  claim if result is some(found) { not survives(hive, limits, found.cell, found.digit) }
 
   var best: Circle? = none
   for cell, digits in limits {
@@ -83,6 +86,7 @@ fn follow(hive: Hive, limits: [Digits], cell: Cell, digit: Digit, steps: [Step])
   }
 
   claim if result is some(found) { found.is_drawn_from(hive, limits) }
+  claim if result is some(found) { not survives(hive, limits, found.cell, found.digit) }
 
   spec start = limits.with_item_at(cell, Digits.only(digit))
   var supposed = suppose(limits, cell, digit), links = List<Deduction>()
@@ -92,6 +96,14 @@ fn follow(hive: Hive, limits: [Digits], cell: Cell, digit: Digit, steps: [Step])
     invariant every numbers: List<Digit> {
       if hive.is_solved_by(numbers) and allow(limits, numbers) and numbers[cell] == digit {
         allow(supposed, numbers)
+      }
+    }
+
+    invariant every board: List<Digits> {
+      if is_stalled(hive, board)
+          and is_inside(board, limits)
+          and board[cell] == Digits.only(digit) {
+        is_inside(board, supposed)
       }
     }
 

@@ -1,9 +1,11 @@
 // The deduction engine, which both sets the puzzles and gives the hints.
-import ./circle { Circle, find_circle }
-import ./deduction { Change, Deduction, apply, are_narrowing, keep_answers, keep_stalls, listen }
+import ./circle { Circle, find_circle, spares_dead_end }
+import ./deduction {
+  Change, Deduction, apply, are_narrowing, keep_answers, keep_stalls, leave, listen,
+}
 import ./digits { Digits }
 import ./hive { Digit, Hive }
-import ./stall { is_inside, is_stalled, none_empty }
+import ./stall { is_dead_end, is_inside, is_stalled, none_empty }
 import ./tally { allow }
 
 // Something that the engine has worked out.
@@ -36,6 +38,11 @@ pub fn next_insight(hive: Hive, limits: [Digits], max_links: Int) -> Insight? {
 
   claim if result is some(insight) { insight.is_drawn_from(hive, limits) }
   claim if result is some(:circular(_)) { max_links != 0 }
+  claim every board: List<Digits> {
+    if result is some(insight) and is_dead_end(hive, board) and is_inside(board, limits) {
+      leave(insight.changes(limits), board)
+    }
+  }
 
   var best: Deduction? = none
   for speaker in 0..hive.size() {
@@ -46,7 +53,16 @@ pub fn next_insight(hive: Hive, limits: [Digits], max_links: Int) -> Insight? {
 
   if best is some(found) { return :direct(found) }
   if max_links == 0 { return none }
-  :circular(try find_circle(hive, limits, max_links))
+  found = try find_circle(hive, limits, max_links)
+  prove every board: List<Digits> {
+    if is_dead_end(hive, board) and is_inside(board, limits) {
+      leave([found.conclusion(limits)], board)
+    }
+  } by {
+    spares_dead_end(hive, limits, found, board)
+  }
+
+  :circular(found)
 }
 
 // Filling a cell matters most, and after that, how many digits are ruled out.
@@ -71,6 +87,11 @@ pub fn run(hive: Hive, edit limits: List<Digits>, max_links: Int) -> ignorable I
     if max_links == 0 and is_stalled(hive, stalled) and is_inside(stalled, old limits) {
       is_inside(stalled, limits)
     }
+  }
+
+  // With them, it gets no further than steps and circles do.
+  claim every board: List<Digits> {
+    if is_dead_end(hive, board) and is_inside(board, old limits) { is_inside(board, limits) }
   }
 
   var circles = 0

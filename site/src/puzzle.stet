@@ -3,7 +3,7 @@ import ./comb { Cell }
 import ./digits { Digits }
 import ./engine { next_insight }
 import ./hive { Digit, Hive }
-import ./stall { is_inside, is_stalled, none_empty }
+import ./stall { is_dead_end, is_inside, is_stalled, none_empty }
 import ./tally { allow, widest_limits }
 
 pub type Puzzle {
@@ -24,6 +24,12 @@ pub type Puzzle {
   claim every cell in @starters { cell < @hive.size() }
   // Each starting number fills a cell that steps can't, given the ones before it.
   claim every at, cell in @starters { is_left_open(@hive, @answer, @starters[..at], cell) }
+  // Steps and circles lead on from any board with the starting numbers, until it's the answer.
+  claim every board: List<Digits> {
+    if is_dead_end(@hive, board) and shows(board, @starters, @answer) {
+      every cell, digits in board { digits == Digits.only(@answer[cell]) }
+    }
+  }
   // Everyone is counted by someone.
   claim every cell in 0..@hive.size() {
     any member in @hive.members { member.line.has(cell) }
@@ -33,7 +39,7 @@ spec fn agree(cells: [Cell], a: [Digit], b: [Digit]) -> Bool {
   every cell in cells { cell < a.size and cell < b.size and a[cell] == b[cell] }
 }
 
-spec fn shows(board: [Digits], cells: [Cell], answer: [Digit]) -> Bool {
+pub spec fn shows(board: [Digits], cells: [Cell], answer: [Digit]) -> Bool {
   every cell in cells {
     cell < board.size and cell < answer.size and board[cell] == Digits.only(answer[cell])
   }
@@ -88,6 +94,9 @@ pub fn Puzzle.set(take hive: Hive, take answer: List<Digit>, max_links: Int) -> 
 
     invariant every at, cell in starters { is_left_open(hive, answer, starters[..at], cell) }
     invariant shows(limits, starters, answer)
+    invariant every board: List<Digits> {
+      if is_dead_end(hive, board) and shows(board, starters, answer) { is_inside(board, limits) }
+    }
 
     circles += engine.run(hive, edit limits, max_links)
     prove allow(limits, answer)
@@ -100,6 +109,12 @@ pub fn Puzzle.set(take hive: Hive, take answer: List<Digit>, max_links: Int) -> 
   }
 
   prove every cell in 0..hive.size() { limits[cell] == Digits.only(answer[cell]) }
+  prove every board: List<Digits> {
+    if is_dead_end(hive, board) and shows(board, starters, answer) { board == limits }
+  } by {
+    filled_has_one_inside(board, limits)
+  }
+
   Puzzle { hive, answer, starters, circles }
 }
 

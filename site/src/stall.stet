@@ -64,3 +64,22 @@ pub spec fn is_inside(inner: [Digits], outer: [Digits]) -> Bool {
 pub spec fn is_at_limit(digits: Digits, digit: Digit) -> Bool {
   digits.lowest() == digit or digits.highest() == digit
 }
+
+// Whether steps from supposing this digit can stall without any report failing.
+pub spec fn survives(hive: Hive, limits: [Digits], cell: Cell, digit: Digit) -> Bool {
+  any board: List<Digits> {
+    is_stalled(hive, board)
+      and is_inside(board, limits)
+      and cell < board.size
+      and board[cell] == Digits.only(digit)
+  }
+}
+
+// Whether no step rules anything out, and no circle does either, however long.
+pub spec fn is_dead_end(hive: Hive, limits: [Digits]) -> Bool {
+  is_stalled(hive, limits) and every cell in 0..limits.size {
+    every digit in 0..7 {
+      if is_at_limit(limits[cell], digit) { survives(hive, limits, cell, digit) }
+    }
+  }
+}
