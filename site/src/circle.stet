@@ -3,8 +3,10 @@
 import ./comb { Cell }
 import ./deduction { Change, Deduction, Step, applied, apply, deduce, keep_answers, leave, listen }
 import ./digits { Digits }
-import ./hive { Digit, Hive }
-import ./stall { is_at_limit, is_dead_end, is_inside, is_stalled, survives }
+import ./hive { Digit, Hive, Member }
+import ./stall {
+  fewest, most, is_at_limit, is_dead_end, is_inside, is_quiet, is_stalled, none_empty, survives,
+}
 import ./tally { allow }
 
 part proofs/circle
@@ -48,6 +50,9 @@ spec fn is_refuted(hive: Hive, limits: [Digits], cell: Cell, digit: Digit) -> Bo
   }
 }
 
+// No list of links is longer than this.
+pub const any_length = 1 << 56
+
 // The shortest circle that can be found, if it has at most `max_links`.
 pub fn find_circle(hive: Hive, limits: [Digits], max_links: Int) -> Circle? {
   require limits.size == hive.size()
@@ -59,11 +64,35 @@ pub fn find_circle(hive: Hive, limits: [Digits], max_links: Int) -> Circle? {
   claim if result is some(found) { found.is_drawn_from(hive, limits) }
   claim if result is some(found) { not survives(hive, limits, found.cell, found.digit) }
 
+  // With no limit on its length, it overlooks none.
+  claim if result is none and max_links == any_length and is_stalled(hive, limits) {
+    is_dead_end(hive, limits)
+  }
+
   var best: Circle? = none
   for cell, digits in limits {
+    invariant if best is none and max_links == any_length and is_stalled(hive, limits) {
+      every done in 0..cell {
+        every digit in 0..7 {
+          if is_at_limit(limits[done], digit) { survives(hive, limits, done, digit) }
+        }
+      }
+    }
+
     (some(lowest), some(highest)) = (digits.lowest(), digits.highest()) else continue
+    prove if lowest == highest { digits == Digits.only(lowest) }
     if lowest == highest { continue }
-    for digit in [lowest, highest] {
+    for at, digit in [lowest, highest] {
+      invariant if best is none and max_links == any_length and is_stalled(hive, limits) {
+        (every done in 0..cell {
+          every end in 0..7 {
+            if is_at_limit(limits[done], end) { survives(hive, limits, done, end) }
+          }
+        })
+          and (at < 1 or survives(hive, limits, cell, lowest))
+          and (at < 2 or survives(hive, limits, cell, highest))
+      }
+
       steps = explore(hive, limits, cell, digit) else continue
       found =
         follow(hive, limits, cell, digit, trim(hive, limits, cell, digit, steps)) else continue
@@ -88,9 +117,18 @@ fn follow(hive: Hive, limits: [Digits], cell: Cell, digit: Digit, steps: [Step])
   claim if result is some(found) { found.is_drawn_from(hive, limits) }
   claim if result is some(found) { not survives(hive, limits, found.cell, found.digit) }
 
+  claim if none_empty(limits) {
+    (result is not none) == break_down(hive, limits, cell, digit, steps)
+  }
+
   spec start = limits.with_item_at(cell, Digits.only(digit))
   var supposed = suppose(limits, cell, digit), links = List<Deduction>()
-  for step in steps {
+  for taken, step in steps {
+    invariant supposed == replayed(hive, start, steps[..taken])
+    invariant if none_empty(limits) {
+      every done in 0..=taken { none_empty(replayed(hive, start, steps[..done])) }
+    }
+
     invariant supposed == board_after(start, links)
     invariant every at, link in links { link.is_drawn_from(hive, board_after(start, links[..at])) }
     invariant every numbers: List<Digit> {
@@ -110,6 +148,9 @@ fn follow(hive: Hive, limits: [Digits], cell: Cell, digit: Digit, steps: [Step])
     link = deduce(hive, supposed, step)
     if link.changes.is_empty() { continue }
     links.push(link)
+    prove replayed(hive, start, steps[..taken + 1]) == applied(supposed, link.changes)
+    prove link.is_contradiction() == not none_empty(applied(supposed, link.changes))
+      or not none_empty(limits)
     if link.is_contradiction() { return Circle { cell, digit, links } }
     apply(edit supposed, link.changes)
   }
@@ -126,15 +167,52 @@ pub fn suppose(limits: [Digits], cell: Cell, digit: Digit) -> List<Digits> {
 // Spreads a supposition outward, nearest members first. If that reaches a contradiction, it returns
 // every step that was taken on the way.
 fn explore(hive: Hive, limits: [Digits], cell: Cell, digit: Digit) -> List<Step>? {
+  require cell < limits.size and limits.size == hive.size()
+  spec start = limits.with_item_at(cell, Digits.only(digit))
+  claim if result is some(steps) { break_down(hive, limits, cell, digit, steps) }
+  claim if result is none and is_stalled(hive, limits) and limits[cell].has(digit) {
+    survives(hive, limits, cell, digit)
+  }
+
   var supposed = suppose(limits, cell, digit), steps = List<Step>()
   var waiting = Deque<Cell>()
   wake(edit waiting, hive, cell)
+  proof if is_stalled(hive, limits) { others_stay_quiet(hive, limits, supposed, waiting.items()) }
   while waiting.pop_front() is some(speaker) {
+    invariant supposed == replayed(hive, start, steps)
+    invariant is_inside(supposed, start)
+    invariant if is_stalled(hive, limits) {
+      none_empty(supposed) and every member in 0..hive.size() {
+        waiting.has(member) or is_quiet(hive, supposed, member)
+      }
+    }
+
     found = listen(hive, supposed, speaker) else continue
     steps.push(found.step)
+    prove replayed(hive, start, steps) == applied(supposed, found.changes)
+    prove if found.is_contradiction() { not none_empty(replayed(hive, start, steps)) }
+    proof last_breaks_down(hive, limits, cell, digit, steps)
     if found.is_contradiction() { return steps }
+    spec before = supposed
+    spec waited = waiting
     apply(edit supposed, found.changes)
-    for change in found.changes { wake(edit waiting, hive, change.cell) }
+    for at, change in found.changes {
+      invariant every member in 0..hive.size() {
+        if waited.has(member)
+            or any done in found.changes[..at] { depends_on(hive, member, done.cell) } {
+          waiting.has(member)
+        }
+      }
+
+      wake(edit waiting, hive, change.cell)
+    }
+
+    prove depends_on(hive, speaker, found.changes[0].cell)
+    proof if is_stalled(hive, limits) { others_stay_quiet(hive, before, supposed, waiting.items()) }
+  }
+
+  prove if is_stalled(hive, limits) {
+    is_stalled(hive, supposed) and supposed[cell] == Digits.only(digit)
   }
 
   none
@@ -142,12 +220,21 @@ fn explore(hive: Hive, limits: [Digits], cell: Cell, digit: Digit) -> List<Step>
 
 // When a cell changes, it may have more to say, and so may those that look at it.
 fn wake(edit waiting: Deque<Cell>, hive: Hive, cell: Cell) {
+  claim every member in 0..hive.size() {
+    if (old waiting).has(member) or depends_on(hive, member, cell) { waiting.has(member) }
+  }
+
   waiting.push_back(cell)
   for watcher in hive.watchers(cell) { waiting.push_back(watcher) }
 }
 
 // Drops each step that the contradiction can do without.
 fn trim(hive: Hive, limits: [Digits], cell: Cell, digit: Digit, steps: [Step]) -> List<Step> {
+  require cell < limits.size and limits.size == hive.size()
+  claim if none_empty(limits) and break_down(hive, limits, cell, digit, steps) {
+    break_down(hive, limits, cell, digit, result)
+  }
+
   var needed = steps.list()
   for at in reverse 0..steps.size {
     shorter = needed[..at].list() + needed[at + 1..].list()

@@ -85,6 +85,10 @@ pub fn deduce(hive: Hive, limits: [Digits], step: Step) -> Deduction {
   claim keep_answers(result.changes, hive, limits)
   claim keep_stalls(result.changes, hive, limits)
   claim are_narrowing(result.changes, limits)
+  claim every change in result.changes {
+    change.cell == step.speaker or hive.members[step.speaker].line.has(change.cell)
+  }
+
   claim result.tally == Tally(hive, limits, step.speaker, step.supposed(limits))
   claim if result.changes.is_empty() and none_empty(limits) { is_spent(hive, limits, step) }
 
@@ -174,6 +178,13 @@ fn settle_possible(hive: Hive, limits: [Digits], step: Step, tally: Tally) -> Li
 
 pub spec fn applied(limits: [Digits], changes: [Change]) -> [Digits] {
   claim result.size == limits.size
+  claim every change in changes {
+    if are_apart(changes) and change.cell < limits.size { result[change.cell] == change.after }
+  }
+
+  claim every cell, digits in limits {
+    result[cell] == digits or any change in changes { change.cell == cell }
+  }
 
   last = changes.last() else return limits
   earlier = applied(limits, changes[..changes.size - 1])
@@ -207,6 +218,10 @@ pub fn listen(hive: Hive, limits: [Digits], speaker: Cell) -> Deduction? {
   claim if result is some(found) { keep_answers(found.changes, hive, limits) }
   claim if result is some(found) { keep_stalls(found.changes, hive, limits) }
   claim if result is some(found) { found.is_drawn_from(hive, limits) }
+
+  claim if result is some(found) {
+    found.step.speaker == speaker and found == deduce(hive, limits, found.step)
+  }
 
   // It overlooks no step of either kind.
   claim if result is none and none_empty(limits) { is_quiet(hive, limits, speaker) }

@@ -1,5 +1,5 @@
 // The deduction engine, which both sets the puzzles and gives the hints.
-import ./circle { Circle, find_circle, spares_dead_end }
+import ./circle { Circle, any_length, find_circle, spares_dead_end }
 import ./deduction {
   Change, Deduction, apply, are_narrowing, keep_answers, keep_stalls, leave, listen,
 }
@@ -38,6 +38,10 @@ pub fn next_insight(hive: Hive, limits: [Digits], max_links: Int) -> Insight? {
 
   claim if result is some(insight) { insight.is_drawn_from(hive, limits) }
   claim if result is some(:circular(_)) { max_links != 0 }
+  claim if result is none and max_links == any_length and none_empty(limits) {
+    is_dead_end(hive, limits)
+  }
+
   claim every board: List<Digits> {
     if result is some(insight) and is_dead_end(hive, board) and is_inside(board, limits) {
       leave(insight.changes(limits), board)

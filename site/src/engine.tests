@@ -40,7 +40,7 @@ test "with circles of any length, it also stalls just where the model does" {
   var rng = random.new(each(0..200))
   (hive, start) = random_position(edit rng, each(1, 2))
   var limits = copy start
-  run(hive, edit limits, 99)
+  run(hive, edit limits, any_length)
   expect model.board_of(limits)
     == model.settled_with_circles(model.reports_of(hive), model.board_of(start))
 }

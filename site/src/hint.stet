@@ -1,4 +1,5 @@
 // Chooses a hint for the player's own marks.
+import ./circle { any_length }
 import ./comb { Cell }
 import ./deduction { Change, are_apart, are_narrowing, deduce }
 import ./digits { Digits }
@@ -7,11 +8,9 @@ import ./game { Game, verdict }
 import ./hive { Hive }
 import ./lead { find_lead }
 import ./mark { Mark }
+import ./puzzle { shows }
 import ./stall { is_stalled }
 import ./tally { allow }
-
-// A hint goes around however long a circle it takes, so that there's one from any position.
-const any_length = 99
 
 pub type Grounds = mistake(Cell) | reasoning(Insight)
 
@@ -57,6 +56,9 @@ pub fn Hint.marks(self, game: Game) -> List<Mark> {
 pub fn hint_for(game: Game) -> Hint? {
   spec answer = game.puzzle.answer
 
+  // An unfinished hive always has a hint, whatever the player has written.
+  claim (result is none) == game.is_finished()
+
   // No hint leads the player away from the answer.
   claim if result is some(hint) {
     every change in hint.changes {
@@ -90,6 +92,7 @@ pub fn hint_for(game: Game) -> Hint? {
 
   limits = game.limits()
   prove allow(limits, answer)
+  prove shows(limits, game.puzzle.starters, answer)
   insight = try best_insight(game.puzzle.hive, limits)
   changes = insight.changes(limits)
   prove are_narrowing(changes, limits)
@@ -102,6 +105,8 @@ pub fn hint_for(game: Game) -> Hint? {
 
 fn best_insight(hive: Hive, limits: [Digits]) -> Insight? {
   if find_lead(hive, limits) is some(step) { return :direct(deduce(hive, limits, step)) }
+
+  // A hint goes around however long a circle it takes, so that there's one from any position.
   next_insight(hive, limits, any_length)
 }
 

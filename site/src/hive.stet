@@ -144,6 +144,8 @@ pub fn Hive.is_solved_by(self, numbers: [Digit]) -> Bool {
 
 // The cells that have this one on their line.
 pub fn Hive.watchers(self, cell: Cell) -> List<Cell> {
+  claim every watcher, member in @members { result.has(watcher) == member.line.has(cell) }
+
   var found = List<Cell>()
   for watcher, member in @members {
     if member.line.has(cell) { found.push(watcher) }
