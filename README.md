@@ -75,7 +75,8 @@ These are proved, for every call that returns.
   circle that's on the board as the earlier links leave it, and where a hint says "If she were 2",
   it's with her at 2. That the page draws those lists is only tested.
 - **An unfinished hive always has a hint,** whatever the player has written, and a finished one has
-  none. With no limit on its length, the engine overlooks no circle.
+  none. Choosing it never panics, and always ends. With no limit on a circle's length, the engine
+  overlooks none.
 - **No hint rules out the right number,** and a mark is only called a mistake if it is one. Such a
   hint changes just that cell, to let its right number back in.
 - **Every other hint rules something out,** and lets nothing back in. It only goes around a circle

@@ -1,7 +1,9 @@
 // Reasoning around a circle of dependence. When no single report says any more, suppose that a cell
 // is at one of its limits, and follow the reports from there until one of them can't be true.
 import ./comb { Cell }
-import ./deduction { Change, Deduction, Step, applied, apply, deduce, keep_answers, leave, listen }
+import ./deduction {
+  Change, Deduction, Step, applied, apply, are_members, deduce, doubt, keep_answers, leave, listen,
+}
 import ./digits { Digits }
 import ./hive { Digit, Hive, Member }
 import ./stall {
@@ -97,7 +99,7 @@ pub fn find_circle(hive: Hive, limits: [Digits], max_links: Int) -> Circle? {
       found =
         follow(hive, limits, cell, digit, trim(hive, limits, cell, digit, steps)) else continue
       if found.links.size <= max_links
-          and found.links.size < (best?.links.size else max_links + 1) {
+          and found.links.size < (best?.links.size else Int.max_value()) {
         best = found
       }
     }
@@ -110,6 +112,7 @@ pub fn find_circle(hive: Hive, limits: [Digits], max_links: Int) -> Circle? {
 // merely proposes steps, so this is the only part that has to be right.
 fn follow(hive: Hive, limits: [Digits], cell: Cell, digit: Digit, steps: [Step]) -> Circle? {
   require cell < limits.size and limits.size == hive.size()
+  proved require are_members(steps, hive)
   claim if result is some(found) {
     found.cell == cell and found.digit == digit and is_refuted(hive, limits, cell, digit)
   }
@@ -170,6 +173,7 @@ fn explore(hive: Hive, limits: [Digits], cell: Cell, digit: Digit) -> List<Step>
   require cell < limits.size and limits.size == hive.size()
   spec start = limits.with_item_at(cell, Digits.only(digit))
   claim if result is some(steps) { break_down(hive, limits, cell, digit, steps) }
+  claim if result is some(steps) { are_members(steps, hive) }
   claim if result is none and is_stalled(hive, limits) and limits[cell].has(digit) {
     survives(hive, limits, cell, digit)
   }
@@ -179,6 +183,8 @@ fn explore(hive: Hive, limits: [Digits], cell: Cell, digit: Digit) -> List<Step>
   wake(edit waiting, hive, cell)
   proof if is_stalled(hive, limits) { others_stay_quiet(hive, limits, supposed, waiting.items()) }
   while waiting.pop_front() is some(speaker) {
+    decreases (doubt(supposed), waiting.size)
+    invariant are_members(steps, hive) and every member in waiting { member < hive.size() }
     invariant supposed == replayed(hive, start, steps)
     invariant is_inside(supposed, start)
     invariant if is_stalled(hive, limits) {
@@ -220,6 +226,10 @@ fn explore(hive: Hive, limits: [Digits], cell: Cell, digit: Digit) -> List<Step>
 
 // When a cell changes, it may have more to say, and so may those that look at it.
 fn wake(edit waiting: Deque<Cell>, hive: Hive, cell: Cell) {
+  claim if cell < hive.size() and (every member in old waiting { member < hive.size() }) {
+    every member in waiting { member < hive.size() }
+  }
+
   claim every member in 0..hive.size() {
     if (old waiting).has(member) or depends_on(hive, member, cell) { waiting.has(member) }
   }
@@ -231,6 +241,8 @@ fn wake(edit waiting: Deque<Cell>, hive: Hive, cell: Cell) {
 // Drops each step that the contradiction can do without.
 fn trim(hive: Hive, limits: [Digits], cell: Cell, digit: Digit, steps: [Step]) -> List<Step> {
   require cell < limits.size and limits.size == hive.size()
+  proved require are_members(steps, hive)
+  claim are_members(result, hive)
   claim if none_empty(limits) and break_down(hive, limits, cell, digit, steps) {
     break_down(hive, limits, cell, digit, result)
   }

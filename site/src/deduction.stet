@@ -22,6 +22,10 @@ pub type Rule =
 
 pub data Step { speaker: Cell, rule: Rule }
 
+pub spec fn are_members(steps: [Step], hive: Hive) -> Bool {
+  every step in steps { step.speaker < hive.size() }
+}
+
 pub data Change { cell: Cell, before: Digits, after: Digits }
 
 // A step, with the evidence for it and what follows from it.
@@ -191,7 +195,15 @@ pub spec fn applied(limits: [Digits], changes: [Change]) -> [Digits] {
   if last.cell < earlier.size { earlier.with_item_at(last.cell, last.after) } else { earlier }
 }
 
+// A number that falls whenever a digit is ruled out, which is why the searches end.
+pub spec fn doubt(limits: [Digits]) -> Int {
+  claim result >= 0
+
+  limits.sum(digits => Int(digits.bits))
+}
+
 pub fn apply(edit limits: List<Digits>, changes: [Change]) {
+  claim if are_narrowing(changes, old limits) { doubt(limits) + changes.size <= doubt(old limits) }
   claim limits == applied(old limits, changes)
   claim limits.size == (old limits).size
   claim every numbers: List<Digit> {
@@ -204,7 +216,16 @@ pub fn apply(edit limits: List<Digits>, changes: [Change]) {
 
   claim if are_narrowing(changes, old limits) { is_inside(limits, old limits) }
 
-  for change in changes { limits[change.cell] = change.after }
+  for at, change in changes {
+    invariant if are_narrowing(changes, old limits) {
+      doubt(limits) + at <= doubt(old limits) and every later in at..changes.size {
+        changes[later].cell < limits.size and limits[changes[later].cell] == changes[later].before
+      }
+    }
+
+    prove if are_narrowing(changes, old limits) { change.after.bits < change.before.bits }
+    limits[change.cell] = change.after
+  }
 }
 
 // Whether this leaves a cell with no number that it could hold.

@@ -58,6 +58,8 @@ pub fn hint_for(game: Game) -> Hint? {
 
   // An unfinished hive always has a hint, whatever the player has written.
   claim (result is none) == game.is_finished()
+  claim never panics
+  claim terminates
 
   // No hint leads the player away from the answer.
   claim if result is some(hint) {
@@ -104,6 +106,8 @@ pub fn hint_for(game: Game) -> Hint? {
 }
 
 fn best_insight(hive: Hive, limits: [Digits]) -> Insight? {
+  require limits.size == hive.size()
+
   if find_lead(hive, limits) is some(step) { return :direct(deduce(hive, limits, step)) }
 
   // A hint goes around however long a circle it takes, so that there's one from any position.
@@ -119,6 +123,8 @@ fn find_mistake(game: Game) -> Cell? {
 
 // Takes back the entry, and the notes too if they're at fault.
 fn correction(game: Game, cell: Cell) -> Hint {
+  require cell < game.marks.size
+
   mark = game.marks[cell]
   after = if mark.notes.has(game.puzzle.answer[cell]) { mark.notes } else { game.widest(cell) }
   Hint { grounds: :mistake(cell), changes: [Change { cell, before: mark.digits(), after }] }

@@ -144,6 +144,7 @@ pub fn Hive.is_solved_by(self, numbers: [Digit]) -> Bool {
 
 // The cells that have this one on their line.
 pub fn Hive.watchers(self, cell: Cell) -> List<Cell> {
+  claim every watcher in result { watcher < @size() }
   claim every watcher, member in @members { result.has(watcher) == member.line.has(cell) }
 
   var found = List<Cell>()
