@@ -84,8 +84,9 @@ These are proved, for every call that returns.
 - **"Mark it" writes just the hint's new limits,** and changes no other cell. They're still there
   when the game is made again from its marks. That the hint's words give those limits, and that the
   button saves them, is only tested.
-- **A report is only judged true or false when no filling of the open cells could change that.** That
-  it's judged as soon as its contributors show this is only tested.
+- **A report is only judged true or false when no filling of the open cells could change that.** Once
+  the speaker's number is known, it's judged as soon as that's so. Before then, how soon it turns
+  red is only tested.
 - **Keeping one hive's marks changes no other hive's,** and they read back as they were kept. That
   the page keeps and shows them for the hive that's open is only tested.
 

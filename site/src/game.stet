@@ -1,10 +1,11 @@
 // A puzzle that's being played: the player's marks, and what they make of each report.
 import ./comb { Cell }
-import ./deduction { Change, are_apart }
+import ./deduction { Change, are_apart, tally_is_exact }
 import ./digits { Digits }
 import ./hive { Digit, Hive }
 import ./mark { Edit, Mark }
 import ./puzzle { Puzzle }
+import ./stall { fewest, most, none_empty }
 import ./tally { Tally, allow, tally_holds }
 
 pub type Game { pub readonly puzzle: Puzzle, pub readonly marks: List<Mark> }
@@ -120,8 +121,17 @@ pub fn verdict(hive: Hive, limits: [Digits], cell: Cell) -> Verdict {
     }
   }
 
+  // Once her number is known, it's judged as soon as her line decides it.
+  spec member = hive.members[cell]
+  claim if limits[cell].single() is some(number) and none_empty(limits) {
+    (result == :broken) == not stall.fits(member, limits, number)
+      and (result == :holds)
+        == (fewest(member, limits, number) == number and most(member, limits, number) == number)
+  }
+
   own = limits[cell]
   tally = Tally(hive, limits, cell, own)
+  proof tally_is_exact(hive, limits, cell, own)
   prove every numbers: List<Digit> {
     if allow(limits, numbers) { tally.least() <= hive.count(cell, numbers) <= tally.most() }
   } by {

@@ -58,7 +58,7 @@ proof fn higher_counts_less(member: Member, limits: [Digits], low: Digit, high: 
 }
 
 // A tally's ends are the lowest and highest counts, wherever those don't vary with her own number.
-proof fn tally_is_exact(hive: Hive, limits: [Digits], speaker: Cell, own: Digits) {
+pub proof fn tally_is_exact(hive: Hive, limits: [Digits], speaker: Cell, own: Digits) {
   require speaker < hive.size() and limits.size == hive.size()
 
   spec member = hive.members[speaker]
