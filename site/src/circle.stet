@@ -196,7 +196,6 @@ fn explore(hive: Hive, limits: [Digits], cell: Cell, digit: Digit) -> List<Step>
     found = listen(hive, supposed, speaker) else continue
     steps.push(found.step)
     prove replayed(hive, start, steps) == applied(supposed, found.changes)
-    prove if found.is_contradiction() { not none_empty(replayed(hive, start, steps)) }
     proof last_breaks_down(hive, limits, cell, digit, steps)
     if found.is_contradiction() { return steps }
     spec before = supposed

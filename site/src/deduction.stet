@@ -117,7 +117,6 @@ pub fn deduce(hive: Hive, limits: [Digits], step: Step) -> Deduction {
   }
 
   proof tally_is_exact(hive, limits, step.speaker, own)
-  prove are_narrowing(changes, limits) or changes.size == 1
   Deduction { step, tally, changes: changes.filter(change => change.after != change.before) }
 }
 
@@ -161,20 +160,6 @@ fn settle_possible(hive: Hive, limits: [Digits], step: Step, tally: Tally) -> Li
     if is_stalled(hive, stalled) and is_inside(stalled, limits) { leave(changes, stalled) }
   } by {
     tally_holds_stall(hive, limits, step.speaker, limits[step.speaker], stalled)
-    prove every cell in tally.possible {
-      spec question = hive.members[step.speaker].question
-      if all_count {
-        must_count(question, number, stalled[cell])
-      } else {
-        not may_count(question, number, stalled[cell])
-      }
-    }
-  }
-
-  prove are_apart(changes)
-  prove every cell in tally.possible {
-    not limits[cell].shared_with(counted).is_empty()
-      and not limits[cell].without(counted).is_empty()
   }
 
   changes
@@ -216,13 +201,7 @@ pub fn apply(edit limits: List<Digits>, changes: [Change]) {
 
   claim if are_narrowing(changes, old limits) { is_inside(limits, old limits) }
 
-  for at, change in changes {
-    invariant if are_narrowing(changes, old limits) {
-      doubt(limits) + at <= doubt(old limits) and every later in at..changes.size {
-        changes[later].cell < limits.size and limits[changes[later].cell] == changes[later].before
-      }
-    }
-
+  for change in changes {
     prove if are_narrowing(changes, old limits) { change.after.bits < change.before.bits }
     limits[change.cell] = change.after
   }
@@ -270,9 +249,7 @@ fn rules_to_try(hive: Hive, own: Digits, speaker: Cell) -> List<Rule> {
   digits = own.list()
   prove digits.first() == own.lowest() and digits.last() == own.highest()
   prove if own.lowest() is some(lowest) { own != Digits.only(lowest) and own.highest() != lowest }
-  prove digits.size != 1
   for width in reverse 1..digits.size {
-    invariant rules.has(:bounded)
     invariant if width == 1 and digits.size > 1 {
       rules.has(:cannot_be(Digits.only(digits[0])))
         and rules.has(:cannot_be(Digits.only(digits[digits.size - 1])))

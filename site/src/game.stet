@@ -99,7 +99,6 @@ pub fn Game.is_finished(self) -> Bool {
   var numbers = List<Digit>()
   for cell, mark in @marks {
     invariant numbers.size == cell
-    invariant every done, number in numbers { @marks[done].digits().single() == number }
 
     numbers.push(mark.digits().single() else return false)
   }

@@ -101,12 +101,6 @@ pub proof fn counts_all_ahead(hive: Hive, cell: Cell, numbers: [Digit]) {
   })
 
   counts_each_once(asker.question, asker.line, numbers[cell], numbers)
-  count_same(
-    range_list(0, numbers.size),
-    other => asker.line.has(other) and asker.question.counts(numbers[cell], numbers[other]),
-    other => is_ahead(asker.spot, asker.direction, hive.members[other].spot)
-      and asker.question.counts(numbers[cell], numbers[other]),
-  )
 }
 
 proof fn counts_each_once(question: Question, line: [Cell], own: Digit, numbers: [Digit]) {

@@ -72,12 +72,6 @@ proof fn filled_has_one_inside(board: [Digits], filled: [Digits]) {
   require none_empty(board) and is_inside(board, filled)
   require every digits in filled { digits.single() is not none }
   claim board == filled
-
-  prove every cell in 0..board.size { board[cell] == filled[cell] } by {
-    prove board[cell].is_among(filled[cell])
-      and not board[cell].is_empty()
-      and filled[cell].single() is not none
-  }
 }
 
 // Runs the engine from an empty hive, and gives it a starting number each time that it stalls.
@@ -139,8 +133,6 @@ pub fn Puzzle.needs_circle(self) -> Bool {
   prove shows(limits, @starters, @answer)
   prove every cell in 0..@hive.size() {
     if limits[cell].single() is none { is_left_open(@hive, @answer, @starters, cell) }
-  } by {
-    stall_leaves_open(@hive, @answer, @starters, cell, limits)
   }
 
   prove every board: List<Digits> {

@@ -10,8 +10,6 @@ pub proof fn spares_dead_end(hive: Hive, limits: [Digits], found: Circle, board:
 
   prove board[found.cell].is_among(limits[found.cell])
   prove not survives(hive, board, found.cell, found.digit)
-  prove not is_at_limit(board[found.cell], found.digit)
-  prove not board[found.cell].has(found.digit)
 }
 
 // The board that taking these steps in turn leaves.
@@ -35,8 +33,6 @@ proof fn last_breaks_down(hive: Hive, limits: [Digits], cell: Cell, digit: Digit
   require cell < limits.size
   claim none_empty(replayed(hive, limits.with_item_at(cell, Digits.only(digit)), steps))
     or break_down(hive, limits, cell, digit, steps)
-
-  prove identical(steps[..steps.size], steps)
 }
 
 spec fn depends_on(hive: Hive, member: Cell, cell: Cell) -> Bool {

@@ -102,8 +102,6 @@ proof fn line_is_exact(
   if line.last() is some(last) {
     prove (standing(question, own, limits[last]) == :definite)
       == must_count(question, digit, limits[last])
-    prove (standing(question, own, limits[last]) != :never_counts)
-      == may_count(question, digit, limits[last])
     line_is_exact(question, line[..line.size - 1], own, limits, digit)
   }
 }
