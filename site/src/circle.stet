@@ -23,10 +23,12 @@ pub fn Circle.conclusion(self, limits: [Digits]) -> Change {
   Change { cell: @cell, before, after: before.without(Digits.only(@digit)) }
 }
 
-// Whether each link is drawn from the board that the supposition and the earlier links leave.
+// Whether each link is drawn from the board that the supposition and the earlier links leave, and
+// the last is a contradiction.
 pub spec fn Circle.is_drawn_from(self, hive: Hive, limits: [Digits]) -> Bool {
   @cell < limits.size
-    and not @links.is_empty()
+    and @links.last() is some(last)
+    and last.is_contradiction()
     and every at, link in @links { link.is_drawn_from(hive, @board_before(at, limits)) }
 }
 
@@ -74,11 +76,7 @@ pub fn find_circle(hive: Hive, limits: [Digits], max_links: Int) -> Circle? {
   var best: Circle? = none
   for cell, digits in limits {
     invariant if best is none and max_links == any_length and is_stalled(hive, limits) {
-      every done in 0..cell {
-        every digit in 0..7 {
-          if is_at_limit(limits[done], digit) { survives(hive, limits, done, digit) }
-        }
-      }
+      ends_survive(hive, limits, cell)
     }
 
     (some(lowest), some(highest)) = (digits.lowest(), digits.highest()) else continue
@@ -86,11 +84,7 @@ pub fn find_circle(hive: Hive, limits: [Digits], max_links: Int) -> Circle? {
     if lowest == highest { continue }
     for at, digit in [lowest, highest] {
       invariant if best is none and max_links == any_length and is_stalled(hive, limits) {
-        (every done in 0..cell {
-          every end in 0..7 {
-            if is_at_limit(limits[done], end) { survives(hive, limits, done, end) }
-          }
-        })
+        ends_survive(hive, limits, cell)
           and (at < 1 or survives(hive, limits, cell, lowest))
           and (at < 2 or survives(hive, limits, cell, highest))
       }
@@ -109,7 +103,7 @@ pub fn find_circle(hive: Hive, limits: [Digits], max_links: Int) -> Circle? {
 }
 
 // Takes the steps in turn, and gives a circle only if they do end in a contradiction. The search
-// merely proposes steps, so this is the only part that has to be right.
+// merely proposes steps, so this is the only part that a circle's truth rests on.
 fn follow(hive: Hive, limits: [Digits], cell: Cell, digit: Digit, steps: [Step]) -> Circle? {
   require cell < limits.size and limits.size == hive.size()
   proved require are_members(steps, hive)
@@ -187,6 +181,8 @@ fn explore(hive: Hive, limits: [Digits], cell: Cell, digit: Digit) -> List<Step>
     invariant are_members(steps, hive) and every member in waiting { member < hive.size() }
     invariant supposed == replayed(hive, start, steps)
     invariant is_inside(supposed, start)
+
+    // Anyone who has something to say is waiting, so the board has stalled once nobody is.
     invariant if is_stalled(hive, limits) {
       none_empty(supposed) and every member in 0..hive.size() {
         waiting.has(member) or is_quiet(hive, supposed, member)

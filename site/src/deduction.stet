@@ -61,6 +61,7 @@ pub spec fn keep_stalls(changes: [Change], hive: Hive, limits: [Digits]) -> Bool
   }
 }
 
+// Whether the changes rule out none of this board's digits.
 pub spec fn leave(changes: [Change], board: [Digits]) -> Bool {
   every change in changes {
     change.cell < board.size and board[change.cell].is_among(change.after)
@@ -165,6 +166,7 @@ fn settle_possible(hive: Hive, limits: [Digits], step: Step, tally: Tally) -> Li
   changes
 }
 
+// The limits that `apply` leaves.
 pub spec fn applied(limits: [Digits], changes: [Change]) -> [Digits] {
   claim result.size == limits.size
   claim every change in changes {

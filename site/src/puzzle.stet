@@ -6,6 +6,8 @@ import ./hive { Digit, Hive }
 import ./stall { is_dead_end, is_inside, is_stalled, none_empty }
 import ./tally { allow, widest_limits }
 
+part proofs/puzzle
+
 pub type Puzzle {
   pub readonly hive: Hive,
   pub readonly answer: List<Digit>,
@@ -54,24 +56,6 @@ spec fn is_left_open(hive: Hive, answer: [Digit], starters: [Cell], cell: Cell) 
       and cell < board.size
       and board[cell].single() is none
   }
-}
-
-proof fn stall_leaves_open(
-  hive: Hive,
-  answer: [Digit],
-  starters: [Cell],
-  cell: Cell,
-  board: List<Digits>,
-) {
-  require is_stalled(hive, board) and shows(board, starters, answer)
-  require cell < board.size and board[cell].single() is none
-  claim is_left_open(hive, answer, starters, cell)
-}
-
-proof fn filled_has_one_inside(board: [Digits], filled: [Digits]) {
-  require none_empty(board) and is_inside(board, filled)
-  require every digits in filled { digits.single() is not none }
-  claim board == filled
 }
 
 // Runs the engine from an empty hive, and gives it a starting number each time that it stalls.

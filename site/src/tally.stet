@@ -92,6 +92,7 @@ pub fn Tally.new(hive: Hive, limits: [Digits], speaker: Cell, own: Digits) -> Ta
       and result.possible.has(seen) == (found == :possible)
   }
 
+  claim every seen in result.definite + result.possible { asker.line.has(seen) }
   claim are_distinct(result.definite) and are_distinct(result.possible)
 
   member = hive.members[speaker]

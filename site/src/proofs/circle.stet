@@ -12,6 +12,15 @@ pub proof fn spares_dead_end(hive: Hive, limits: [Digits], found: Circle, board:
   prove not survives(hive, board, found.cell, found.digit)
 }
 
+// Whether no circle starts from any of the first few cells.
+spec fn ends_survive(hive: Hive, limits: [Digits], cells: Int) -> Bool {
+  cells <= limits.size and every cell in 0..cells {
+    every digit in 0..7 {
+      if is_at_limit(limits[cell], digit) { survives(hive, limits, cell, digit) }
+    }
+  }
+}
+
 // The board that taking these steps in turn leaves.
 spec fn replayed(hive: Hive, limits: [Digits], steps: [Step]) -> [Digits] {
   claim result.size == limits.size
