@@ -51,11 +51,11 @@ at most four steps was left, and no other hive did.
 
 ## The rules that it keeps
 
-These are proved, for every call that returns.
+These are proved, for every call that returns. That composing a hive ends is only tested.
 
-- **No cell counts itself, and its line runs all the way to the edge.** The cells fill a hexagon, and
-  a member counts each one that's ahead of her once, and no other. That her arrow is drawn and named
-  that way is only tested.
+- **No cell counts itself, and its line runs all the way to the edge.** The cells fill a hexagon,
+  and a member's count takes in each cell that's ahead of her once, and no other. That her arrow is
+  drawn and named that way is only tested.
 - **Every finished entry is the exact count that its question asks for.** Odd means 1, 3 or 5,
   larger means at least one more than her own, and a digit means just that digit. Each puzzle's
   answer is checked by counting as it's set, and so is the rule that every cell is on someone's
@@ -63,8 +63,8 @@ These are proved, for every call that returns.
 - **A puzzle has just one answer,** given its starting numbers, and a player can't change those.
 - **The engine takes just the two kinds of step.** It doesn't stall while one is left, and its single
   reports never get past a stalled board, in any order. The claims take the steps from
-  site/src/stall.stet, which doesn't use the engine, and puts them in terms of the lowest and highest
-  counts. That this comes to the same as trying fillings is only tested.
+  site/src/stall.stet, which doesn't use the engine. It speaks of a line's lowest and highest
+  counts, and that this comes to the same as trying fillings is only tested.
 - **A starting number is only chosen when the engine has stalled,** and it fills a cell that steps
   can't fill from the earlier ones. Which circles were tried first is only tested.
 - **A queen's hive needs a circle, and no other does.** With all of its starting numbers showing,
@@ -84,9 +84,9 @@ These are proved, for every call that returns.
 - **"Mark it" writes just the hint's new limits,** and changes no other cell. They're still there
   when the game is made again from its marks. That the hint's words give those limits, and that the
   button saves them, is only tested.
-- **A report is only judged true or false when no filling of the open cells could change that.** Once
-  the speaker's number is known, it's judged as soon as that's so. Before then, how soon it turns
-  red is only tested.
+- **A report is only judged true or false when no filling of the open cells could change that.**
+  Once the speaker's number is known, it's judged as soon as that's so. Before then, how soon it
+  turns red is only tested.
 - **Keeping one hive's marks changes no other hive's,** and they read back as they were kept. That
   the page keeps and shows them for the hive that's open is only tested.
 
@@ -103,6 +103,8 @@ These are only tested.
   site/src/released_hives.txt. Saved marks and shared addresses rely on that, and changing
   sketch.stet, levels.stet or the engine's strength can change people's hives. To replace one on
   purpose, raise its `edition` in levels.stet, and add a line for it to that file.
+- What entering, ruling out and erasing a digit do to a cell's limits. The claims about hints and
+  finishing take those limits as they find them.
 - Marks don't pass between a replaced hive and its replacement, but being solved carries forward.
 - Everything that the page draws and says, the keys, Undo, and saving, with two tabs and with
   storage that's full or damaged.

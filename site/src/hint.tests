@@ -114,3 +114,21 @@ test "of two mistakes, the one whose report is false comes first" {
   game.write(6, :enter(2))
   expect hint_for(game)?.grounds == :mistake(6)
 }
+
+// This is README.md's example of the step that the engine leaves out.
+test "Jo's report alone could narrow Nia in Queen 34, but the tenth hint is a circle" {
+  var game = Game(compose(HiveId { level: :queen, number: 34 }), [])
+  for _ in 0..9 {
+    game.accept((hint_for(game) else panic("too few hints")).changes)
+  }
+
+  expect hint_for(game)?.grounds is some(:reasoning(:circular(_)))
+
+  (jo, mae, nia) = (10, 14, 17)
+  report = model.reports_of(game.puzzle.hive)[jo]
+  var board = model.board_of(game.limits())
+  expect report.question == :larger and report.line == [mae, nia]
+  expect board[jo] == [0, 1] and board[mae] == [0, 1] and board[nia] == [0, 1, 2]
+  report.narrow_line(edit board, even_if_open: true)
+  expect board[nia] == [0, 2]
+}
