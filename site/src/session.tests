@@ -49,6 +49,27 @@ test "two tabs share their marks, and neither can undo the other's" {
   expect first.is_disabled("Undo")
 }
 
+// A tab that's frozen, or left for another site and come back to, doesn't hear what's saved
+// meanwhile.
+fn pass_on(from: BrowserTab, to: BrowserTab, is_heard: Bool) {
+  to.store(
+    :local,
+    "hive-counts-itself",
+    from.stored(:local, "hive-counts-itself"),
+    is_heard: is_heard,
+  )
+}
+
+test "a move in a tab that slept through another's keeps the other's marks" {
+  (sleeper, other) = (open_tab("/"), open_tab("/", browser: "another"))
+  enter(other, "Bea", 1)
+  enter(other, "Dot", 1)
+  pass_on(other, sleeper, false)
+  enter(sleeper, "Cy", 2)
+  sleeper.reload()
+  expect cells(sleeper) == "1 1 2 1 0–2 0–2 0–2"
+}
+
 test "the game goes on when nothing can be saved" {
   tab = open_tab("/")
   tab.set_storage_full(true)
