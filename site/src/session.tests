@@ -70,6 +70,47 @@ test "a move in a tab that slept through another's keeps the other's marks" {
   expect cells(sleeper) == "1 1 2 1 0–2 0–2 0–2"
 }
 
+// Every way to change the marks.
+type Move = digit | rule_out | erase | hint | mark_hint | start_over | undo | redo
+
+fn make(tab: BrowserTab, move: Move) {
+  match move {
+    :digit => tab.press("2")
+    :rule_out => tab.press("shift+0")
+    :erase => tab.click("Erase")
+    :hint => tab.press("h")
+    :mark_hint => if tab.is_visible("Mark it") { tab.click("Mark it and hint again") }
+    :start_over => tab.click("Start over")
+    :undo => tab.press("ctrl+z")
+    :redo => tab.press("ctrl+shift+z")
+  }
+}
+
+// It has a move to undo and one to redo, and Gia is selected.
+fn tab_in_play(browser: Str) -> BrowserTab {
+  tab = open_tab("/", browser: browser)
+  enter(tab, "Fay", 0)
+  enter(tab, "Gia", 1)
+  tab.click("Undo")
+  tab
+}
+
+test "whatever a tab does, it saves the same as if it had heard of another's moves" {
+  set_time_limit(2m)
+  (asleep, awake, other) = (tab_in_play("asleep"), tab_in_play("awake"), tab_in_play("other"))
+  enter(other, "Bea", 1)
+  if each(false, true) {
+    for tab in [asleep, awake] { tab.click("Hint") }
+  }
+
+  pass_on(other, asleep, false)
+  pass_on(other, awake, true)
+  for move in [Move.all[each(0..Move.all.size)], :undo] {
+    for tab in [asleep, awake] { make(tab, move) }
+    expect asleep.stored(:local, "hive-counts-itself") == awake.stored(:local, "hive-counts-itself")
+  }
+}
+
 test "the game goes on when nothing can be saved" {
   tab = open_tab("/")
   tab.set_storage_full(true)
