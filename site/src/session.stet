@@ -81,12 +81,17 @@ pub fn show_link(at: Int) { @link = at }
 
 pub fn close_hint() { @wants_hint = false }
 
+// A tab that was frozen hasn't heard what the others saved, so each move begins with this.
+fn catch_up() { @saved.read_again() }
+
 pub fn accept_hint() {
+  catch_up()
   found = @current_hint else return
   play(found.marks(@game))
 }
 
 pub fn write(change: Edit) {
+  catch_up()
   if refusal(change) is some(why) { return toasts.show(why, duration: 3s) }
 
   var next = copy @game
@@ -111,14 +116,19 @@ fn refusal(change: Edit) -> Text? {
   none
 }
 
-pub fn start_over() { play(Game(@puzzle, []).marks) }
+pub fn start_over() {
+  catch_up()
+  play(Game(@puzzle, []).marks)
+}
 
 pub fn step_back() {
+  catch_up()
   var earlier = copy @game.marks
   if @history.undo(edit earlier) { keep(earlier) }
 }
 
 pub fn step_forward() {
+  catch_up()
   var later = copy @game.marks
   if @history.redo(edit later) { keep(later) }
 }
