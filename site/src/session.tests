@@ -49,6 +49,15 @@ test "two tabs share their marks, and neither can undo the other's" {
   expect first.is_disabled("Undo")
 }
 
+test "starting over can still be undone after another tab has played a different hive" {
+  (first, second) = (open_tab("/"), open_tab("/?level=worker&hive=1"))
+  enter(first, "Bea", 1)
+  first.click("Start over")
+  enter(second, "Bea", 2)
+  first.press("ctrl+z")
+  expect cells(first) == "1 1 0–2 0–1 0–2 0–2 0–2"
+}
+
 // A tab that's frozen, or left for another site and come back to, doesn't hear what's saved
 // meanwhile.
 fn pass_on(from: BrowserTab, to: BrowserTab, is_heard: Bool) {
