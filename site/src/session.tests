@@ -120,6 +120,23 @@ test "whatever a tab does, it saves the same as if it had heard of another's mov
   }
 }
 
+test "whatever a tab does, it goes as it would have if no other hive had been played" {
+  set_time_limit(2m)
+  (shared, alone) = (tab_in_play("shared"), tab_in_play("alone"))
+  for tab in [shared, alone] { tab.click("Hint") }
+  other = tab_in_play("other")
+  other.visit("/?level=hatchling&hive=2")
+  enter(other, "Ada", 0)
+  pass_on(other, shared, each(true, false))
+  for move in [Move.all[each(0..Move.all.size)], :undo] {
+    for tab in [shared, alone] { make(tab, move) }
+    expect shared.screen() == alone.screen()
+  }
+
+  shared.visit("/?level=hatchling&hive=2")
+  expect cells(shared) == cells(other)
+}
+
 test "the game goes on when nothing can be saved" {
   tab = open_tab("/")
   tab.set_storage_full(true)
