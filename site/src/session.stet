@@ -13,8 +13,7 @@ import ./mark { Edit, Mark }
 import ./progress { Progress }
 import ./words
 
-// Undo would erase another tab's work, so its history ends when that tab saves.
-live saved = storage.slot("hive-counts-itself", Progress {}, on.outside_change: forget_moves())
+live saved = storage.slot("hive-counts-itself", Progress {}, on.outside_change: heed_other_tab())
 pub live progress = @saved.value
 
 // An address that names no hive opens the one that was played last.
@@ -30,6 +29,10 @@ pub live verdicts = @game.verdicts()
 pub live is_finished = @game.is_finished()
 
 pub var history = undo.History<List<Mark>>.new()
+
+// The marks that the history leads to, and that an open hint is about.
+var known_marks: List<Mark> = @game.marks
+
 pub var selected: Cell = opening_cell(@game, @id.level)
 var wants_hint = false
 
@@ -59,8 +62,14 @@ fn opening_cell(opened: Game, level: Level) -> Cell {
   find_lead(opened.puzzle.hive, opened.limits())?.speaker else opened.first_open()
 }
 
+// Undo would erase another tab's work, so its history ends when that tab changes this hive.
+fn heed_other_tab() {
+  if @game.marks != @known_marks { forget_moves() }
+}
+
 fn forget_moves() {
   @history.clear()
+  @known_marks = @game.marks
   close_hint()
 }
 
@@ -142,6 +151,7 @@ fn play(new_marks: List<Mark>) {
 
 fn keep(new_marks: List<Mark>) {
   (hive, finishes) = (@id, Game(@puzzle, new_marks).is_finished())
+  @known_marks = copy new_marks
   @saved.change(it => it.keep(hive, new_marks, finishes))
   close_hint()
 }
