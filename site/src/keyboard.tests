@@ -53,6 +53,21 @@ test "a key that's held down rules its digit out just once" {
   expect cells(tab).starts_with("1 0–1 ")
 }
 
+test "holding H shows one hint, and doesn't play the whole hive" {
+  tab = open_tab("/")
+  tab.key_down("h")
+  for _ in 0..20 { tab.key_repeat("h") }
+  expect cells(tab) == untouched and tab.count(css(".hint")) == 1
+}
+
+test "holding Backspace erases the entry, and leaves the notes under it" {
+  tab = open_at_bea()
+  for key in ["shift+2", "1"] { tab.press(key) }
+  tab.key_down("backspace")
+  tab.key_repeat("backspace")
+  expect cells(tab).starts_with("1 0–1 ")
+}
+
 test "the browser keeps its own shortcuts" {
   tab = open_at_bea()
   tab.press("ctrl+1")
