@@ -68,6 +68,48 @@ test "holding Backspace erases the entry, and leaves the notes under it" {
   expect cells(tab).starts_with("1 0–1 ")
 }
 
+// Bea has an entry with a note under it.
+fn open_in_play(browser: Str) -> BrowserTab {
+  tab = open_tab("/", browser: browser)
+  choose(tab, "Bea")
+  for key in ["shift+2", "1"] { tab.press(key) }
+  tab
+}
+
+// A command that's added later is tried too, unless it's listed here.
+const repeating: List<Action> = [:left, :right, :up, :down, :undo, :redo]
+
+test "holding a key does what one press does, unless it walks the comb or the history" {
+  keys = commands.filter(it => not repeating.has(it.id)).map(it => Text(it.keys)) + ["delete", "2"]
+  key = keys[each(0..keys.size)]
+  (held, pressed) = (open_in_play("held"), open_in_play("pressed"))
+  pressed.press(key)
+  held.key_down(key)
+  for _ in 0..3 {
+    held.key_repeat(key)
+    expect held.screen() == pressed.screen()
+  }
+}
+
+test "the arrows, Undo and Redo go on for as long as they're held" {
+  tab = open_in_play("held")
+  hold(tab, ["ctrl", "z"])
+  expect cells(tab) == untouched
+  hold(tab, ["ctrl", "shift", "z"])
+  expect cells(tab).starts_with("1 1 ")
+  for (arrow, name) in [("down", "Gia"), ("up", "Bea"), ("right", "Dot"), ("left", "Bea")] {
+    hold(tab, [arrow])
+    expect speaker_after(tab, "") == name
+  }
+}
+
+// Holds the keys until the last has repeated once.
+fn hold(tab: BrowserTab, keys: [Str]) {
+  for key in keys { tab.key_down(key) }
+  tab.key_repeat(keys[keys.size - 1])
+  for key in keys { tab.key_up(key) }
+}
+
 test "the browser keeps its own shortcuts" {
   tab = open_at_bea()
   tab.press("ctrl+1")
