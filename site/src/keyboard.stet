@@ -28,8 +28,13 @@ pub fn press(key: KeyEvent) {
     // A held key would rule its digit out and in again many times a second.
     if not key.repeat { session.write(change) }
   } else if @listener.press(key, commands) is some(action) {
-    run(action)
+    if not key.repeat or goes_on_while_held(action) { run(action) }
   }
+}
+
+// A held H would play the whole hive, and a held Backspace would erase the notes under an entry.
+fn goes_on_while_held(action: Action) -> Bool {
+  action is :left | :right | :up | :down | :undo | :redo
 }
 
 // A digit's key enters it, and rules it out with Shift. That goes by the key's place, since what
