@@ -131,3 +131,9 @@ test "the first key that a beginner presses can be the right one" {
   tab.press("0")
   expect tab.texts(css(".cell[data-verdict=holds] .name")) == ["Gia"]
 }
+
+test "after H, a digit goes in the cell that has the focus" {
+  tab = open_at_bea()
+  for key in ["h", "escape", "0"] { tab.press(key) }
+  expect tab.texts(css(".cell:focus .number")) == ["0"]
+}
