@@ -137,3 +137,25 @@ test "after H, a digit goes in the cell that has the focus" {
   for key in ["h", "escape", "0"] { tab.press(key) }
   expect tab.texts(css(".cell:focus .number")) == ["0"]
 }
+
+// A right click, or a screen reader, gives a cell the focus without clicking it.
+type Gesture = key(u8) | click(u8) | focus(u8) | hint_button
+
+test "a cell that has the focus is always the selected one" (gestures: [Gesture; 8]) {
+  set_time_limit(2m)
+  keys = commands.map(it => it.keys.replace("mod", "ctrl")) + ["0", "enter", "tab", "shift+tab"]
+  tab = open_at_bea()
+  for gesture in gestures {
+    match gesture {
+      :key(n) => tab.press(keys[n % keys.size])
+      :click(n) => tab.click(css("#cell-{n % 7}"))
+      :focus(n) => tab.focus(css("#cell-{n % 7}"))
+      :hint_button => if tab.is_enabled("Hint") { tab.click("Hint") }
+    }
+
+    expect tab.count(css(".cell:focus:not([aria-pressed=true])")) == 0
+
+    // Enter may have opened one.
+    if tab.count(css("dialog")) > 0 { tab.press("escape") }
+  }
+}
