@@ -42,6 +42,7 @@ pub view Board() {
         aria-pressed={cell == session.selected}
         aria-label={label(cell, member)}
         on.click={session.select(cell)}
+        on.focus={if cell != session.selected { session.select(cell) }}
         on.keydown.enter={session.select(cell)}
       />
     }

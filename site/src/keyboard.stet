@@ -56,7 +56,7 @@ fn run(action: Action) {
     :up => change_row([:north_west, :north_east])
     :down => change_row([:south_west, :south_east])
     :erase => session.write(:erase)
-    :hint => if session.explanation is none { session.show_hint() } else { session.accept_hint() }
+    :hint => if session.explanation is none { show_hint() } else { session.accept_hint() }
     :close_hint => session.close_hint()
     :undo => session.step_back()
     :redo => session.step_forward()
@@ -75,5 +75,13 @@ fn change_row(ways: [Direction]) {
 
 fn go_to(cell: comb.Cell) {
   session.select(cell)
-  Window.focus("cell-{cell}")
+  focus_selected()
 }
+
+fn show_hint() {
+  session.show_hint()
+  focus_selected()
+}
+
+// The digits go to the selected cell, so the focus mustn't be left on another.
+fn focus_selected() { Window.focus("cell-{session.selected}") }
