@@ -1,3 +1,4 @@
+import random
 import test_tabs { BrowserTab, css, open_tab }
 import ./page_helpers { cells, choose, untouched }
 
@@ -138,19 +139,19 @@ test "after H, a digit goes in the cell that has the focus" {
   expect tab.texts(css(".cell:focus .number")) == ["0"]
 }
 
-// A right click, or a screen reader, gives a cell the focus without clicking it.
-type Gesture = key(u8) | click(u8) | focus(u8) | hint_button
-
-test "a cell that has the focus is always the selected one" (gestures: [Gesture; 8]) {
+test "a cell that has the focus is always the selected one" {
   set_time_limit(2m)
   keys = commands.map(it => it.keys.replace("mod", "ctrl")) + ["0", "enter", "tab", "shift+tab"]
+  var rng = random.new(each(0..4))
   tab = open_at_bea()
-  for gesture in gestures {
-    match gesture {
-      :key(n) => tab.press(keys[n % keys.size])
-      :click(n) => tab.click(css("#cell-{n % 7}"))
-      :focus(n) => tab.focus(css("#cell-{n % 7}"))
-      :hint_button => if tab.is_enabled("Hint") { tab.click("Hint") }
+  for _ in 0..150 {
+    match rng.below(8) {
+      0 => tab.click(css("#cell-{rng.below(7)}"))
+
+      // A right click, or a screen reader, gives a cell the focus without clicking it.
+      1 => tab.focus(css("#cell-{rng.below(7)}"))
+      2 => tab.click(if tab.is_enabled("Hint") { "Hint" } else { "Start over" })
+      else => tab.press(keys[rng.below(keys.size)])
     }
 
     expect tab.count(css(".cell:focus:not([aria-pressed=true])")) == 0

@@ -98,16 +98,15 @@ fn make(tab: BrowserTab, move: Move) {
 // It has a move to undo and one to redo, and Gia is selected.
 fn tab_in_play(browser: Str) -> BrowserTab {
   tab = open_tab("/", browser: browser)
-  enter(tab, "Fay", 0)
-  enter(tab, "Gia", 1)
-  tab.click("Undo")
+  for key in ["left", "0", "right", "1", "ctrl+z"] { tab.press(key) }
   tab
 }
 
 test "whatever a tab does, it saves the same as if it had heard of another's moves" {
   set_time_limit(2m)
   (asleep, awake, other) = (tab_in_play("asleep"), tab_in_play("awake"), tab_in_play("other"))
-  enter(other, "Bea", 1)
+  for key in ["right", "right", "1"] { other.press(key) }
+  expect cells(other) == "1 1 0–2 0–1 0–2 0 0–2"
   if each(false, true) {
     for tab in [asleep, awake] { tab.click("Hint") }
   }
@@ -126,7 +125,8 @@ test "whatever a tab does, it goes as it would have if no other hive had been pl
   for tab in [shared, alone] { tab.click("Hint") }
   other = tab_in_play("other")
   other.visit("/?level=hatchling&hive=2")
-  enter(other, "Ada", 0)
+  for key in ["h", "h"] { other.press(key) }
+  expect other.is_enabled("Undo")
   pass_on(other, shared, each(true, false))
   for move in [Move.all[each(0..Move.all.size)], :undo] {
     for tab in [shared, alone] { make(tab, move) }
