@@ -47,6 +47,16 @@ test "a hint points out a mistake, and takes it back" {
   expect cells(tab) == untouched
 }
 
+test "marking “Gia isn’t 2” leaves her without a 2" {
+  tab = open_tab("/")
+  enter(tab, "Gia", 2)
+  tab.click("Hint")
+  expect tab.has_text(css(".conclusion"), "Gia isn’t 2.")
+  expect tab.texts(css(".new-limits")) == ["→ 0–1"]
+  tab.click("Mark it")
+  expect cells(tab) == "1 0–2 0–2 0–1 0–2 0–2 0–1"
+}
+
 test "a hint closes when the player does anything else" {
   tab = open_tab("/")
   enter(tab, "Gia", 0)
