@@ -83,6 +83,17 @@ pub fn hint_for(game: Game) -> Hint? {
     }
   }
 
+  // A mistake's hint rules out all that the cell showed, and no other digit that the notes had. It
+  // only lets a digit back into the notes if the right one had been ruled out.
+  claim if result is some(hint) and hint.grounds is :mistake(cell) {
+    spec mark = game.marks[cell]
+    every change in hint.changes {
+      change.after.shared_with(mark.digits()).is_empty()
+        and mark.notes.without(mark.digits()).is_among(change.after)
+        and if mark.notes.has(answer[cell]) { change.after.is_among(mark.notes) }
+    }
+  }
+
   // It only goes around a circle when no step is left.
   claim if result?.grounds is some(:reasoning(:circular(_))) {
     is_stalled(game.puzzle.hive, game.limits())

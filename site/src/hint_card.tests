@@ -1,3 +1,4 @@
+import random
 import test_tabs { BrowserTab, css, open_tab }
 import ./levels { HiveId, Level, compose }
 import ./model { Board }
@@ -182,8 +183,14 @@ fn as_promised(take board: Board, conclusion: Str, names: [Text]) -> Board {
   for part in said.split('|').list()[1..] {
     cell = names.find(part.cut(' ').0) else panic("{part} names nobody")
     if part.cut_text(" She’s ") is (denial, some(left)) {
-      board[cell].retain(digit => not denial.ends_with("can’t be {digit}"))
-      expect board[cell] == read_digits(left)
+      if denial.cut_text(" isn’t ").1 is some(mistaken) {
+        expect read_digits(mistaken) == board[cell]
+        expect read_digits(left).all(digit => not board[cell].has(digit))
+        board[cell] = read_digits(left)
+      } else {
+        board[cell].retain(digit => not denial.ends_with("can’t be {digit}"))
+        expect board[cell] == read_digits(left)
+      }
     } else {
       board[cell] = read_digits(part.cut_text(" is ").1 else panic("{part} has no digits"))
     }
@@ -192,15 +199,38 @@ fn as_promised(take board: Board, conclusion: Str, names: [Text]) -> Board {
   board
 }
 
-test "“Mark it” writes what the hint's last sentence says, and nothing else" {
-  set_time_limit(4m)
-  tab = open_tab(each("/?level=worker&hive=2", "/?level=queen&hive=18"))
+// Marks every hint that's left, and returns their titles.
+fn hold_to_promises(tab: BrowserTab) -> ignorable List<Text> {
   names = tab.texts(css(".cell .name"))
+  var titles = List<Text>()
   while not tab.is_disabled("Hint") {
     before = read_board(tab)
     tab.click("Hint")
+    titles.extend(tab.texts(css(".hint h2")))
     promised = as_promised(before, tab.texts(css(".conclusion"))[0], names)
     tab.click("Mark it")
     expect read_board(tab) == promised and promised != before
   }
+
+  titles
+}
+
+test "“Mark it” writes what the hint's last sentence says, and nothing else" {
+  set_time_limit(4m)
+  hold_to_promises(open_tab(each("/?level=worker&hive=2", "/?level=queen&hive=18")))
+}
+
+test "it does so for mistakes too, in entries and in notes" {
+  set_time_limit(4m)
+  var rng = random.new(each(0..3))
+  tab = open_tab("/?level=worker&hive=2")
+  for _ in 0..19 {
+    for _ in 0..rng.below(4) {
+      tab.press(if rng.below(3) == 0 { "{rng.below(4)}" } else { "shift+{rng.below(4)}" })
+    }
+
+    tab.press("right")
+  }
+
+  expect hold_to_promises(tab).any(title => title.starts_with("Look again"))
 }
