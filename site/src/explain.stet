@@ -93,10 +93,11 @@ fn explain_mistake(game: Game, cell: Cell, changes: List<Change>) -> Explanation
     "With her like this, the reports can’t all be true together."
   }
 
+  left = changes[0].after
   Explanation {
     title: "Look again at {name(cell)}",
     scenes: [Scene { ..current, changes, reason }],
-    conclusion: "{name(cell)} isn’t {spoken(own)}.",
+    conclusion: "{name(cell)} isn’t {spoken(own)}. She’s {spoken(left)}.",
   }
 }
 

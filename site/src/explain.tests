@@ -54,10 +54,10 @@ test "a mistake is explained by its own report, if that shows it" {
   var game = first_game()
   game.write(1, :enter(0))
   expect prose(nth_hint(game, 0))
-    == "Look again at Bea: With her like this, the reports can’t all be true together. Bea isn’t 0."
+    == "Look again at Bea: With her like this, the reports can’t all be true together. Bea isn’t 0. She’s 1 or 2."
   game.write(6, :enter(1))
   expect prose(nth_hint(game, 0))
-    == "Look again at Gia: As things stand, her count is 0. Gia isn’t 1."
+    == "Look again at Gia: As things stand, her count is 0. Gia isn’t 1. She’s 0 or 2."
 }
 
 // Cy's 0 makes Ada 0, and Ada's makes Hana 0. But Hana sees Kit, who counts Cy.

@@ -132,11 +132,12 @@ fn find_mistake(game: Game) -> Cell? {
   wrong.first_where(cell => verdict(hive, limits, cell) == :broken) else wrong.first()
 }
 
-// Takes back the entry, and the notes too if they're at fault.
+// Rules out what the cell showed. The notes are kept, unless they're at fault too.
 fn correction(game: Game, cell: Cell) -> Hint {
   require cell < game.marks.size
 
   mark = game.marks[cell]
-  after = if mark.notes.has(game.puzzle.answer[cell]) { mark.notes } else { game.widest(cell) }
-  Hint { grounds: :mistake(cell), changes: [Change { cell, before: mark.digits(), after }] }
+  before = mark.digits()
+  notes = if mark.notes.has(game.puzzle.answer[cell]) { mark.notes } else { game.widest(cell) }
+  Hint { grounds: :mistake(cell), changes: [Change { cell, before, after: notes.without(before) }] }
 }

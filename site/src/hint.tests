@@ -92,20 +92,20 @@ test "hints finish a hive from whatever the player has written" {
   }
 }
 
-test "a wrong entry is taken back, and the notes under it are kept" {
+test "a wrong entry is ruled out, and the notes under it are kept" {
   var game = first_game()
   game.write(2, :rule_out_or_in(0))
   game.write(2, :enter(1))
   hint = hint_for(game) else panic("there's no hint")
   expect hint.grounds == :mistake(2)
-  expect hint.changes == [Change { cell: 2, before: Digits.only(1), after: Digits.between(1, 2) }]
+  expect hint.changes == [Change { cell: 2, before: Digits.only(1), after: Digits.only(2) }]
 }
 
 test "ruling out the right digit is a mistake too" {
   var game = first_game()
   game.write(2, :rule_out_or_in(2))
   expect hint_for(game)?.changes
-    == [Change { cell: 2, before: Digits.between(0, 1), after: Digits.between(0, 2) }]
+    == [Change { cell: 2, before: Digits.between(0, 1), after: Digits.only(2) }]
 }
 
 test "of two mistakes, the one whose report is false comes first" {

@@ -2,7 +2,7 @@ import random
 import test_tabs { BrowserTab, css, open_tab }
 import ./levels { HiveId, Level, compose }
 import ./model { Board }
-import ./page_helpers { cells, choose, enter, untouched }
+import ./page_helpers { cells, choose, enter }
 
 with test_tabs
 
@@ -39,20 +39,12 @@ test "one hint can lead to the next, and some only tighten a limit" {
   expect tab.texts(css(".conclusion")) == ["So Fay is 0."]
 }
 
-test "a hint points out a mistake, and takes it back" {
+test "a hint points out a mistake, and rules it out" {
   tab = open_tab("/")
   enter(tab, "Gia", 2)
   tab.click("Hint")
-  expect tab.texts(css(".hint :is(h2, dd)")) == ["Look again at Gia", "nobody", "nobody"]
-  tab.click("Mark it")
-  expect cells(tab) == untouched
-}
-
-test "marking “Gia isn’t 2” leaves her without a 2" {
-  tab = open_tab("/")
-  enter(tab, "Gia", 2)
-  tab.click("Hint")
-  expect tab.has_text(css(".conclusion"), "Gia isn’t 2.")
+  expect tab.texts(css(".hint :is(h2, dd, .conclusion)"))
+    == ["Look again at Gia", "nobody", "nobody", "Gia isn’t 2. She’s 0 or 1."]
   expect tab.texts(css(".new-limits")) == ["→ 0–1"]
   tab.click("Mark it")
   expect cells(tab) == "1 0–2 0–2 0–1 0–2 0–2 0–1"
@@ -175,12 +167,12 @@ test "every report of every hint shows the model's contributors, from the first 
 
 // Takes a hint's last sentence at its word, as in "So Lu is 0 and Mae is 1 or 2."
 fn as_promised(take board: Board, conclusion: Str, names: [Text]) -> Board {
-  var said = conclusion.replace("So ", "|").replace(".", "")
+  var said = conclusion.replace("So ", "").replace(".", "")
   for name in names {
     said = said.replace(", {name} ", "|{name} ").replace(" and {name} ", "|{name} ")
   }
 
-  for part in said.split('|').list()[1..] {
+  for part in said.split('|') {
     cell = names.find(part.cut(' ').0) else panic("{part} names nobody")
     if part.cut_text(" She’s ") is (denial, some(left)) {
       if denial.cut_text(" isn’t ").1 is some(mistaken) {
