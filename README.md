@@ -86,10 +86,13 @@ These are proved, for every call that returns. That composing a hive ends is onl
   when the game is made again from its marks. That the hint's words give those limits, and that the
   button saves them, is only tested.
 - **A report is only judged true or false when no filling of the open cells could change that.**
-  Once the speaker's number is known, it's judged as soon as that's so. Before then, how soon it
-  turns red is only tested.
+  Once the speaker's number is known, it's judged as soon as that's so. Before then it turns red as
+  soon as none of her digits fits, unless she counts larger numbers. Such a member can be late: in
+  Hatchling 1 with Cy at 1, neither 0 nor 1 fits Dot, but she only turns red once she has one.
 - **Keeping one hive's marks changes no other hive's,** and they read back as they were kept. That
   the page keeps and shows them for the hive that's open is only tested.
+- **A hive becomes solved just when it's kept as finished, and stays solved.** That the page says
+  rightly when it's finished is only tested.
 
 These are only tested.
 

@@ -29,6 +29,12 @@ pub fn Progress.keep(edit self, id: HiveId, marks: [Mark], is_finished: Bool) {
   claim @marks(id) == marks
   claim every other: HiveId { other == id or @marks(other) == (old self).marks(other) }
 
+  // A hive becomes solved just when it's finished, and none ever stops being solved.
+  claim every other: HiveId {
+    (@status(other) == :solved)
+      == ((old self).status(other) == :solved or (other == id and is_finished))
+  }
+
   edit record = @records.get_or_insert(key(id, id.edition()), Record {})
   record.marks = marks.list()
   if is_finished { record.is_solved = true }
