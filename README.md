@@ -25,6 +25,20 @@ earlier one was.
 It's written in Stet, and needs Node 22.15 or later to run and test. Stet's pages are experimental,
 and this one has only been tried in Chromium.
 
+## Open questions
+
+The spec doesn't settle these, so they're as they were built.
+
+- **Should Queen 9, 33 and 34 be replaced?** The next section says how each falls short. Replacing
+  a hive sets aside the marks that people have made in it.
+- **Must every entry add to someone's count?** Each is on someone's line, but nearly every hive has
+  one whose number nobody counts. Asking for more would replace those hives.
+- **Should Start over ask first?** It relies on Undo, which ends at a reload or a change of hive.
+- **Should one damaged record cost only its own hive?** Today the whole save is set aside, with no
+  message, and every hive shows as untried.
+- **Should the page write its hive into an address that names none?** Such an address opens the hive
+  that was played last in any tab, so a reload can change the hive, and sharing it shares no hive.
+
 ## The steps that it means
 
 A cell's *limits* are the digits that it could still hold, and a *filling* gives each cell one of
@@ -110,8 +124,13 @@ These are only tested.
 - What entering, ruling out and erasing a digit do to a cell's limits. The claims about hints and
   finishing take those limits as they find them.
 - Marks don't pass between a replaced hive and its replacement, but being solved carries forward.
-- Everything that the page draws and says, the keys, Undo, and saving, with two tabs and with
-  storage that's full or damaged.
+- A move starts from the newest saved marks, even in a tab that was frozen while another played.
+  Undo ends when another tab changes the same hive, and not when it plays a different one. Two saves
+  within a few milliseconds can still lose one, since a browser has no lock on this storage.
+- A held key acts once, apart from the arrows, Undo and Redo. A cell that has the focus is the one
+  that the digits go to.
+- Everything else that the page draws and says, the keys, Undo, and saving, with storage that's
+  full or damaged.
 
 ## The code
 

@@ -32,7 +32,7 @@ pub type Puzzle {
       every cell, digits in board { digits == Digits.only(@answer[cell]) }
     }
   }
-  // Everyone is counted by someone.
+  // Everyone is on someone's line, though her number needn't be one that they count.
   claim every cell in 0..@hive.size() {
     any member in @hive.members { member.line.has(cell) }
   }
