@@ -145,6 +145,18 @@ test "the game goes on when nothing can be saved" {
   expect cells(tab) == "1 1 2 0–1 0–2 0–2 0–2"
 }
 
+test "moves that couldn't be saved aren't lost to an older save, and are saved once there's room" {
+  tab = open_tab("/")
+  tab.press("0")
+  tab.set_storage_full(true)
+  for key in ["left", "0", "left", "1", "left", "1", "ctrl+z"] { tab.press(key) }
+  expect cells(tab) == "1 0–2 0–2 0–1 1 0 0"
+  tab.set_storage_full(false)
+  tab.press("ctrl+shift+z")
+  tab.reload()
+  expect cells(tab) == "1 0–2 0–2 1 1 0 0"
+}
+
 test "a damaged save is set aside" {
   tab = open_tab("/")
   tab.store(
