@@ -93,7 +93,8 @@ These are proved, for every call that returns. That composing a hive ends is onl
   overlooks none.
 - **No hint rules out the right number,** and a mark is only called a mistake if it is one. Such a
   hint changes just that cell. It rules out what the cell showed, and no other digit in its notes.
-  It only lets digits back into the notes if the right one had been ruled out.
+  If the right one had been ruled out, all the digits that the cell didn't show come back, and
+  otherwise none does.
 - **Every other hint rules something out,** and lets nothing back in. It only goes around a circle
   when no step is left.
 - **"Mark it" writes just the hint's new limits,** and changes no other cell. They're still there

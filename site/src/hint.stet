@@ -83,14 +83,18 @@ pub fn hint_for(game: Game) -> Hint? {
     }
   }
 
-  // A mistake's hint rules out all that the cell showed, and no other digit that the notes had. It
-  // only lets a digit back into the notes if the right one had been ruled out.
+  // A mistake's hint rules out all that the cell showed, and no other digit that the notes had. If
+  // the right one had been ruled out, the others come back with it, so that it isn't singled out.
   claim if result is some(hint) and hint.grounds is :mistake(cell) {
     spec mark = game.marks[cell]
     every change in hint.changes {
       change.after.shared_with(mark.digits()).is_empty()
         and mark.notes.without(mark.digits()).is_among(change.after)
-        and if mark.notes.has(answer[cell]) { change.after.is_among(mark.notes) }
+        and if mark.notes.has(answer[cell]) {
+          change.after.is_among(mark.notes)
+        } else {
+          game.widest(cell).without(mark.digits()).is_among(change.after)
+        }
     }
   }
 
