@@ -17,3 +17,11 @@ pub fn solve_first_hive(tab: BrowserTab) {
     enter(tab, name, digit)
   }
 }
+
+// The numbers of the open level's hives that the picker gives this status.
+pub fn picked_out(tab: BrowserTab, status: Str) -> List<Text> {
+  tab.click(css(".extras > :first-child"))
+  numbers = tab.texts(css("[data-status={status}]"))
+  tab.press("escape")
+  numbers
+}
