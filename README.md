@@ -34,8 +34,6 @@ The spec doesn't settle these, so they're as they were built.
 - **Must every entry add to someone's count?** Each is on someone's line, but nearly every hive has
   one whose number nobody counts. Asking for more would replace those hives.
 - **Should Start over ask first?** It relies on Undo, which ends at a reload or a change of hive.
-- **Should one damaged record cost only its own hive?** Today the whole save is set aside, with no
-  message, and every hive shows as untried.
 - **Should the page write its hive into an address that names none?** Such an address opens the hive
   that was played last in any tab, so a reload can change the hive, and sharing it shares no hive.
 
@@ -128,6 +126,12 @@ These are only tested.
 - A move starts from the newest saved marks, even in a tab that was frozen while another played.
   Undo ends when another tab changes the same hive, and not when it plays a different one. Two saves
   within a few milliseconds can still lose one, since a browser has no lock on this storage.
+- A record that can't be read costs only its own hive, which opens afresh, as untried. Damage to
+  which hive was played last costs no record. A save whose records can't be told apart, as when it
+  isn't JSON, is set aside whole. If two records have one name, the first that can be read is taken.
+- Whenever marks couldn't be read, the page says so until that's dismissed, and the latest damaged
+  save is kept under `hive-counts-itself.unread`. Marks that are well formed but don't fit their
+  hive are only noticed when it's opened. It stays solved, or shows as begun until it's next played.
 - A held key acts once, apart from the arrows, Undo and Redo. A cell that has the focus is the one
   that the digits go to.
 - Everything else that the page draws and says, the keys, Undo, and saving, with storage that's

@@ -4,9 +4,7 @@ import ./page_helpers { cells, enter, picked_out, solve_first_hive, untouched }
 
 with test_tabs
 
-const some_lost =
-  "Some of your saved marks couldn’t be read, so the hives that had them start afresh."
-
+const some_lost = "Some of your saved marks couldn’t be read, so their hives start afresh."
 const all_lost = "Your saved marks couldn’t be read, so every hive starts afresh."
 
 fn save_of(tab: BrowserTab) -> Text {

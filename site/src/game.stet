@@ -24,6 +24,13 @@ spec fn are_fitting(marks: [Mark], puzzle: Puzzle) -> Bool {
   }
 }
 
+// Whether there's a mark for each cell, with no digit that's too large for its line.
+pub fn do_marks_fit(marks: [Mark], puzzle: Puzzle) -> Bool {
+  widest = tally.widest_limits(puzzle.hive)
+  marks.size == widest.size
+    and puzzle.hive.cells().all(cell => marks[cell].notes.without(widest[cell]).is_empty())
+}
+
 // Takes up a game from its saved marks. With none, or with some that don't fit, it starts afresh.
 pub fn Game.new(take puzzle: Puzzle, saved: [Mark]) -> Game {
   claim result.puzzle == puzzle
@@ -32,8 +39,7 @@ pub fn Game.new(take puzzle: Puzzle, saved: [Mark]) -> Game {
   claim if are_fitting(saved, puzzle) { result.marks == saved }
 
   widest = tally.widest_limits(puzzle.hive)
-  fits = saved.size == widest.size
-    and puzzle.hive.cells().all(cell => saved[cell].notes.without(widest[cell]).is_empty())
+  fits = do_marks_fit(saved, puzzle)
   var marks = if fits { saved.list() } else { widest.map(notes => Mark { notes }) }
   prove allow(widest, puzzle.answer)
   prove if are_fitting(saved, puzzle) { fits }

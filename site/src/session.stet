@@ -4,6 +4,7 @@ import storage
 import extra/undo
 import widgets/toasts
 import ./comb { Cell }
+import ./damage { Loss, loss_in, salvage }
 import ./explain { Explanation, Scene, explain }
 import ./game { Game }
 import ./hint { Hint, hint_for }
@@ -13,8 +14,15 @@ import ./mark { Edit, Mark }
 import ./progress { Progress }
 import ./words
 
-live saved = storage.slot("hive-counts-itself", Progress {}, on.outside_change: heed_other_tab())
+const save_key = "hive-counts-itself"
+
+live saved =
+  storage.slot(save_key, Progress {}, from_text: salvage, on.outside_change: heed_other_tab())
+
 pub live progress = @saved.value
+
+// The damaged save that the player was last warned of.
+var warned_of: Text? = none
 
 // An address that names no hive opens the one that was played last.
 var resumed = @saved.value.last
@@ -47,6 +55,7 @@ task follow_address {
   restart on @addressed
 
   open(@addressed else @resumed)
+  heed_damage()
 }
 
 fn open(next: HiveId) {
@@ -65,6 +74,27 @@ fn opening_cell(opened: Game, level: Level) -> Cell {
 // Undo would erase another tab's work, so its history ends when that tab changes this hive.
 fn heed_other_tab() {
   if @game.marks != @known_marks { forget_moves() }
+  heed_damage()
+}
+
+// If the save is damaged, this copies it to where the slot puts one that it can't read at all, and
+// says what's been lost.
+fn heed_damage() {
+  text = Storage.get(:local, save_key) else return
+  loss = loss_in(text, @id, @puzzle) else return
+
+  // If there's no room for the copy, it's tried again before each save.
+  _ = Storage.set(:local, "{save_key}.unread", text)
+  if warning(loss) is some(sentence) and @warned_of != text {
+    toasts.show(sentence, kind: :warning, duration: 0s)
+    @warned_of = text
+  }
+}
+
+table warning(loss: Loss) -> Str? {
+  :no_marks   => none
+  :some_marks => "Some of your saved marks couldn’t be read, so their hives start afresh."
+  :all_marks  => "Your saved marks couldn’t be read, so every hive starts afresh."
 }
 
 fn forget_moves() {
@@ -152,6 +182,7 @@ fn play(new_marks: List<Mark>) {
 fn keep(new_marks: List<Mark>) {
   (hive, finishes) = (@id, Game(@puzzle, new_marks).is_finished())
   @known_marks = copy new_marks
+  heed_damage()
   @saved.change(it => it.keep(hive, new_marks, finishes))
   close_hint()
 }
