@@ -1,4 +1,5 @@
 import test_tabs { BrowserTab, css, open_tab }
+import ./keyboard
 import ./page_helpers { cells, enter, picked_out, solve_first_hive, untouched }
 
 with test_tabs
@@ -43,4 +44,97 @@ test "a finished hive starts over without asking, and an untouched one is left a
   expect not is_asking(tab) and tab.stored(:local, "hive-counts-itself") == save
   tab.click("Undo")
   expect cells(tab) == "1 1 2 1 1 0 0"
+}
+
+// The ways that an unfinished hive can come to have a mark.
+type Work = entry | note | hint | full_but_wrong | replay | unheard | unheard_replay
+
+fn tab_with(work: Work) -> BrowserTab {
+  tab = open_tab("/")
+  if work is :replay | :unheard_replay {
+    for _ in 0..14 { tab.press("h") }
+    expect tab.count(css(".finale")) == 1
+  }
+
+  match work {
+    :entry => tab.press("0")
+    :note => tab.press("shift+2")
+    :hint => for key in ["h", "h"] { tab.press(key) }
+    :full_but_wrong => for key in "1 left ".repeat(6).words() { tab.press(key) }
+    :replay => tab.press("ctrl+z")
+    :unheard | :unheard_replay => {
+      other = open_tab("/", browser: "another")
+      other.press("0")
+      save = other.stored(:local, "hive-counts-itself")
+      tab.store(:local, "hive-counts-itself", save, is_heard: false)
+    }
+  }
+
+  tab
+}
+
+test "no unfinished work is erased until the player agrees" {
+  tab = tab_with(Work.all[each(0..Work.all.size)])
+  save = tab.stored(:local, "hive-counts-itself")
+  tab.click("Start over")
+  expect is_asking(tab) and tab.stored(:local, "hive-counts-itself") == save
+  tab.click(css("dialog button", text: "Start over"))
+  expect cells(tab) == untouched
+  tab.click("Undo")
+  expect tab.stored(:local, "hive-counts-itself") == save
+}
+
+test "no key plays while it's asking, and declining leaves the hint, Undo and Redo as they were" {
+  tab = open_tab("/")
+  for key in ["shift+2", "0", "ctrl+z", "h"] { tab.press(key) }
+  (screen, save) = (tab.screen(), tab.stored(:local, "hive-counts-itself"))
+  tab.click("Start over")
+
+  // A click outside the question could take the focus from it.
+  if each(false, true) {
+    tab.point_at(css("dialog"), -40.0, -40.0)
+    tab.pointer_down()
+    tab.pointer_up()
+  }
+
+  keys = keyboard.commands.map(it => it.keys.replace("mod", "ctrl")) + ["1", "shift+1", "delete"]
+  for key in keys.filter(it => it != "escape") {
+    asking = tab.screen()
+    tab.press(key)
+    expect is_asking(tab) and tab.screen() == asking
+    expect tab.stored(:local, "hive-counts-itself") == save
+  }
+
+  if each(false, true) { tab.click("Cancel") } else { tab.press("escape") }
+  expect tab.screen() == screen and tab.stored(:local, "hive-counts-itself") == save
+}
+
+test "a second Enter on Start over declines" {
+  tab = tab_with(:entry)
+  tab.press_in("Start over", "enter")
+  expect is_asking(tab)
+  tab.press("enter")
+  expect not is_asking(tab) and cells(tab) == with_gia
+}
+
+test "Undo brings back what another tab marked while it was asking" {
+  (tab, other) = (tab_with(:entry), open_tab("/"))
+  tab.click("Start over")
+  other.press("1")
+  tab.click(css("dialog button", text: "Start over"))
+  expect cells(other) == untouched
+  tab.click("Undo")
+  expect cells(other) == "1 0–2 0–2 1 0–2 0–2 0"
+}
+
+test "the question doesn't follow the player to another hive" {
+  tab = tab_with(:entry)
+  tab.click("Worker")
+  for key in ["h", "h"] { tab.press(key) }
+  played = cells(tab)
+  tab.click("Start over")
+  tab.back()
+  expect not is_asking(tab) and cells(tab) == with_gia
+  tab.forward()
+  expect cells(tab) == played
 }
