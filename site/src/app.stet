@@ -1,4 +1,5 @@
 import site
+import widgets/dialog
 import widgets/toasts
 import widgets/tooltips
 import ./board { Board }
@@ -34,6 +35,7 @@ view Page() {
         }
       </div>
     </main>
+    <dialog.ConfirmDialog/>
     <toasts.ToastList/>
     <tooltips.Tooltips/>
   </div>

@@ -25,3 +25,6 @@ pub fn picked_out(tab: BrowserTab, status: Str) -> List<Text> {
   tab.press("escape")
   numbers
 }
+
+// Answers the question that Start over asks.
+pub fn agree(tab: BrowserTab) { tab.click(css("dialog button", text: "Start over")) }

@@ -2,6 +2,7 @@
 import router
 import storage
 import extra/undo
+import widgets/dialog
 import widgets/toasts
 import ./comb { Cell }
 import ./damage { Loss, loss_in, salvage }
@@ -155,7 +156,22 @@ fn refusal(change: Edit) -> Text? {
   none
 }
 
-pub fn start_over() {
+// Undo ends at a reload, so this asks before it erases unfinished work, even another tab's.
+pub action start_over() {
+  skip if running
+
+  catch_up()
+  if not @is_finished and not @game.is_untouched() {
+    is_agreed = await dialog.confirm(
+      "Start {@id.title()} over?",
+      detail: "This erases all of your marks in it.",
+      accept: "Start over",
+      is_destructive: true,
+    )
+
+    if not is_agreed { return }
+  }
+
   catch_up()
   play(Game(@puzzle, []).marks)
 }

@@ -1,5 +1,5 @@
 import test_tabs { BrowserTab, css, open_tab }
-import ./page_helpers { cells, choose, enter, solve_first_hive, untouched }
+import ./page_helpers { agree, cells, choose, enter, solve_first_hive, untouched }
 
 with test_tabs
 
@@ -53,6 +53,7 @@ test "starting over can still be undone after another tab has played a different
   (first, second) = (open_tab("/"), open_tab("/?level=worker&hive=1"))
   enter(first, "Bea", 1)
   first.click("Start over")
+  agree(first)
   enter(second, "Bea", 2)
   first.press("ctrl+z")
   expect cells(first) == "1 1 0–2 0–1 0–2 0–2 0–2"
@@ -89,7 +90,10 @@ fn make(tab: BrowserTab, move: Move) {
     :erase => tab.click("Erase")
     :hint => tab.press("h")
     :mark_hint => if tab.is_visible("Mark it") { tab.click("Mark it and hint again") }
-    :start_over => tab.click("Start over")
+    :start_over => {
+      tab.click("Start over")
+      agree(tab)
+    }
     :undo => tab.press("ctrl+z")
     :redo => tab.press("ctrl+shift+z")
   }

@@ -1,5 +1,5 @@
 import test_tabs { css, open_tab }
-import ./page_helpers { cells, choose, enter, untouched }
+import ./page_helpers { agree, cells, choose, enter, untouched }
 
 with test_tabs
 
@@ -60,6 +60,7 @@ test "a move made twice is undone once, and starting over can be undone too" {
   expect cells(tab) == untouched and tab.is_disabled("Undo")
   tab.click("Redo")
   tab.click("Start over")
+  agree(tab)
   expect cells(tab) == untouched
   tab.click("Undo")
   expect cells(tab) == "1 1 0–2 0–1 0–2 0–2 0–2"

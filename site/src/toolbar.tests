@@ -1,6 +1,6 @@
 import test_tabs { BrowserTab, css, open_tab }
 import ./keyboard
-import ./page_helpers { cells, enter, picked_out, solve_first_hive, untouched }
+import ./page_helpers { agree, cells, enter, picked_out, solve_first_hive, untouched }
 
 with test_tabs
 
@@ -27,7 +27,7 @@ test "Start over asks, Escape declines, and agreeing can be undone" {
   expect cells(tab) == with_gia
 
   tab.click("Start over")
-  tab.click(css("dialog button", text: "Start over"))
+  agree(tab)
   expect not is_asking(tab) and cells(tab) == untouched
   tab.click("Undo")
   expect cells(tab) == with_gia
@@ -78,7 +78,7 @@ test "no unfinished work is erased until the player agrees" {
   save = tab.stored(:local, "hive-counts-itself")
   tab.click("Start over")
   expect is_asking(tab) and tab.stored(:local, "hive-counts-itself") == save
-  tab.click(css("dialog button", text: "Start over"))
+  agree(tab)
   expect cells(tab) == untouched
   tab.click("Undo")
   expect tab.stored(:local, "hive-counts-itself") == save
@@ -120,8 +120,8 @@ test "a second Enter on Start over declines" {
 test "Undo brings back what another tab marked while it was asking" {
   (tab, other) = (tab_with(:entry), open_tab("/"))
   tab.click("Start over")
-  other.press("1")
-  tab.click(css("dialog button", text: "Start over"))
+  enter(other, "Dot", 1)
+  agree(tab)
   expect cells(other) == untouched
   tab.click("Undo")
   expect cells(other) == "1 0–2 0–2 1 0–2 0–2 0"
