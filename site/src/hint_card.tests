@@ -50,6 +50,30 @@ test "a hint points out a mistake, and rules it out" {
   expect cells(tab) == "1 0–2 0–2 0–1 0–2 0–2 0–1"
 }
 
+test "a mistake's hint doesn't argue from another mistake" {
+  tab = open_tab("/")
+  for name in ["Bea", "Dot", "Fay"] { enter(tab, name, 0) }
+  tab.click("Hint")
+  expect tab.texts(css(".hint :is(h2, .definite .member, .possible, .reason, .conclusion)")) == [
+    "Look again at Bea",
+    "Dot 0",
+    "Fay 0",
+    "nobody",
+    "A mark on her line is wrong too, so her count can’t be trusted yet.",
+    "Bea isn’t 0. She’s 1 or 2.",
+  ]
+}
+
+test "of two red mistakes, the one with no wrong mark on her line comes first" {
+  tab = open_tab("/")
+  for (name, digit) in [("Bea", 2), ("Fay", 1), ("Gia", 1)] { enter(tab, name, digit) }
+  red = tab.texts(css(".cell[data-verdict=broken] .name"))
+  expect red.has("Bea") and red.has("Gia")
+  tab.click("Hint")
+  expect tab.texts(css(".hint :is(h2, .reason, .conclusion)"))
+    == ["Look again at Gia", "As things stand, her count is 0.", "Gia isn’t 1. She’s 0 or 2."]
+}
+
 test "a hint closes when the player does anything else" {
   tab = open_tab("/")
   enter(tab, "Gia", 0)
