@@ -1,7 +1,10 @@
+import random
 import ./deduction { Step }
-import ./helpers { first_game }
+import ./helpers { first_game, scribble }
 import ./hint { hint_for }
-import ./levels { HiveId, compose }
+import ./hive { Digit }
+import ./levels { HiveId, Level, compose }
+import ./model
 
 fn queens_game() -> Game { Game(compose(HiveId { level: :queen, number: 3 }), []) }
 
@@ -58,6 +61,35 @@ test "a mistake is explained by its own report, if that shows it" {
   game.write(6, :enter(1))
   expect prose(nth_hint(game, 0))
     == "Look again at Gia: As things stand, her count is 0. Gia isn’t 1. She’s 0 or 2."
+}
+
+test "whatever the mistakes, a count that's given as the reason holds with the others put right" {
+  set_time_limit(2m)
+  id = HiveId { level: Level.all[each(0..4)], number: each(1..=3) }
+  puzzle = compose(id)
+  reports = model.reports_of(puzzle.hive)
+  var rng = random.new(id.number)
+  for _ in 0..150 {
+    var game = Game(puzzle, [])
+    scribble(edit game, edit rng)
+    board = model.board_of(game.limits())
+    wrong = puzzle.hive.cells().filter(cell => not board[cell].has(puzzle.answer[cell]))
+    if wrong.is_empty() { continue }
+
+    Scene { speaker, reason: said, .. } = nth_hint(game, 0).scenes[0]
+    if said.bytes.any(letter => letter.is_digit()) {
+      (definite, possible) = reports[speaker].contributors(board[speaker], board)
+      count = Digits.between(definite.size, definite.size + possible.size)
+      expect said == "As things stand, her count is {spoken(count)}."
+      for own in board[speaker] {
+        var numbers = copy puzzle.answer
+        numbers[speaker] = Digit(own)
+        expect count.has(Digit(puzzle.hive.count(speaker, numbers)))
+      }
+    }
+
+    expect said.contains("wrong too") == wrong.any(cell => reports[speaker].line.has(cell))
+  }
 }
 
 // Cy's 0 makes Ada 0, and Ada's makes Hana 0. But Hana sees Kit, who counts Cy.

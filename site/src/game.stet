@@ -63,9 +63,7 @@ pub fn Game.widest(self, cell: Cell) -> Digits {
 pub fn Game.limits(self) -> List<Digits> { @marks.map(mark => mark.digits()) }
 
 // Whether this is the opening board, with no mark of the player's.
-pub fn Game.is_untouched(self) -> Bool {
-  @marks == Game(@puzzle, []).marks
-}
+pub fn Game.is_untouched(self) -> Bool { @marks == Game(@puzzle, []).marks }
 
 // The first cell that has no number yet, or else the first of all.
 pub fn Game.first_open(self) -> Cell {

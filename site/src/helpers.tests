@@ -4,6 +4,7 @@ import ./digits { Digits }
 import ./game { Game }
 import ./hive { Clue, Digit, Hive }
 import ./levels { HiveId, compose }
+import ./mark { Edit }
 import ./sketch { sketch }
 import ./tally { widest_limits }
 
@@ -62,4 +63,13 @@ pub fn random_position(edit rng: random.Rng, radius: Radius) -> (Hive, List<Digi
   }
 
   (drawn.hive, limits)
+}
+
+// Makes marks at random, right and wrong.
+pub fn scribble(edit game: Game, edit rng: random.Rng) {
+  for _ in 0..rng.below(60) {
+    digit = Digit(rng.below(5))
+    edits: List<Edit> = [:enter(digit), :rule_out_or_in(digit), :rule_out_or_in(digit), :erase]
+    game.write(rng.below(game.marks.size), edits[rng.below(edits.size)])
+  }
 }

@@ -5,7 +5,7 @@ import ./deduction { Change, are_apart, are_narrowing, deduce }
 import ./digits { Digits }
 import ./engine { Insight, next_insight }
 import ./game { Game, verdict }
-import ./hive { Hive }
+import ./hive { Digit, Hive }
 import ./lead { find_lead }
 import ./mark { Mark }
 import ./puzzle { shows }
@@ -73,6 +73,9 @@ pub fn hint_for(game: Game) -> Hint? {
     cell < answer.size and not game.marks[cell].digits().has(answer[cell])
   }
 
+  // Nothing is deduced from a board that has a wrong mark.
+  claim if result?.grounds is some(:reasoning(_)) { allow(game.limits(), answer) }
+
   // A mistake is taken back, and any other hint rules something out and lets nothing back in.
   claim if result is some(hint) {
     match hint.grounds {
@@ -129,8 +132,27 @@ fn best_insight(hive: Hive, limits: [Digits]) -> Insight? {
   next_insight(hive, limits, any_length)
 }
 
-// A mistake whose own report is visibly false is the easiest to understand, so it's preferred.
+// How hard this cell's mistake is to understand, if it has one. It's easiest when she's red, and no
+// wrong mark on her line can be to blame for that.
+spec fn obscurity(hive: Hive, limits: [Digits], answer: [Digit], cell: Cell) -> Int? {
+  require cell < hive.size() and limits.size == hive.size() and answer.size == hive.size()
+
+  if limits[cell].has(answer[cell]) { return none }
+  if verdict(hive, limits, cell) != :broken { return 2 }
+  if every seen in hive.members[cell].line { limits[seen].has(answer[seen]) } { 0 } else { 1 }
+}
+
 fn find_mistake(game: Game) -> Cell? {
+  // It's the first of the mistakes that are easiest to understand.
+  claim every other in game.puzzle.hive.cells() {
+    if obscurity(game.puzzle.hive, game.limits(), game.puzzle.answer, other) is some(theirs) {
+      result is some(cell)
+        and cell < game.marks.size
+        and obscurity(game.puzzle.hive, game.limits(), game.puzzle.answer, cell) is some(hers)
+        and (hers < theirs or (hers == theirs and cell <= other))
+    }
+  }
+
   (hive, limits) = (game.puzzle.hive, game.limits())
   wrong = hive.cells().filter(cell => not limits[cell].has(game.puzzle.answer[cell]))
   wrong.first_where(cell => verdict(hive, limits, cell) == :broken) else wrong.first()

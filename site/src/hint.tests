@@ -1,10 +1,9 @@
 import random
 import ./deduction { Deduction }
 import ./digits { Digits }
-import ./helpers { first_game }
+import ./helpers { first_game, scribble }
 import ./hive { Digit }
 import ./levels { HiveId, Level, compose, last_number }
-import ./mark { Edit }
 import ./model { Board, Report }
 
 // Takes one of a hint's steps on the model's board. It mustn't rule out more than the model's does.
@@ -69,14 +68,6 @@ test "hints alone finish every hive, with circles of up to four reports in just 
   expect game.is_finished()
   expect circles.is_empty() == (level != :queen)
   expect circles.all(reports => reports <= 4)
-}
-
-fn scribble(edit game: Game, edit rng: random.Rng) {
-  for _ in 0..rng.below(60) {
-    digit = Digit(rng.below(5))
-    edits: List<Edit> = [:enter(digit), :rule_out_or_in(digit), :rule_out_or_in(digit), :erase]
-    game.write(rng.below(game.marks.size), edits[rng.below(edits.size)])
-  }
 }
 
 test "hints finish a hive from whatever the player has written" {
