@@ -92,8 +92,10 @@ These are proved, for every call that returns. That composing a hive ends is onl
   hint changes just that cell. It rules out what the cell showed, and no other digit in its notes.
   If the right one had been ruled out, all the digits that the cell didn't show come back, and
   otherwise none does.
-- **Every other hint rules something out,** and lets nothing back in. It only goes around a circle
-  when no step is left.
+- **Mistakes come first, the plainest first of all.** That's a red member with no wrong mark on her
+  line, or else any red one, or else any. Ties go by reading order.
+- **Every other hint rules something out,** and lets nothing back in. It's only given when no mark
+  is wrong, and only goes around a circle when no step is left.
 - **"Mark it" writes just the hint's new limits,** and changes no other cell. They're still there
   when the game is made again from its marks. That the hint's words give those limits, and that the
   button saves them, is only tested.
@@ -115,6 +117,8 @@ These are only tested.
   queen's hive they go around a circle, of at most four reports, and in the others they never do.
   They also finish the queen's hives from random marks, right and wrong. The plain solver checks
   each of their steps.
+- No hint gives as its reason a count that rests on another cell's wrong mark. If a mistaken member
+  has one on her line, her hint says so, without naming it, and gives no count.
 - Each hive's questions, arrows, starting numbers and answer are as they were released, going by
   site/src/released_hives.txt. Saved marks and shared addresses rely on that, and changing
   sketch.stet, levels.stet or the engine's strength can change people's hives. To replace one on

@@ -87,7 +87,9 @@ fn explain_mistake(game: Game, cell: Cell, changes: List<Change>) -> Explanation
   current = Scene.of(game, cell)
   own = current.limits[cell]
   count = current.tally.range()
-  reason = if own.shared_with(count).is_empty() {
+  reason = if game.sees_wrong_mark(cell) {
+    "A mark on her line is wrong too, so her count can’t be trusted yet."
+  } else if own.shared_with(count).is_empty() {
     "As things stand, her count is {spoken(count)}."
   } else {
     "With her like this, the reports can’t all be true together."

@@ -65,6 +65,13 @@ pub fn Game.limits(self) -> List<Digits> { @marks.map(mark => mark.digits()) }
 // Whether this is the opening board, with no mark of the player's.
 pub fn Game.is_untouched(self) -> Bool { @marks == Game(@puzzle, []).marks }
 
+// Whether the cell's mark leaves out its right number.
+pub fn Game.is_wrong(self, cell: Cell) -> Bool { not @marks[cell].digits().has(@puzzle.answer[cell]) }
+
+pub fn Game.sees_wrong_mark(self, cell: Cell) -> Bool {
+  @puzzle.hive.members[cell].line.any(seen => @is_wrong(seen))
+}
+
 // The first cell that has no number yet, or else the first of all.
 pub fn Game.first_open(self) -> Cell {
   @marks.find_where(mark => mark.digits().single() is none) else 0

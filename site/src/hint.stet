@@ -154,8 +154,9 @@ fn find_mistake(game: Game) -> Cell? {
   }
 
   (hive, limits) = (game.puzzle.hive, game.limits())
-  wrong = hive.cells().filter(cell => not limits[cell].has(game.puzzle.answer[cell]))
-  wrong.first_where(cell => verdict(hive, limits, cell) == :broken) else wrong.first()
+  wrong = hive.cells().filter(cell => game.is_wrong(cell))
+  red = wrong.filter(cell => verdict(hive, limits, cell) == :broken)
+  red.first_where(cell => not game.sees_wrong_mark(cell)) else red.first() else wrong.first()
 }
 
 // Rules out what the cell showed. The notes are kept, unless they're at fault too.
