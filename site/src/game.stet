@@ -66,7 +66,9 @@ pub fn Game.limits(self) -> List<Digits> { @marks.map(mark => mark.digits()) }
 pub fn Game.is_untouched(self) -> Bool { @marks == Game(@puzzle, []).marks }
 
 // Whether the cell's mark leaves out its right number.
-pub fn Game.is_wrong(self, cell: Cell) -> Bool { not @marks[cell].digits().has(@puzzle.answer[cell]) }
+pub fn Game.is_wrong(self, cell: Cell) -> Bool {
+  not @marks[cell].digits().has(@puzzle.answer[cell])
+}
 
 pub fn Game.sees_wrong_mark(self, cell: Cell) -> Bool {
   @puzzle.hive.members[cell].line.any(seen => @is_wrong(seen))

@@ -27,11 +27,11 @@ test "a report is judged as soon as the open cells can't change it" {
     == [:undecided, :undecided, :broken, :undecided, :broken, :undecided, :holds]
 }
 
-// Dot counts larger numbers, and sees only Cy. README.md gives this case.
-test "one who counts larger numbers may not turn red until her number is known" {
+// Dot counts larger numbers, and sees only Cy.
+test "one who counts larger numbers turns red before her number is known" {
   var game = first_game()
   game.write(2, :enter(1))
-  expect game.verdicts()[3] == :undecided
+  expect game.verdicts()[3] == :broken
   game.write(3, :enter(each(0, 1)))
   expect game.verdicts()[3] == :broken
 }

@@ -30,6 +30,30 @@ test "a true report fills with honey, and a false one is marked" {
   expect tab.texts(css(".so-far")) == ["Her count is 0, so her report is false."]
 }
 
+test "one who counts larger numbers is red as soon as none of her digits fits" {
+  tab = open_tab("/")
+  enter(tab, "Cy", 1)
+  choose(tab, "Dot")
+  expect cells(tab) == "1 0–2 1 0–1 0–2 0–2 0–2"
+
+  // Eve sees Dot and Cy, and none of hers fits either.
+  expect tab.texts(css(".cell[data-verdict=broken] .name")) == ["Dot", "Eve"]
+  expect tab.texts(css(".so-far"))
+    == ["None of her digits fits. Whichever she is, her count is something else."]
+  tab.click("Hint")
+  expect tab.texts(css(".hint h2")) == ["Look again at Cy"]
+
+  enter(tab, "Cy", 2)
+  expect tab.count(css(".cell[data-verdict=broken]")) == 0
+}
+
+test "an open member's card gives her count, if that shows why she's red" {
+  tab = open_tab("/")
+  choose(tab, "Gia")
+  tab.click("Rule out 0")
+  expect tab.texts(css(".so-far")) == ["Her count is 0, so her report is false."]
+}
+
 test "ruling out digits tightens a cell's limits, until one is left" {
   tab = open_tab("/")
   choose(tab, "Cy")
