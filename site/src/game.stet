@@ -146,9 +146,8 @@ pub fn verdict(hive: Hive, limits: [Digits], cell: Cell) -> Verdict {
         == (fewest(member, limits, number) == number and most(member, limits, number) == number)
   }
 
-  // While she's open, it's false as soon as none of her digits fits, unless she counts larger
-  // numbers.
-  claim if member.question != :larger and none_empty(limits) {
+  // Open or not, it's false just when none of her digits fits.
+  claim if none_empty(limits) {
     (result == :broken) == every digit in 0..7 {
       not (limits[cell].has(digit) and stall.fits(member, limits, digit))
     }

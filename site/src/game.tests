@@ -1,4 +1,7 @@
-import ./helpers { first_game }
+import random
+import ./helpers { first_game, scribble }
+import ./levels { HiveId, Level, compose }
+import ./model
 
 fn filled(numbers: [Digit]) -> Game {
   var game = first_game()
@@ -34,6 +37,23 @@ test "one who counts larger numbers turns red before her number is known" {
   expect game.verdicts()[3] == :broken
   game.write(3, :enter(each(0, 1)))
   expect game.verdicts()[3] == :broken
+}
+
+test "a member is red just when no filling makes her report true" {
+  set_time_limit(2m)
+  id = HiveId { level: Level.all[each(0..4)], number: each(1..=3) }
+  puzzle = compose(id)
+  reports = model.reports_of(puzzle.hive)
+  var rng = random.new(id.number)
+  for _ in 0..40 {
+    var game = Game(puzzle, [])
+    scribble(edit game, edit rng)
+    for cell, found in game.verdicts() {
+      var board = model.board_of(game.limits())
+      reports[cell].narrow_speaker(edit board)
+      expect (found == :broken) == board[cell].is_empty()
+    }
+  }
 }
 
 test "saved marks are taken up only if they fit" {
