@@ -6,8 +6,9 @@ her own, or equal to a given digit. That count is her number, which others are c
 Find the numbers that make every report true together.
 
 Choose a cell, and say what she is or what she isn't. A cell fills with honey when its report is
-true, and turns red when it's plainly false. **Hint** shows one step of reasoning from your own
-marks. The digits, the arrows and H do the same from a keyboard, and **How to play** has the rest.
+true, and turns red when none of its digits could make it so. **Hint** shows one step of reasoning
+from your own marks. The digits, the arrows and H do the same from a keyboard, and **How to play**
+has the rest.
 
 There are four levels of 37 hives each. A hatchling's hive has 7 cells, a worker's 19 and a
 forager's 37, and each can be solved by the two kinds of step below. A queen's has 19, and can't:
@@ -100,9 +101,9 @@ These are proved, for every call that returns. That composing a hive ends is onl
   when the game is made again from its marks. That the hint's words give those limits, and that the
   button saves them, is only tested.
 - **A report is only judged true or false when no filling of the open cells could change that.**
-  Once the speaker's number is known, it's judged as soon as that's so. Before then it turns red as
-  soon as none of her digits fits, unless she counts larger numbers. Such a member can be late: in
-  Hatchling 1 with Cy at 1, neither 0 nor 1 fits Dot, but she only turns red once she has one.
+  Once the speaker's number is known, it's judged as soon as that's so. Open or not, it's false just
+  when none of her digits fits. That she's then drawn red is only tested, and so is her card's saying
+  that none fits, where her count alone would seem to allow one.
 - **Keeping one hive's marks changes no other hive's,** and they read back as they were kept. That
   the page keeps and shows them for the hive that's open is only tested.
 - **A hive becomes solved just when it's kept as finished, and stays solved.** That the page says

@@ -162,8 +162,15 @@ pub fn verdict(hive: Hive, limits: [Digits], cell: Cell) -> Verdict {
     tally_holds(hive, limits, cell, own, numbers)
   }
 
-  if own.shared_with(tally.range()).is_empty() { return :broken }
+  if not own.list().any(digit => could_be(hive, limits, cell, digit)) { return :broken }
   if own.single() is not none and tally.possible.is_empty() { :holds } else { :undecided }
+}
+
+// Each digit is tried by itself, since what counts as larger depends on which she is.
+fn could_be(hive: Hive, limits: [Digits], cell: Cell, digit: Digit) -> Bool {
+  require cell < hive.size() and limits.size == hive.size()
+
+  Tally(hive, limits, cell, Digits.only(digit)).range().has(digit)
 }
 
 pub fn Game.verdicts(self) -> List<Verdict> {

@@ -26,7 +26,7 @@ pub view Speaker() {
     }
     <Contributors tally={tally} limits={session.limits}/>
     <p class="so-far" data-verdict={session.verdicts[cell].name} role="status">
-      {so_far(tally, session.verdicts[cell])}
+      {so_far(tally, session.limits[cell], session.verdicts[cell])}
     </p>
     <p class="watchers">
       "Watched by "
@@ -37,11 +37,13 @@ pub view Speaker() {
   </section>
 }
 
-fn so_far(tally: Tally, verdict: Verdict) -> Text {
+fn so_far(tally: Tally, own: Digits, verdict: Verdict) -> Text {
   count = words.spoken(tally.range())
   match verdict {
     :undecided => "As things stand, her count is {count}."
     :holds => "Her count is {count}, so her report is true."
+    :broken if not own.shared_with(tally.range()).is_empty() =>
+      "None of her digits fits. Whichever she is, her count is something else."
     :broken => "Her count is {count}, so her report is false."
   }
 }
