@@ -18,6 +18,18 @@ test "an address opens its hive, and one that names none opens the first" {
   expect cells(open_tab("/?{query}")) == untouched
 }
 
+test "an address that names no hive becomes the last one's, so a reload doesn't change it" {
+  tab = open_tab("/?level=worker&hive=2")
+  enter(tab, "Ada", 0)
+  tab.visit("/?level=hatchling&hive=5")
+  tab.visit("/")
+  open_tab("/?level=hatchling&hive=1").press("0")
+  tab.reload()
+  expect tab.title().starts_with("Worker 2 ") and tab.address() == "/?level=worker&hive=2"
+  tab.back()
+  expect tab.address() == "/?level=hatchling&hive=5"
+}
+
 test "marks outlast a reload, and the page comes back to the hive that was played last" {
   tab = open_tab("/?level=worker&hive=1")
   enter(tab, "Bea", 2)
