@@ -30,6 +30,26 @@ test "an address that names no hive becomes the last one's, so a reload doesn't 
   expect tab.address() == "/?level=hatchling&hive=5"
 }
 
+test "whatever the address, it comes to name the hive that shows, in one step of the history" {
+  tab = open_tab("/?level=hatchling&hive=5")
+  last = each(1, 5)
+  if last == 5 {
+    for key in ["h", "h"] { tab.press(key) }
+  }
+
+  tab.visit("/?level=hatchling&hive=9")
+  tab.visit(
+    each("/", "/?level=queen&hive=99", "/?level=drone&hive=1", "/?level=queen", "/?hive=2", "/#top")
+  )
+  named = "/?level=hatchling&hive={last}"
+  expect tab.address() == named and tab.title().starts_with("Hatchling {last} ")
+  tab.back()
+  expect tab.address() == "/?level=hatchling&hive=9" and tab.is_visible("Hive 9")
+  for key in ["h", "h"] { tab.press(key) }
+  tab.forward()
+  expect tab.address() == named and tab.title().starts_with("Hatchling {last} ")
+}
+
 test "marks outlast a reload, and the page comes back to the hive that was played last" {
   tab = open_tab("/?level=worker&hive=1")
   enter(tab, "Bea", 2)
