@@ -34,8 +34,6 @@ The spec doesn't settle these, so they're as they were built.
   a hive sets aside the marks that people have made in it.
 - **Must every entry add to someone's count?** Each is on someone's line, but nearly every hive has
   one whose number nobody counts. Asking for more would replace those hives.
-- **Should the page write its hive into an address that names none?** Such an address opens the hive
-  that was played last in any tab, so a reload can change the hive, and sharing it shares no hive.
 
 ## The steps that it means
 
@@ -139,6 +137,8 @@ These are only tested.
 - Start over asks first if the hive is unfinished and has any mark of the player's, and no key plays
   on the board meanwhile. Declining changes nothing, and Back declines too. Undo takes it back, until
   a reload or a change of hive.
+- An address that names no hive, or one that doesn't exist, opens the hive that was played last in
+  any tab, and becomes that hive's address. That adds no step to Back.
 - A held key acts once, apart from the arrows, Undo and Redo. A cell that has the focus is the one
   that the digits go to.
 - Everything else that the page draws and says, the keys, Undo, and saving, with storage that's

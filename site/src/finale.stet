@@ -3,7 +3,6 @@ import icons { Icon }
 import ./introduction { introduction, threads }
 import ./layout
 import ./levels { HiveId }
-import ./picker { address }
 import ./session
 
 pub view Finale() {
@@ -14,7 +13,7 @@ pub view Finale() {
     }
     <div class="row">
       for at, next in session.progress.onward(session.id) key at {
-        <a class="button" class.primary={at == 0} href={address(next)}>
+        <a class="button" class.primary={at == 0} href={next.address()}>
           {next.title()}<Icon name={icons.arrow_right}/>
         </a>
       }

@@ -26,6 +26,8 @@ pub data HiveId { level: Level, number: HiveNumber }
 Level is Json
 HiveId is Json
 
+pub fn HiveId.address(self) -> Href { "?level={@level.name}&hive={@number}" }
+
 // Reads the two parts of a hive's address.
 pub fn HiveId.parse(level: Str, number: Str) -> HiveId? {
   HiveId { level: try Level.from_name(level), number: try HiveNumber.of(try number.to_int()) }

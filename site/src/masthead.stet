@@ -3,7 +3,7 @@ import icons { Icon }
 import ./help { Help }
 import ./layout
 import ./levels { HiveId, Level }
-import ./picker { Picker, address }
+import ./picker { Picker }
 import ./session
 
 pub view Masthead() {
@@ -15,7 +15,7 @@ pub view Masthead() {
     <nav aria-label="Levels">
       for level in Level.all {
         <a
-          href={address(entrance(level))}
+          href={entrance(level).address()}
           aria-current={if level == session.id.level { "page" }}
           data-tip={pitch(level)}
         >

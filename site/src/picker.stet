@@ -3,11 +3,8 @@ import widgets/dialog
 import ./comb
 import ./dialog_top { DialogTop }
 import ./layout { hexagon }
-import ./levels { HiveId }
 import ./progress { hives_of }
 import ./session
-
-pub fn address(id: HiveId) -> Href { "?level={id.level.name}&hive={id.number}" }
 
 pub view Picker(on.close) {
   hives = hives_of(session.id.level)
@@ -20,7 +17,7 @@ pub view Picker(on.close) {
         id = hives[at]
         status = session.progress.status(id)
         <a
-          href={address(id)}
+          href={id.address()}
           aria-label="Hive {id.number}, {status.name}"
           aria-current={if id == session.id { "page" }}
           data-status={status.name}

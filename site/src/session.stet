@@ -25,12 +25,10 @@ pub live progress = @saved.value
 // The damaged save that the player was last warned of.
 var warned_of: Text? = none
 
-// An address that names no hive opens the one that was played last.
-var resumed = @saved.value.last
 live addressed = HiveId.parse(router.query("level") else "", router.query("hive") else "")
 
 // This follows the address by `open`, so that it changes together with the vars that go with it.
-pub var id: HiveId = @addressed else @resumed
+pub var id: HiveId = @addressed else @progress.last
 pub live puzzle = compose(@id)
 pub live game = Game(@puzzle, @progress.marks(@id))
 pub live limits = @game.limits()
@@ -52,10 +50,12 @@ live current_hint: Hint? = if @wants_hint { hint_for(@game) } else { none }
 pub live explanation: Explanation? = @current_hint.map(found => explain(@game, found))
 pub live scene: Scene = @explanation?.scenes.get(@link) else Scene.of(@game, @selected)
 
+// An address that names no hive opens the one that was played last, and becomes that hive's.
 task follow_address {
   restart on @addressed
 
-  open(@addressed else @resumed)
+  open(@addressed else @progress.last)
+  if @addressed is none { router.replace(@id.address()) }
   heed_damage()
 }
 
