@@ -33,6 +33,18 @@ test "Start over asks, Escape declines, and agreeing can be undone" {
   expect cells(tab) == with_gia
 }
 
+test "a hive that's started over is untried, and so is one whose last mark is erased" {
+  tab = open_tab("/")
+  enter(tab, "Gia", 0)
+  tab.click("Start over")
+  agree(tab)
+  expect cells(tab) == untouched and picked_out(tab, "untried").has("1")
+  tab.click("Undo")
+  expect cells(tab) == with_gia and picked_out(tab, "begun") == ["1"]
+  tab.click("Erase")
+  expect cells(tab) == untouched and picked_out(tab, "untried").has("1")
+}
+
 test "a finished hive starts over without asking, and an untouched one is left as it is" {
   tab = open_tab("/")
   solve_first_hive(tab)
