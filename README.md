@@ -137,6 +137,8 @@ These are only tested.
 - Start over asks first if the hive is unfinished and has any mark of the player's, and no key plays
   on the board meanwhile. Declining changes nothing, and Back declines too. Undo takes it back, until
   a reload or a change of hive.
+- A hive that's back at its opening board, by any route, shows as untried, unless it's solved. One
+  that an earlier release saved that way stays begun until it's next played.
 - An address that names no hive, or one that doesn't exist, opens the hive that was played last in
   any tab, and becomes that hive's address. That adds no step to Back.
 - A held key acts once, apart from the arrows, Undo and Redo. A cell that has the focus is the one

@@ -65,6 +65,14 @@ pub fn Game.limits(self) -> List<Digits> { @marks.map(mark => mark.digits()) }
 // Whether this is the opening board, with no mark of the player's.
 pub fn Game.is_untouched(self) -> Bool { @marks == Game(@puzzle, []).marks }
 
+// An opening board is saved as no marks, so that the hive shows as untried without being composed.
+pub fn Game.marks_to_save(self) -> List<Mark> {
+  // Nothing is lost by that.
+  claim if Game(@puzzle, result) returns reopened { reopened.marks == @marks }
+
+  if @is_untouched() { [] } else { @marks }
+}
+
 // Whether the cell's mark leaves out its right number.
 pub fn Game.is_wrong(self, cell: Cell) -> Bool {
   not @marks[cell].digits().has(@puzzle.answer[cell])

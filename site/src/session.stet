@@ -196,9 +196,10 @@ fn play(new_marks: List<Mark>) {
 }
 
 fn keep(new_marks: List<Mark>) {
-  (hive, finishes) = (@id, Game(@puzzle, new_marks).is_finished())
+  next = Game(@puzzle, new_marks)
+  (hive, marks, finishes) = (@id, next.marks_to_save(), next.is_finished())
   @known_marks = copy new_marks
   heed_damage()
-  @saved.change(it => it.keep(hive, new_marks, finishes))
+  @saved.change(it => it.keep(hive, marks, finishes))
   close_hint()
 }
