@@ -126,6 +126,7 @@ These are only tested.
   finishing take those limits as they find them.
 - Marks don't pass between a replaced hive and its replacement, but being solved carries forward.
 - A move starts from the newest saved marks, even in a tab that was frozen while another played.
+  Each goes through `play`, which reads them first and takes no marks from its caller.
   Undo ends when another tab changes the same hive, and not when it plays a different one. Two saves
   within a few milliseconds can still lose one, since a browser has no lock on this storage.
 - A record that can't be read costs only its own hive, which opens afresh, as untried. Damage to

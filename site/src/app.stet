@@ -13,6 +13,9 @@ import ./toolbar { Meter, Toolbar }
 
 const config = site.Config { base: "./" }
 
+// No move goes around `play`, which starts it from the newest saved marks.
+claim never uses Storage.set except [session.play, session.heed_damage]
+
 view Page() {
   <div class="page dark" on.keydown={keyboard.press(event)}>
     <title>"{session.id.title()} · The Hive Counts Itself"</title>

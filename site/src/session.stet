@@ -121,40 +121,13 @@ pub fn show_link(at: Int) { @link = at }
 
 pub fn close_hint() { @wants_hint = false }
 
-// A tab that was frozen hasn't heard what the others saved, so each move begins with this.
-fn catch_up() { @saved.read_again() }
+pub fn write(change: Edit) { play(:write(change)) }
 
-pub fn accept_hint() {
-  catch_up()
-  found = @current_hint else return
-  play(found.marks(@game))
-}
+pub fn accept_hint() { play(:accept_hint) }
 
-pub fn write(change: Edit) {
-  catch_up()
-  if refusal(change) is some(why) { return toasts.show(why, duration: 3s) }
+pub fn step_back() { play(:undo) }
 
-  var next = copy @game
-  next.write(@selected, change)
-  play(next.marks)
-}
-
-// Why the selected cell can't take this change, if it can't.
-fn refusal(change: Edit) -> Text? {
-  if @is_finished { return "This hive is finished. Start over to play it again." }
-
-  name = words.name(@selected)
-  if @game.is_starter(@selected) {
-    return "{name} has a starting number, which can’t be changed."
-  }
-
-  seen = @puzzle.hive.members[@selected].line.size
-  if change is :enter(digit) | :rule_out_or_in(digit) and digit > seen {
-    return "{name} sees only {seen.with_noun("cell", "cells")}, so she can’t be {digit}."
-  }
-
-  none
-}
+pub fn step_forward() { play(:redo) }
 
 // Undo ends at a reload, so this asks before it erases unfinished work, even another tab's.
 pub action start_over() {
@@ -172,34 +145,70 @@ pub action start_over() {
     if not is_agreed { return }
   }
 
+  play(:start_over)
+}
+
+// A tab that was frozen hasn't heard what the others saved.
+fn catch_up() { @saved.read_again() }
+
+// What a move is to do. It holds no marks, since those could be stale by the time it's played.
+type Intent = write(Edit) | accept_hint | start_over | undo | redo
+
+// This is the only way to save, so every move starts from the newest saved marks.
+fn play(intent: Intent) {
   catch_up()
-  play(Game(@puzzle, []).marks)
-}
+  next = Game(@puzzle, marks_after(intent) else return)
+  close_hint()
+  if next.marks == @game.marks { return }
+  if intent is not :undo | :redo { @history.record(@game.marks) }
 
-pub fn step_back() {
-  catch_up()
-  var earlier = copy @game.marks
-  if @history.undo(edit earlier) { keep(earlier) }
-}
-
-pub fn step_forward() {
-  catch_up()
-  var later = copy @game.marks
-  if @history.redo(edit later) { keep(later) }
-}
-
-// Makes a move that can be undone.
-fn play(new_marks: List<Mark>) {
-  if new_marks == @game.marks { return close_hint() }
-  @history.record(@game.marks)
-  keep(new_marks)
-}
-
-fn keep(new_marks: List<Mark>) {
-  next = Game(@puzzle, new_marks)
   (hive, marks, finishes) = (@id, next.marks_to_save(), next.is_finished())
-  @known_marks = copy new_marks
+  @known_marks = next.marks
   heed_damage()
   @saved.change(it => it.keep(hive, marks, finishes))
-  close_hint()
+}
+
+// Returns none if the move can't be made. Undo and Redo take their step in the history here.
+fn marks_after(intent: Intent) -> List<Mark>? {
+  match intent {
+    :write(change) => {
+      if refusal(change) is some(why) {
+        toasts.show(why, duration: 3s)
+        return none
+      }
+
+      var next = copy @game
+      next.write(@selected, change)
+      next.marks
+    }
+    :accept_hint => @current_hint?.marks(@game)
+    :start_over => Game(@puzzle, []).marks
+    :undo | :redo => {
+      var marks = copy @game.marks
+      has_moved = if intent == :undo {
+        @history.undo(edit marks)
+      } else {
+        @history.redo(edit marks)
+      }
+
+      if has_moved { marks } else { none }
+    }
+  }
+}
+
+// Why the selected cell can't take this change, if it can't.
+fn refusal(change: Edit) -> Text? {
+  if @is_finished { return "This hive is finished. Start over to play it again." }
+
+  name = words.name(@selected)
+  if @game.is_starter(@selected) {
+    return "{name} has a starting number, which can’t be changed."
+  }
+
+  seen = @puzzle.hive.members[@selected].line.size
+  if change is :enter(digit) | :rule_out_or_in(digit) and digit > seen {
+    return "{name} sees only {seen.with_noun("cell", "cells")}, so she can’t be {digit}."
+  }
+
+  none
 }

@@ -112,6 +112,15 @@ test "a move in a tab that slept through another's keeps the other's marks" {
   expect cells(sleeper) == "1 1 2 1 0–2 0–2 0–2"
 }
 
+test "a frozen tab's first move goes on top of the first that was ever saved" {
+  (sleeper, other) = (open_tab("/"), open_tab("/", browser: "another"))
+  enter(other, "Gia", 0)
+  pass_on(other, sleeper, false)
+  enter(sleeper, "Dot", 1)
+  sleeper.reload()
+  expect cells(sleeper) == "1 0–2 0–2 1 0–2 0–2 0"
+}
+
 // Every way to change the marks.
 type Move = digit | rule_out | erase | hint | mark_hint | start_over | undo | redo
 
