@@ -177,8 +177,25 @@ pub fn verdict(hive: Hive, limits: [Digits], cell: Cell) -> Verdict {
 // Each digit is tried by itself, since what counts as larger depends on which she is.
 fn could_be(hive: Hive, limits: [Digits], cell: Cell, digit: Digit) -> Bool {
   require cell < hive.size() and limits.size == hive.size()
+  claim if none_empty(limits) { result == stall.fits(hive.members[cell], limits, digit) }
+  claim every numbers: List<Digit> {
+    if allow(limits, numbers) and numbers[cell] == digit and hive.count(cell, numbers) == digit {
+      result
+    }
+  }
 
-  Tally(hive, limits, cell, Digits.only(digit)).range().has(digit)
+  own = Digits.only(digit)
+  tally = Tally(hive, limits, cell, own)
+  proof tally_is_exact(hive, limits, cell, own)
+  prove every numbers: List<Digit> {
+    if allow(limits, numbers) and numbers[cell] == digit {
+      tally.least() <= hive.count(cell, numbers) <= tally.most()
+    }
+  } by {
+    tally_holds(hive, limits, cell, own, numbers)
+  }
+
+  tally.range().has(digit)
 }
 
 pub fn Game.verdicts(self) -> List<Verdict> {

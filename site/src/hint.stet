@@ -143,6 +143,11 @@ spec fn obscurity(hive: Hive, limits: [Digits], answer: [Digit], cell: Cell) -> 
 }
 
 fn find_mistake(game: Game) -> Cell? {
+  claim match result {
+    some(cell) => cell < game.marks.size and game.is_wrong(cell)
+    none => allow(game.limits(), game.puzzle.answer)
+  }
+
   // It's the first of the mistakes that are easiest to understand.
   claim every other in game.puzzle.hive.cells() {
     if obscurity(game.puzzle.hive, game.limits(), game.puzzle.answer, other) is some(theirs) {
@@ -153,10 +158,15 @@ fn find_mistake(game: Game) -> Cell? {
     }
   }
 
-  (hive, limits) = (game.puzzle.hive, game.limits())
-  wrong = hive.cells().filter(cell => game.is_wrong(cell))
-  red = wrong.filter(cell => verdict(hive, limits, cell) == :broken)
-  red.first_where(cell => not game.sees_wrong_mark(cell)) else red.first() else wrong.first()
+  cells = game.puzzle.hive.cells()
+  prove every cell in 0..game.marks.size { cells[cell] == cell }
+  cells.first_where(cell => is_red_mistake(game, cell) and not game.sees_wrong_mark(cell))
+    else cells.first_where(cell => is_red_mistake(game, cell))
+    else cells.first_where(cell => game.is_wrong(cell))
+}
+
+fn is_red_mistake(game: Game, cell: Cell) -> Bool {
+  game.is_wrong(cell) and verdict(game.puzzle.hive, game.limits(), cell) == :broken
 }
 
 // Rules out what the cell showed. The notes are kept, unless they're at fault too.
