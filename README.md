@@ -26,14 +26,13 @@ earlier one was.
 It's written in Stet, and needs Node 22.15 or later to run and test. Stet's pages are experimental,
 and this one has only been tried in Chromium.
 
-## Open questions
+## What's settled
 
-The spec doesn't settle these, so they're as they were built.
-
-- **Should Queen 9, 33 and 34 be replaced?** The next section says how each falls short. Replacing
-  a hive sets aside the marks that people have made in it.
-- **Must every entry add to someone's count?** Each is on someone's line, but nearly every hive has
-  one whose number nobody counts. Asking for more would replace those hives.
+- **All 148 hives stay as released.** That includes Queen 9, 33 and 34, whose quirks are in the next
+  section.
+- **The engine has just the two kinds of step** that are given there.
+- **"Counted by them in turn" means that every cell is on someone's line,** and asks no more. Her
+  number needn't add to anyone's count.
 
 ## The steps that it means
 
@@ -106,6 +105,12 @@ These are proved, for every call that returns. That composing a hive ends is onl
   the page keeps and shows them for the hive that's open is only tested.
 - **A hive becomes solved just when it's kept as finished, and stays solved.** That the page says
   rightly when it's finished is only tested.
+- **A save with no damage is read whole.** In a damaged one, each record that can be read is kept as
+  it is, whatever has become of the others, unless an earlier one that can be read has its name.
+  Splitting the save into records, and handing those to the page, is only tested.
+- **Saving an opening board as no marks loses nothing:** any game is made again just as it was.
+- **Nothing but `play` saves,** apart from the copy of a damaged save. That's checked for every
+  handler, including any that's added later. That `play` reads the newest marks first is only tested.
 
 These are only tested.
 
@@ -126,7 +131,7 @@ These are only tested.
   finishing take those limits as they find them.
 - Marks don't pass between a replaced hive and its replacement, but being solved carries forward.
 - A move starts from the newest saved marks, even in a tab that was frozen while another played.
-  Each goes through `play`, which reads them first and takes no marks from its caller.
+  A new kind of move is a case of `Intent` in session.stet, which `play` works out from those marks.
   Undo ends when another tab changes the same hive, and not when it plays a different one. Two saves
   within a few milliseconds can still lose one, since a browser has no lock on this storage.
 - A record that can't be read costs only its own hive, which opens afresh, as untried. Damage to
@@ -158,7 +163,7 @@ It's all in site/src. The rules have no vars or views, and their longer lemmas a
 | stall | What it means to have stalled, for the claims alone |
 | deduction, circle, engine | The deduction engine: one report, a circle of them, and running until it stalls |
 | sketch, puzzle, levels | Inventing a hive, giving it starting numbers, and choosing a good one |
-| mark, game, progress | What the player has written, and what's saved |
+| mark, game, progress, damage | What the player has written, what's saved, and reading a damaged save |
 | hint, lead, explain, words, introduction | Choosing a hint, and all that the hive says |
 | session, keyboard | The page's state, and the keys that change it |
 | The rest | The views, most with a style sheet of their own |
