@@ -58,6 +58,33 @@ hive is set, the engine tries one route from each supposition, and takes it if i
 reports. So it can miss a short circle: Queen 9 and 33 each got their starting number while one of
 at most four steps was left, and no other hive did.
 
+## Trials
+
+A *trial* lets the player suppose a number without spoiling her real marks. She can start one at any
+level, from any digit that an open cell still shows, and a hive has one at a time.
+
+- **Marking.** Entering and ruling out go to the trial, which can only narrow her real marks. It
+  refuses to change the supposed cell or a really filled one, or to bring back a digit that's really
+  ruled out. One Erase returns a cell to its real limits. Honey, red, the meter and the card follow
+  the trial's board.
+- **Drop** leaves her real marks as they were. **Keep** makes the trial's board real, even if someone
+  is red, and only then can it finish the hive.
+- **Rule it out** drops the trial, and really rules out the supposed digit. It's offered while a
+  member is red, and accepted only if steps from her real marks and the supposition alone reach a
+  false report. That needn't be the one that's red.
+- **A hint** shows the first false report in reading order, or else one step. With neither, it says
+  that the trial has stalled and proves nothing, or that every report is true. It never calls a mark
+  a mistake, and never goes around a circle.
+- **Undo** takes starting, each mark and each ending as one move.
+- **A trial is saved with its hive,** and makes it begun. Start over asks first, and clears it too.
+  One that can't be read, or doesn't fit its real marks, costs only itself.
+- **Tabs share a trial.** If another has started or ended one in this hive unseen, the next move is
+  refused, and the page catches up and says why. That's so even if it has done both.
+
+Three things must hold. Nothing in a trial changes her real marks or solves a hive, until she
+chooses Keep or Rule it out. If her real marks are right, Rule it out never takes away a right
+number. And a trial never peeks at the answer.
+
 ## The rules that it keeps
 
 These are proved, for every call that returns. That composing a hive ends is only tested.
