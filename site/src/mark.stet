@@ -17,6 +17,8 @@ pub fn Mark.digits(self) -> Digits {
   if @entry is some(digit) { Digits.only(digit) } else { @notes }
 }
 
+pub fn Mark.is_filled(self) -> Bool { @digits().single() is not none }
+
 // `widest` has every digit that fits the cell's line, and any other is refused.
 pub fn Mark.edited(self, change: Edit, widest: Digits) -> Mark {
   match change {

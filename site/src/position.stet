@@ -1,0 +1,130 @@
+// All that the player has in one hive: her real marks, and a trial if she's in one.
+import ./comb { Cell }
+import ./digits { Digits }
+import ./game { Game, do_marks_fit, verdict }
+import ./hive { Digit }
+import ./mark { Edit, Mark }
+import ./puzzle { Puzzle }
+import ./stall { survives }
+import ./tally { allow }
+import ./trial { Refusal, Trial, first_red, leads_to_false_report, limits_of }
+
+pub type Position { pub readonly game: Game, pub readonly trial: Trial? = none }
+  claim if @trial is some(open) { open.fits(@game.marks) }
+
+// Takes up what was saved. A trial that doesn't fit is left out, as is one whose real marks don't.
+pub fn Position.new(take puzzle: Puzzle, marks: [Mark], saved: Trial?) -> Position {
+  claim result.game == Game(puzzle, marks)
+  claim if saved is some(open)
+      and open.fits(result.game.marks)
+      and (marks.is_empty() or do_marks_fit(marks, puzzle)) {
+    result.trial == saved
+  } else {
+    result.trial is none
+  }
+
+  are_hers = marks.is_empty() or do_marks_fit(marks, puzzle)
+  game = Game(puzzle, marks)
+  if are_hers and saved is some(open) and open.fits(game.marks) {
+    return Position { game, trial: open }
+  }
+
+  Position { game }
+}
+
+// The marks on the board, which are the trial's while there is one.
+pub fn Position.shown(self) -> List<Mark> { @trial?.marks else @game.marks }
+
+pub fn Position.limits(self) -> List<Digits> {
+  // A trial can only narrow the real marks, and always shows what's supposed.
+  claim stall.is_inside(result, @game.limits())
+  claim if @trial is some(open) { result[open.cell] == Digits.only(open.digit) }
+
+  limits_of(@shown())
+}
+
+pub fn Position.is_untouched(self) -> Bool { @trial is none and @game.is_untouched() }
+
+pub type Ending = drop | keep | rule_it_out
+
+pub type Move = write(Cell, Edit) | suppose(Cell, Digit) | end(Ending)
+
+pub fn Position.after(self, move: Move) -> Position {
+  require if move is :write(cell, _) | :suppose(cell, _) { cell < @game.marks.size }
+  claim if succeeds { result.game.puzzle == @game.puzzle }
+
+  // Nothing in a trial changes the real marks or finishes the hive, but Keep and Rule it out.
+  claim if succeeds
+      and (@trial is not none or move is :suppose(_, _))
+      and move is not :end(:keep | :rule_it_out) {
+    result.game.marks == @game.marks and not result.game.is_finished()
+  }
+
+  // A hive has one trial at a time, which lasts until it's ended.
+  claim if @trial is not none and move is :suppose(_, _) { fails }
+  claim if succeeds and @trial is some(open) and move is not :end(_) {
+    result.trial?.cell == open.cell and result.trial?.digit == open.digit
+  }
+
+  match move {
+    :write(cell, change) => {
+      if @trial is some(open) {
+        return Position { game: @game, trial: open.written(@game.marks, cell, change) }
+      }
+
+      var next = copy @game
+      next.write(cell, change)
+      Position { game: next }
+    }
+    :suppose(cell, digit) => {
+      if @trial is not none { fail Refusal.has_trial }
+      Position { game: @game, trial: Trial.start(@game.marks, cell, digit) }
+    }
+    :end(ending) => Position { game: ended(@game, @trial else fail Refusal.has_no_trial, ending) }
+  }
+}
+
+// The real game that a trial leaves behind.
+fn ended(real: Game, open: Trial, ending: Ending) -> Game {
+  proved require open.fits(real.marks)
+  spec hive = real.puzzle.hive
+  claim if succeeds { result.puzzle == real.puzzle }
+  claim match ending {
+    :drop => succeeds and result.marks == real.marks
+    :keep => succeeds and result.marks == open.marks
+    :rule_it_out => succeeds
+      == ((any cell in 0..hive.size() { verdict(hive, limits_of(open.marks), cell) == :broken })
+        and not survives(hive, real.limits(), open.cell, open.digit))
+  }
+
+  // Rule it out takes away the supposed digit, and nothing else.
+  claim if succeeds and ending == :rule_it_out {
+    every cell, mark in result.marks {
+      if cell == open.cell {
+        mark.digits() == real.marks[cell].digits().without(Digits.only(open.digit))
+      } else {
+        mark == real.marks[cell]
+      }
+    }
+  }
+
+  // If her real marks were right they still are, whatever she wrote in the trial.
+  claim if succeeds and ending == :rule_it_out and allow(real.limits(), real.puzzle.answer) {
+    allow(result.limits(), real.puzzle.answer)
+  }
+
+  match ending {
+    :drop => real
+    :keep => Game(real.puzzle, open.marks)
+    :rule_it_out => {
+      if first_red(real.puzzle.hive, limits_of(open.marks)) is none { fail Refusal.nobody_is_red }
+      if not leads_to_false_report(real.puzzle.hive, real.limits(), open.cell, open.digit) {
+        fail Refusal.not_shown_to_fail
+      }
+
+      var next = copy real
+      next.write(open.cell, :rule_out_or_in(open.digit))
+      next
+    }
+  }
+}

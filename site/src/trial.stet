@@ -1,0 +1,121 @@
+// A supposition, and what the player has written since. Nothing here is given the puzzle, so a
+// trial can't peek at its answer. `real` is always her real marks.
+import json { Json }
+import ./circle
+import ./comb { Cell }
+import ./digits { Digits }
+import ./engine
+import ./game { verdict }
+import ./hive { Digit, Hive }
+import ./mark { Edit, Mark }
+import ./stall { survives }
+import ./tally { allow }
+
+// `marks` is the whole board, as it would be if the trial were kept.
+pub data Trial { cell: Cell, digit: Digit, marks: List<Mark> }
+
+Trial is Json
+
+pub type Refusal =
+  | has_trial
+  | has_no_trial
+  | is_supposed(Cell)
+  | is_filled(Cell)
+  | is_ruled_out(Cell, Digit)
+  | nobody_is_red
+  | not_shown_to_fail
+
+pub fn limits_of(marks: [Mark]) -> List<Digits> { marks.map(mark => mark.digits()) }
+
+// Whether it supposes a digit of an open cell, and otherwise only narrows the open cells.
+pub fn Trial.fits(self, real: [Mark]) -> Bool {
+  @cell < real.size
+    and @marks.size == real.size
+    and not real[@cell].is_filled()
+    and @marks[@cell].entry == @digit
+    and List.filled_by(real.size, cell => cell).all(cell => narrows(@marks[cell], real[cell]))
+}
+
+fn narrows(mark: Mark, real: Mark) -> Bool {
+  if real.is_filled() { mark == real } else { mark.notes.without(real.notes).is_empty() }
+}
+
+pub fn Trial.start(real: [Mark], cell: Cell, digit: Digit) -> Trial {
+  require cell < real.size
+  claim succeeds == (real[cell].digits().single() is none and real[cell].digits().has(digit))
+  claim if succeeds {
+    result.fits(real)
+      and result.cell == cell
+      and result.digit == digit
+      and every other, mark in result.marks { other == cell or mark == real[other] }
+  }
+
+  if real[cell].is_filled() { fail Refusal.is_filled(cell) }
+  if not real[cell].notes.has(digit) { fail Refusal.is_ruled_out(cell, digit) }
+
+  var marks = real.list()
+  marks[cell] = Mark { entry: digit, notes: real[cell].notes }
+  Trial { cell, digit, marks }
+}
+
+pub fn Trial.written(self, real: [Mark], cell: Cell, change: Edit) -> Trial {
+  require cell < real.size
+  proved require @fits(real)
+  claim fails
+    == (cell == @cell
+      or real[cell].digits().single() is not none
+      or (change is :enter(digit) | :rule_out_or_in(digit) and not real[cell].digits().has(digit)))
+
+  claim if succeeds {
+    result.fits(real)
+      and result.cell == @cell
+      and result.digit == @digit
+      and every other, mark in result.marks { other == cell or mark == @marks[other] }
+  }
+
+  claim if succeeds and change == :erase { result.marks[cell] == real[cell] }
+  claim if succeeds and change is :enter(digit) {
+    result.marks[cell].digits() == Digits.only(digit)
+  }
+
+  if cell == @cell { fail Refusal.is_supposed(cell) }
+  if real[cell].is_filled() { fail Refusal.is_filled(cell) }
+
+  var next = copy self
+  next.marks[cell] = match change {
+    :erase => real[cell]
+    :enter(digit) | :rule_out_or_in(digit) => {
+      if not real[cell].notes.has(digit) { fail Refusal.is_ruled_out(cell, digit) }
+      @marks[cell].edited(change, real[cell].notes)
+    }
+  }
+
+  next
+}
+
+// The first member in reading order whose report is false.
+pub fn first_red(hive: Hive, limits: [Digits]) -> Cell? {
+  require limits.size == hive.size()
+  claim if result is some(cell) { cell < hive.size() and verdict(hive, limits, cell) == :broken }
+  claim every cell in 0..(result else hive.size()) { verdict(hive, limits, cell) != :broken }
+
+  for cell in 0..hive.size() {
+    if verdict(hive, limits, cell) == :broken { return cell }
+  }
+
+  none
+}
+
+// Whether steps from this supposition reach a false report. She may have guessed in the trial, so
+// this goes by her real limits alone.
+pub fn leads_to_false_report(hive: Hive, limits: [Digits], cell: Cell, digit: Digit) -> Bool {
+  require limits.size == hive.size() and cell < limits.size and limits[cell].has(digit)
+  claim result == not survives(hive, limits, cell, digit)
+  claim every numbers: List<Digit> {
+    if result and hive.is_solved_by(numbers) and allow(limits, numbers) { numbers[cell] != digit }
+  }
+
+  var supposed = circle.suppose(limits, cell, digit)
+  engine.run(hive, edit supposed, 0)
+  supposed.any(digits => digits.is_empty())
+}
