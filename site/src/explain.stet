@@ -7,6 +7,7 @@ import ./game { Game }
 import ./hint { Hint }
 import ./hive { Hive }
 import ./tally { Tally }
+import ./trial_hint { TrialHint }
 import ./words { name, spoken }
 
 // One report, as the board shows it: whose it is, who contributes to it, and what follows.
@@ -19,13 +20,12 @@ pub data Scene {
 }
 
 // A member's report as it stands, with nothing drawn from it.
-pub fn Scene.of(game: Game, speaker: Cell) -> Scene {
-  limits = game.limits()
-  tally = Tally(game.puzzle.hive, limits, speaker, limits[speaker])
-  Scene { speaker, limits, tally }
+pub fn Scene.of(hive: Hive, limits: [Digits], speaker: Cell) -> Scene {
+  Scene { speaker, limits: limits.list(), tally: Tally(hive, limits, speaker, limits[speaker]) }
 }
 
-// A circle has a premise, a trail, and a scene for each link. Any other hint has just one scene.
+// A circle has a premise, a trail, and a scene for each link. Any other hint has just one scene,
+// or none if it says that a trial has no step left.
 pub data Explanation {
   title: Text,
   premise: Text? = none,
@@ -68,11 +68,7 @@ pub fn explain(game: Game, hint: Hint) -> Explanation {
 
   match hint.grounds {
     :mistake(cell) => explain_mistake(game, cell, hint.changes)
-    :reasoning(:direct(found)) => Explanation {
-      title: "Listen to {name(found.step.speaker)}",
-      scenes: [Scene { ..scene(found, game.limits()), reason: reason(found, game.limits()) }],
-      conclusion: "So {outcome(hint.changes)}.",
-    }
+    :reasoning(:direct(found)) => explain_step(found, game.limits())
     :reasoning(:circular(found)) => Explanation {
       title: "Go around the circle",
       premise: "Suppose that {name(found.cell)} is {found.digit}, and follow {reports(found)}.",
@@ -83,8 +79,63 @@ pub fn explain(game: Game, hint: Hint) -> Explanation {
   }
 }
 
+pub fn explain_in_trial(hive: Hive, limits: [Digits], hint: TrialHint) -> Explanation {
+  // Its report lists the right contributors, for the trial's board.
+  claim match hint {
+    :false_report(cell) => result.scenes is [only]
+      and cell < limits.size
+      and only.lists(hive, limits, cell, limits[cell])
+    :step(found) => if found.is_drawn_from(hive, limits) {
+      result.scenes is [only] and only.reports(hive, limits, found.step)
+    }
+    :stalled | :all_true => result.scenes.is_empty()
+  }
+
+  match hint {
+    :false_report(cell) => explain_false_report(Scene.of(hive, limits, cell))
+    :step(found) => explain_step(found, limits)
+    :stalled => Explanation {
+      title: "The trial has stalled",
+      scenes: [],
+      conclusion: "No report says any more, and none is false. That proves nothing.",
+    }
+    :all_true => Explanation {
+      title: "Every report is true",
+      scenes: [],
+      conclusion: "You can keep this trial.",
+    }
+  }
+}
+
+fn explain_step(found: Deduction, limits: [Digits]) -> Explanation {
+  Explanation {
+    title: "Listen to {name(found.step.speaker)}",
+    scenes: [Scene { ..scene(found, limits), reason: reason(found, limits) }],
+    conclusion: "So {outcome(found.changes)}.",
+  }
+}
+
+// For one who counts larger numbers, her count alone can seem to allow one of her digits.
+pub const none_fits = "None of her digits fits. Whichever she is, her count is something else."
+
+// A guess may be to blame, so this draws no conclusion about what was supposed.
+fn explain_false_report(current: Scene) -> Explanation {
+  own = current.limits[current.speaker]
+  reason: Text = if own.shared_with(current.tally.range()).is_empty() {
+    "Her count is {extent(current.tally)}. But she has to be {spoken(own)}."
+  } else {
+    none_fits
+  }
+
+  Explanation {
+    title: "{name(current.speaker)}’s report is false",
+    scenes: [Scene { ..current, reason }],
+    conclusion: "The trial can’t be true as it stands.",
+  }
+}
+
 fn explain_mistake(game: Game, cell: Cell, changes: List<Change>) -> Explanation {
-  current = Scene.of(game, cell)
+  current = Scene.of(game.puzzle.hive, game.limits(), cell)
   own = current.limits[cell]
   count = current.tally.range()
   reason = if game.sees_wrong_mark(cell) {

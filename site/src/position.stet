@@ -8,6 +8,7 @@ import ./puzzle { Puzzle }
 import ./stall { survives }
 import ./tally { allow }
 import ./trial { Refusal, Trial, first_red, leads_to_false_report, limits_of }
+import ./trial_hint { hint_in_trial }
 
 pub type Position { pub readonly game: Game, pub readonly trial: Trial? = none }
   claim if @trial is some(open) { open.fits(@game.marks) }
@@ -47,7 +48,8 @@ pub fn Position.is_untouched(self) -> Bool { @trial is none and @game.is_untouch
 
 pub type Ending = drop | keep | rule_it_out
 
-pub type Move = write(Cell, Edit) | suppose(Cell, Digit) | end(Ending)
+// `take_step` marks the trial's hint, if that's a step.
+pub type Move = write(Cell, Edit) | suppose(Cell, Digit) | take_step | end(Ending)
 
 pub fn Position.after(self, move: Move) -> Position {
   require if move is :write(cell, _) | :suppose(cell, _) { cell < @game.marks.size }
@@ -79,6 +81,11 @@ pub fn Position.after(self, move: Move) -> Position {
     :suppose(cell, digit) => {
       if @trial is not none { fail Refusal.has_trial }
       Position { game: @game, trial: Trial.start(@game.marks, cell, digit) }
+    }
+    :take_step => {
+      open = @trial else fail Refusal.has_no_trial
+      :step(found) = hint_in_trial(@game.puzzle.hive, limits_of(open.marks)) else return self
+      Position { game: @game, trial: open.narrowed(@game.marks, found.changes) }
     }
     :end(ending) => Position { game: ended(@game, @trial else fail Refusal.has_no_trial, ending) }
   }

@@ -48,7 +48,7 @@ pub var link = 0
 
 live current_hint: Hint? = if @wants_hint { hint_for(@game) } else { none }
 pub live explanation: Explanation? = @current_hint.map(found => explain(@game, found))
-pub live scene: Scene = @explanation?.scenes.get(@link) else Scene.of(@game, @selected)
+pub live scene: Scene = @explanation?.scenes.get(@link) else Scene.of(@puzzle.hive, @limits, @selected)
 
 // An address that names no hive opens the one that was played last, and becomes that hive's.
 task follow_address {

@@ -1,5 +1,6 @@
 // The selected member: what she says, how her count stands, and the keys that fill her cell.
 import ./contributors { Contributors }
+import ./explain { none_fits }
 import ./game { Verdict }
 import ./mark { Mark }
 import ./digits { Digits }
@@ -42,8 +43,7 @@ fn so_far(tally: Tally, own: Digits, verdict: Verdict) -> Text {
   match verdict {
     :undecided => "As things stand, her count is {count}."
     :holds => "Her count is {count}, so her report is true."
-    :broken if not own.shared_with(tally.range()).is_empty() =>
-      "None of her digits fits. Whichever she is, her count is something else."
+    :broken if not own.shared_with(tally.range()).is_empty() => none_fits
     :broken => "Her count is {count}, so her report is false."
   }
 }

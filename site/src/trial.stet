@@ -3,6 +3,7 @@
 import json { Json }
 import ./circle
 import ./comb { Cell }
+import ./deduction { Change, are_narrowing }
 import ./digits { Digits }
 import ./engine
 import ./game { verdict }
@@ -91,6 +92,21 @@ pub fn Trial.written(self, real: [Mark], cell: Cell, change: Edit) -> Trial {
   }
 
   next
+}
+
+// The trial that "Mark it" leaves.
+pub fn Trial.narrowed(self, real: [Mark], changes: [Change]) -> Trial {
+  proved require @fits(real) and are_narrowing(changes, limits_of(@marks))
+  proved require every change in changes { not change.after.is_empty() }
+  claim result.fits(real) and result.cell == @cell and result.digit == @digit
+  claim every change in changes { result.marks[change.cell].digits() == change.after }
+  claim every cell, mark in result.marks {
+    mark == @marks[cell] or any change in changes { change.cell == cell }
+  }
+
+  var marks = copy @marks
+  for change in changes { marks[change.cell] = Mark { notes: change.after } }
+  Trial { ..self, marks }
 }
 
 // The first member in reading order whose report is false.
