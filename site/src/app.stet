@@ -10,6 +10,7 @@ import ./masthead { Masthead }
 import ./session
 import ./speaker { Speaker }
 import ./toolbar { Meter, Toolbar }
+import ./trial_bar { TrialBar }
 
 const config = site.Config { base: "./" }
 
@@ -29,6 +30,7 @@ view Page() {
       <div class="panel">
         <Meter/>
         <Toolbar/>
+        if session.position.trial is some(open) { <TrialBar open={open}/> }
         if session.explanation is some(explanation) {
           <HintCard explanation={explanation}/>
         } else if session.is_finished {

@@ -6,7 +6,7 @@ import ./hint_marks { HintMarks }
 import ./hive { Member }
 import ./layout { hexagon }
 import ./session
-import ./wax_cell { WaxCell, tint }
+import ./wax_cell { Pencil, WaxCell, tint }
 import ./words
 
 pub view Board() {
@@ -16,7 +16,7 @@ pub view Board() {
 
   <svg
     class="board rings-{session.id.level.radius} {tint(speaker.question)}"
-    class.hinting={session.explanation is not none}
+    class.hinting={session.explanation?.scenes.is_empty() == false}
     class.finished={session.is_finished}
     viewBox={layout.view_box(session.id.level.radius)}
     role="group"
@@ -33,6 +33,7 @@ pub view Board() {
         digits={scene.limits[cell]}
         verdict={session.verdicts[cell]}
         is_starter={session.game.is_starter(cell)}
+        pencil={pencil(cell)}
         standing={if speaker.line.has(cell) { scene.tally.standing_of(cell) } else { none }}
         class.speaking={cell == scene.speaker}
         class.supposed={scene.limits[cell] != session.limits[cell]}
@@ -51,8 +52,19 @@ pub view Board() {
   </svg>
 }
 
+fn pencil(cell: Cell) -> Pencil? {
+  if session.position.trial?.cell == cell { return :supposition }
+  if session.limits[cell] == session.game.marks[cell].digits() { none } else { :trial }
+}
+
+table aside(written: Pencil?) -> Str {
+  none               => ""
+  some(:supposition) => " by supposition"
+  some(:trial)       => " in the trial"
+}
+
 fn label(cell: Cell, member: Member) -> Text {
-  number = words.spoken(session.limits[cell])
+  number = words.spoken(session.limits[cell]) + aside(pencil(cell))
   "{words.name(cell)} is {number}, and {words.describe(member)}{remark(session.verdicts[cell])}"
 }
 

@@ -198,7 +198,6 @@ fn could_be(hive: Hive, limits: [Digits], cell: Cell, digit: Digit) -> Bool {
   tally.range().has(digit)
 }
 
-pub fn Game.verdicts(self) -> List<Verdict> {
-  limits = @limits()
-  @puzzle.hive.cells().map(cell => verdict(@puzzle.hive, limits, cell))
+pub fn verdicts(hive: Hive, limits: [Digits]) -> List<Verdict> {
+  hive.cells().map(cell => verdict(hive, limits, cell))
 }

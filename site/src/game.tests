@@ -9,6 +9,8 @@ fn filled(numbers: [Digit]) -> Game {
   game
 }
 
+fn judged(game: Game) -> List<Verdict> { verdicts(game.puzzle.hive, game.limits()) }
+
 test "a starting number stays, whatever is written over it" (change: Edit) {
   var game = first_game()
   game.write(0, change)
@@ -26,17 +28,16 @@ test "a report is judged as soon as the open cells can't change it" {
   game.write(6, :enter(0))
   game.write(2, :enter(0))
   game.write(4, :enter(1))
-  expect game.verdicts()
-    == [:undecided, :undecided, :broken, :undecided, :broken, :undecided, :holds]
+  expect judged(game) == [:undecided, :undecided, :broken, :undecided, :broken, :undecided, :holds]
 }
 
 // Dot counts larger numbers, and sees only Cy.
 test "one who counts larger numbers turns red before her number is known" {
   var game = first_game()
   game.write(2, :enter(1))
-  expect game.verdicts()[3] == :broken
+  expect judged(game)[3] == :broken
   game.write(3, :enter(each(0, 1)))
-  expect game.verdicts()[3] == :broken
+  expect judged(game)[3] == :broken
 }
 
 test "a member is red just when no filling makes her report true" {
@@ -48,7 +49,7 @@ test "a member is red just when no filling makes her report true" {
   for _ in 0..40 {
     var game = Game(puzzle, [])
     scribble(edit game, edit rng)
-    for cell, found in game.verdicts() {
+    for cell, found in judged(game) {
       var board = model.board_of(game.limits())
       reports[cell].narrow_speaker(edit board)
       expect (found == :broken) == board[cell].is_empty()

@@ -17,22 +17,24 @@ pub view HintCard(explanation: Explanation) {
           </button>
         </Report>
       }
-    } else {
+    } else if not explanation.scenes.is_empty() {
       <Report scene={session.scene} is_shown={true}>{heading(session.scene)}</Report>
     }
     <footer>
       <p class="conclusion">{explanation.conclusion}</p>
-      <div class="row">
-        <button class="primary" on.click={session.accept_hint()}>"Mark it"</button>
-        <button
-          on.click={
-            session.accept_hint()
-            session.show_hint()
-          }
-        >
-          "Mark it and hint again"
-        </button>
-      </div>
+      if session.can_mark_hint {
+        <div class="row">
+          <button class="primary" on.click={session.accept_hint()}>"Mark it"</button>
+          <button
+            on.click={
+              session.accept_hint()
+              session.show_hint()
+            }
+          >
+            "Mark it and hint again"
+          </button>
+        </div>
+      }
     </footer>
   </section>
 }

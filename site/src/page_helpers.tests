@@ -28,3 +28,19 @@ pub fn picked_out(tab: BrowserTab, status: Str) -> List<Text> {
 
 // Answers the question that Start over asks.
 pub fn agree(tab: BrowserTab) { tab.click(css("dialog button", text: "Start over")) }
+
+pub const queen_3 = "/?level=queen&hive=3"
+
+pub fn suppose(tab: BrowserTab, name: Str, digit: Int) {
+  choose(tab, name)
+  tab.click("Suppose {digit}")
+}
+
+// What the page says is supposed, as in "Bea is 3".
+pub fn supposition(tab: BrowserTab) -> Text? { tab.texts(css(".trial-bar b")).first() }
+
+// What one member's cell shows.
+pub fn cell_of(tab: BrowserTab, name: Str) -> Text {
+  at = tab.texts(css(".cell .name")).find(name) else panic("there's no {name}")
+  tab.texts(css(".cell :is(.number, .limits)"))[at]
+}

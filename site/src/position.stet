@@ -1,7 +1,7 @@
 // All that the player has in one hive: her real marks, and a trial if she's in one.
 import ./comb { Cell }
 import ./digits { Digits }
-import ./game { Game, do_marks_fit, verdict }
+import ./game { Game, Verdict, do_marks_fit, verdict, verdicts }
 import ./hive { Digit }
 import ./mark { Edit, Mark }
 import ./puzzle { Puzzle }
@@ -43,6 +43,8 @@ pub fn Position.limits(self) -> List<Digits> {
 
   limits_of(@shown())
 }
+
+pub fn Position.verdicts(self) -> List<Verdict> { verdicts(@game.puzzle.hive, @limits()) }
 
 pub fn Position.is_untouched(self) -> Bool { @trial is none and @game.is_untouched() }
 

@@ -2,9 +2,10 @@
 import json { Json }
 import ./levels { HiveId, HiveNumber, Level, last_number }
 import ./mark { Mark }
+import ./trial { Trial }
 
 // A hive stays solved even if it's started over, or replaced.
-pub data Record { marks: List<Mark> = [], is_solved: Bool = false }
+pub data Record { marks: List<Mark> = [], is_solved: Bool = false, trial: Trial? = none }
 
 pub data Progress {
   records: Map<Text, Record> = Map(),
@@ -24,10 +25,18 @@ pub fn Progress.marks(self, id: HiveId) -> List<Mark> {
   @records.get(key(id, id.edition()))?.marks else []
 }
 
-pub fn Progress.keep(edit self, id: HiveId, marks: [Mark], is_finished: Bool) {
+pub fn Progress.trial(self, id: HiveId) -> Trial? { @records.get(key(id, id.edition()))?.trial }
+
+pub fn Progress.keep(edit self, id: HiveId, marks: [Mark], open: Trial?, is_finished: Bool) {
   // Marks are kept for the hive that they were made in, and no other hive's marks change.
   claim @marks(id) == marks
   claim every other: HiveId { other == id or @marks(other) == (old self).marks(other) }
+
+  // So is its trial, which makes it begun.
+  claim @trial(id) == open
+  claim every other: HiveId { other == id or @trial(other) == (old self).trial(other) }
+  claim (@status(id) == :untried)
+    == (marks.is_empty() and open is none and not is_finished and (old self).status(id) != :solved)
 
   // A hive becomes solved just when it's finished, and none ever stops being solved.
   claim every other: HiveId {
@@ -37,6 +46,7 @@ pub fn Progress.keep(edit self, id: HiveId, marks: [Mark], is_finished: Bool) {
 
   edit record = @records.get_or_insert(key(id, id.edition()), Record {})
   record.marks = marks.list()
+  record.trial = open
   if is_finished { record.is_solved = true }
   @last = id
 }
@@ -48,7 +58,7 @@ pub fn Progress.status(self, id: HiveId) -> Status {
     if @records.get(key(id, edition))?.is_solved == true { return :solved }
   }
 
-  if @marks(id).is_empty() { :untried } else { :begun }
+  if @marks(id).is_empty() and @trial(id) is none { :untried } else { :begun }
 }
 
 pub fn hives_of(level: Level) -> List<HiveId> {

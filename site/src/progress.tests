@@ -5,7 +5,7 @@ import ./puzzle { Puzzle }
 
 fn solved(level: Level, numbers: [HiveNumber]) -> Progress {
   var progress = Progress {}
-  for number in numbers { progress.keep(HiveId { level, number }, [], true) }
+  for number in numbers { progress.keep(HiveId { level, number }, [], none, true) }
   progress
 }
 
@@ -22,7 +22,7 @@ test "the way onward skips what's solved, and comes round to what was missed" {
 
 test "a hive stays solved when it's started over" {
   var progress = solved(:worker, [5])
-  progress.keep(HiveId { level: :worker, number: 5 }, [], false)
+  progress.keep(HiveId { level: :worker, number: 5 }, [], none, false)
   expect progress.status(HiveId { level: :worker, number: 5 }) == :solved
   expect progress.status(HiveId { level: :queen, number: 5 }) == :untried
 }
@@ -38,14 +38,14 @@ test "marks never pass between a replaced hive and its replacement, even if they
   expect progress.status(id) == if earlier.is_solved { :solved } else { :untried }
 
   game.write(game.first_open(), :enter(1))
-  progress.keep(id, game.marks, false)
+  progress.keep(id, game.marks, none, false)
   expect progress.marks(id) == game.marks
   expect progress.status(id) == if earlier.is_solved { :solved } else { :begun }
 
   // This is all that a tab from the earlier release looks at.
   expect progress.records.get("queen-{id.number}") == earlier
 
-  progress.keep(id, game.marks, true)
+  progress.keep(id, game.marks, none, true)
   expect progress.status(id) == :solved
 }
 

@@ -6,13 +6,17 @@ import widgets/dialog
 import widgets/toasts
 import ./comb { Cell }
 import ./damage { Loss, loss_in, salvage }
-import ./explain { Explanation, Scene, explain }
+import ./explain { Explanation, Scene, explain, explain_in_trial }
 import ./game { Game }
 import ./hint { Hint, hint_for }
+import ./hive { Digit }
 import ./lead { find_lead }
 import ./levels { HiveId, Level, compose }
-import ./mark { Edit, Mark }
+import ./mark { Edit }
+import ./position { Ending, Position }
 import ./progress { Progress }
+import ./trial { Refusal }
+import ./trial_hint { TrialHint, hint_in_trial }
 import ./words
 
 const save_key = "hive-counts-itself"
@@ -30,15 +34,20 @@ live addressed = HiveId.parse(router.query("level") else "", router.query("hive"
 // This follows the address by `open`, so that it changes together with the vars that go with it.
 pub var id: HiveId = @addressed else @progress.last
 pub live puzzle = compose(@id)
-pub live game = Game(@puzzle, @progress.marks(@id))
-pub live limits = @game.limits()
-pub live verdicts = @game.verdicts()
+pub live position = Position(@puzzle, @progress.marks(@id), @progress.trial(@id))
+
+// These go by the real marks.
+pub live game = @position.game
 pub live is_finished = @game.is_finished()
 
-pub var history = undo.History<List<Mark>>.new()
+// These go by the trial's, while there is one.
+pub live limits = @position.limits()
+pub live verdicts = @position.verdicts()
 
-// The marks that the history leads to, and that an open hint is about.
-var known_marks: List<Mark> = @game.marks
+pub var history = undo.History<Position>.new()
+
+// The position that the history leads to, and that an open hint is about.
+var known: Position = @position
 
 pub var selected: Cell = opening_cell(@game, @id.level)
 var wants_hint = false
@@ -46,8 +55,17 @@ var wants_hint = false
 // Which of the hint's scenes is on the board.
 pub var link = 0
 
-live current_hint: Hint? = if @wants_hint { hint_for(@game) } else { none }
-pub live explanation: Explanation? = @current_hint.map(found => explain(@game, found))
+live current_hint: Hint? = if @wants_hint and @position.trial is none { hint_for(@game) } else { none }
+live trial_hint: TrialHint? =
+  if @wants_hint and @position.trial is not none { hint_in_trial(@puzzle.hive, @limits) } else { none }
+
+pub live explanation: Explanation? = if @trial_hint is some(found) {
+  explain_in_trial(@puzzle.hive, @limits, found)
+} else {
+  @current_hint.map(found => explain(@game, found))
+}
+
+pub live can_mark_hint = @current_hint is not none or @trial_hint is some(:step(_))
 pub live scene: Scene = @explanation?.scenes.get(@link) else Scene.of(@puzzle.hive, @limits, @selected)
 
 // An address that names no hive opens the one that was played last, and becomes that hive's.
@@ -74,7 +92,7 @@ fn opening_cell(opened: Game, level: Level) -> Cell {
 
 // Undo would erase another tab's work, so its history ends when that tab changes this hive.
 fn heed_other_tab() {
-  if @game.marks != @known_marks { forget_moves() }
+  if @position != @known { forget_moves() }
   heed_damage()
 }
 
@@ -100,7 +118,7 @@ table warning(loss: Loss) -> Str? {
 
 fn forget_moves() {
   @history.clear()
-  @known_marks = @game.marks
+  @known = @position
   close_hint()
 }
 
@@ -115,6 +133,8 @@ pub fn show_hint() {
   @wants_hint = true
   @link = 0
   if @current_hint is some(found) { @selected = found.changes[0].cell }
+  if @trial_hint is some(:step(found)) { @selected = found.changes[0].cell }
+  if @trial_hint is some(:false_report(cell)) { @selected = cell }
 }
 
 pub fn show_link(at: Int) { @link = at }
@@ -122,6 +142,10 @@ pub fn show_link(at: Int) { @link = at }
 pub fn close_hint() { @wants_hint = false }
 
 pub fn write(change: Edit) { play(:write(change)) }
+
+pub fn suppose(digit: Digit) { play(:suppose(digit)) }
+
+pub fn end_trial(ending: Ending) { play(:end(ending)) }
 
 pub fn accept_hint() { play(:accept_hint) }
 
@@ -134,10 +158,10 @@ pub action start_over() {
   skip if running
 
   catch_up()
-  if not @is_finished and not @game.is_untouched() {
+  if not @is_finished and not @position.is_untouched() {
     is_agreed = await dialog.confirm(
       "Start {@id.title()} over?",
-      detail: "This erases all of your marks in it.",
+      detail: "This erases all of your marks in it{if @position.trial is none { "" } else { ", and the trial" }}.",
       accept: "Start over",
       is_destructive: true,
     )
@@ -152,63 +176,79 @@ pub action start_over() {
 fn catch_up() { @saved.read_again() }
 
 // What a move is to do. It holds no marks, since those could be stale by the time it's played.
-type Intent = write(Edit) | accept_hint | start_over | undo | redo
+type Intent = write(Edit) | suppose(Digit) | end(Ending) | accept_hint | start_over | undo | redo
 
 // This is the only way to save, so every move starts from the newest saved marks.
 fn play(intent: Intent) {
   catch_up()
-  next = Game(@puzzle, marks_after(intent) else return)
+  next = position_after(intent) else return
   close_hint()
-  if next.marks == @game.marks { return }
-  if intent is not :undo | :redo { @history.record(@game.marks) }
+  if next == @position { return }
+  if intent is not :undo | :redo { @history.record(@position) }
 
-  (hive, marks, finishes) = (@id, next.marks_to_save(), next.is_finished())
-  @known_marks = next.marks
+  (hive, marks, finishes) = (@id, next.game.marks_to_save(), next.game.is_finished())
+  @known = next
   heed_damage()
-  @saved.change(it => it.keep(hive, marks, finishes))
+  @saved.change(it => it.keep(hive, marks, next.trial, finishes))
 }
 
 // Returns none if the move can't be made. Undo and Redo take their step in the history here.
-fn marks_after(intent: Intent) -> List<Mark>? {
+fn position_after(intent: Intent) -> Position? {
   match intent {
-    :write(change) => {
-      if refusal(change) is some(why) {
-        toasts.show(why, duration: 3s)
-        return none
-      }
-
-      var next = copy @game
-      next.write(@selected, change)
-      next.marks
-    }
-    :accept_hint => @current_hint?.marks(@game)
-    :start_over => Game(@puzzle, []).marks
+    :write(change) => attempt(:write(@selected, change))
+    :suppose(digit) => attempt(:suppose(@selected, digit))
+    :end(ending) => attempt(:end(ending))
+    :accept_hint if @trial_hint is not none => attempt(:take_step)
+    :accept_hint => Position(@puzzle, try @current_hint?.marks(@game), none)
+    :start_over => Position(@puzzle, [], none)
     :undo | :redo => {
-      var marks = copy @game.marks
-      has_moved = if intent == :undo {
-        @history.undo(edit marks)
-      } else {
-        @history.redo(edit marks)
-      }
-
-      if has_moved { marks } else { none }
+      var next = copy @position
+      has_moved = if intent == :undo { @history.undo(edit next) } else { @history.redo(edit next) }
+      if has_moved { next } else { none }
     }
   }
 }
 
-// Why the selected cell can't take this change, if it can't.
-fn refusal(change: Edit) -> Text? {
-  if @is_finished { return "This hive is finished. Start over to play it again." }
-
-  name = words.name(@selected)
-  if @game.is_starter(@selected) {
-    return "{name} has a starting number, which can’t be changed."
+// If the move is refused, this says why.
+fn attempt(move: position.Move) -> Position? {
+  if refusal(move) is some(why) {
+    toasts.show(why, duration: 3s)
+    return none
   }
 
+  @position.after(move) catch why {
+    toasts.show(reason_for(why))
+    none
+  }
+}
+
+// Why the selected cell can't take this move, in a trial or out of one, if it can't.
+fn refusal(move: position.Move) -> Text? {
+  if @is_finished { return "This hive is finished. Start over to play it again." }
+
+  if move is not :write(_, _) | :suppose(_, _) { return none }
+
+  name = words.name(@selected)
+  if @game.is_starter(@selected) { return "{name} has a starting number, which can’t be changed." }
+
   seen = @puzzle.hive.members[@selected].line.size
-  if change is :enter(digit) | :rule_out_or_in(digit) and digit > seen {
+  if move is :write(_, :enter(digit) | :rule_out_or_in(digit)) | :suppose(_, digit) and digit > seen {
     return "{name} sees only {seen.with_noun("cell", "cells")}, so she can’t be {digit}."
   }
 
   none
+}
+
+fn reason_for(why: Refusal) -> Text {
+  match why {
+    :has_trial => "A hive has one trial at a time. End this one first."
+    :has_no_trial => "There’s no trial to end."
+    :is_supposed(cell) => "This trial supposes {words.name(cell)}’s number, so it can’t change that."
+    :is_filled(cell) => "{words.name(cell)} is really filled, so a trial can’t change her."
+    :is_ruled_out(cell, digit) =>
+      "{digit} is really ruled out for {words.name(cell)}, so a trial can’t bring it back."
+    :nobody_is_red => "Nobody is red, so there’s nothing to rule out yet."
+    :not_shown_to_fail =>
+      "The supposition hasn’t been shown to fail. Steps from it alone reach no false report."
+  }
 }

@@ -2,7 +2,9 @@
 .speech strong { color: var(--tint) }
 
 /* A starting number takes the keypad's room, so that nothing jumps as the selection moves. */
-.keypad, .given { height: 5.9rem }
+.speaker { --key: 3.1rem; --small-key: 2.4rem }
+.keypad, .given { height: calc(var(--key) + 2 * (var(--small-key) + .4rem)) }
+.in-trial :is(.keypad, .given) { height: calc(var(--key) + var(--small-key) + .4rem) }
 .given { display: flex; align-items: center; gap: .75rem; color: var(--faded) }
 
 .given b {
@@ -22,18 +24,22 @@
 .keys { display: grid; grid-auto-flow: column; grid-auto-columns: minmax(0, 3.25rem); gap: .25rem }
 .keys button { padding: 0; border-radius: 9px; text-align: center; transition: background .15s }
 
-.key { height: 3.1rem; background: var(--wax-edge); font-size: 1.4rem; font-weight: 700 }
+.key { height: var(--key); background: var(--wax-edge); font-size: 1.4rem; font-weight: 700 }
 .key:hover { background: color-mix(in srgb, var(--wax-edge), var(--honey) 30%) }
 .key.out { background: var(--wax); color: var(--faded) }
 .key[aria-pressed=true] { background: var(--honey); color: var(--ink) }
 
-.strike { height: 2.4rem; border: 1px solid var(--wax-edge); color: var(--faded) }
+.strike { height: var(--small-key); border: 1px solid var(--wax-edge); color: var(--faded) }
 .strike:hover { border-color: var(--faded) }
 
 .strike[aria-pressed=true] {
   border-color: var(--alarm);
   background: linear-gradient(135deg, transparent 48%, var(--alarm) 48% 52%, transparent 52%);
 }
+
+.suppose { height: var(--small-key); border: 1px dashed var(--supposed); color: var(--supposed); font-style: italic }
+.suppose:hover:enabled { background: color-mix(in srgb, var(--supposed) 20%, transparent) }
+.suppose:disabled { opacity: .25 }
 
 .so-far, .watchers { color: var(--faded); font-size: .875rem }
 .so-far[data-verdict=holds] { color: var(--honey) }

@@ -13,8 +13,13 @@ pub view Speaker() {
   (hive, cell) = (session.puzzle.hive, session.selected)
   member = hive.members[cell]
   tally = session.scene.tally
+  is_trying = session.position.trial is not none
 
-  <section class="sheet speaker {tint(member.question)}" aria-label="Selected member">
+  <section
+    class="sheet speaker {tint(member.question)}"
+    class.in-trial={is_trying}
+    aria-label="Selected member"
+  >
     <p class="speech">
       "“I’m {words.name(cell)}. I count the "
       <strong>{words.subject(member.question, "mine")}</strong>
@@ -23,7 +28,11 @@ pub view Speaker() {
     if session.game.is_starter(cell) {
       <p class="given">"Her starting number is " <b>{session.puzzle.answer[cell]}</b></p>
     } else {
-      <Keypad mark={session.game.marks[cell]} widest={session.game.widest(cell)}/>
+      <Keypad
+        mark={session.position.shown()[cell]}
+        widest={session.game.widest(cell)}
+        can_suppose={not is_trying}
+      />
     }
     <Contributors tally={tally} limits={session.limits}/>
     <p class="so-far" data-verdict={session.verdicts[cell].name} role="status">
@@ -48,7 +57,7 @@ fn so_far(tally: Tally, own: Digits, verdict: Verdict) -> Text {
   }
 }
 
-view Keypad(mark: Mark, widest: Digits) {
+view Keypad(mark: Mark, widest: Digits, can_suppose: Bool) {
   <div class="keypad">
     <span>"She is"</span>
     <div class="keys">
@@ -78,5 +87,20 @@ view Keypad(mark: Mark, widest: Digits) {
         </button>
       }
     </div>
+    if can_suppose {
+      <span>"Suppose"</span>
+      <div class="keys">
+        for digit in widest.list() {
+          <button
+            class="plain suppose"
+            aria-label="Suppose {digit}"
+            disabled={mark.is_filled() or not mark.notes.has(digit)}
+            on.click={session.suppose(digit)}
+          >
+            {digit}
+          </button>
+        }
+      </div>
+    }
   </div>
 }

@@ -51,6 +51,13 @@ text { transition: fill .3s }
 :global(.hinting) .cell:not(.speaking, .supposed, [data-standing]) { opacity: .4 }
 .cell.supposed :is(.number, .limits) { fill: var(--supposed); font-style: italic }
 
+/* A trial's marks. */
+.slip { fill: var(--wall); stroke: var(--supposed); stroke-width: 2; stroke-dasharray: 5 3.5 }
+.if { fill: var(--ink); font: italic 700 18px var(--font-heading) }
+.cell[data-pencil] :is(.number, .limits) { fill: var(--supposed); font-style: italic }
+[data-pencil=supposition] .slip { fill: var(--supposed); stroke: var(--wall); stroke-dasharray: none }
+.cell[data-pencil=supposition] .number { fill: var(--ink); translate: 8px 0 }
+
 .count-badge circle { fill: var(--wall); stroke: var(--line-tint); stroke-width: 1.5 }
 .count-badge text { fill: var(--line-tint); font-size: 11.5px; font-weight: 700 }
 [data-standing=definite] .count-badge circle { fill: var(--line-tint); stroke: var(--wall) }

@@ -14,7 +14,10 @@ pub table tint(question: Question) -> Literal {
   :equal(_) => "asks-equal"
 }
 
-// `standing` is none unless the cell is on the speaker's line.
+// What a trial has written in a cell: the number that it supposes, or any other mark.
+pub type Pencil = supposition | trial
+
+// `standing` is none unless the cell is on the speaker's line, and `pencil` is none for a real mark.
 pub view WaxCell(
   cell: Cell,
   member: Member,
@@ -22,6 +25,7 @@ pub view WaxCell(
   verdict: Verdict,
   is_starter: Bool,
   standing: Standing?,
+  pencil: Pencil? = none,
   ...g,
 ) {
   <g
@@ -30,6 +34,7 @@ pub view WaxCell(
     class.narrowed={digits.size() <= member.line.size}
     data-verdict={verdict.name}
     data-standing={standing?.name}
+    data-pencil={pencil?.name}
     transform={layout.place(member.spot)}
     ...
   >
@@ -42,6 +47,7 @@ pub view WaxCell(
       transform="rotate({member.direction.degrees})"
     />
     <text class="question" y="-19">{words.keyword(member.question)}</text>
+    if pencil is some(kind) { <Slip digits={digits} kind={kind}/> }
     if digits.single() is some(number) {
       if is_starter { <circle class="seal" cy="3" r="16.5"/> }
       <text class="number" y="13.5" key={number}>{number}</text>
@@ -53,6 +59,14 @@ pub view WaxCell(
     if standing == :definite { <Badge text="+1"/> }
     if standing == :possible { <Badge text="?"/> }
   </g>
+}
+
+// A trial's mark is written on a slip, which lies over the real one.
+view Slip(digits: Digits, kind: Pencil) {
+  width = if kind == :supposition { 50 } else { min(24 + 9 * words.brief(digits).char_count(), 70) }
+
+  <rect class="slip" x={F64(width) / -2.0} y="-12" width={width} height="31" rx="5"/>
+  if kind == :supposition { <text class="if" x="-13" y="10">"if"</text> }
 }
 
 view Badge(text: Str) {
