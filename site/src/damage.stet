@@ -2,11 +2,13 @@
 import json
 import ./game { do_marks_fit }
 import ./levels { HiveId }
+import ./position { Position }
 import ./progress { Progress, Record }
 import ./puzzle { Puzzle }
+import ./trial { Trial }
 
 // What damage has cost. Damage to which hive was played last costs no marks.
-pub type Loss = no_marks | some_marks | all_marks
+pub type Loss = no_marks | a_trial | some_marks | all_marks
 
 // All that can be read of a save, or none if its records can't be told apart.
 pub fn salvage(text: Str) -> Progress? {
@@ -17,11 +19,15 @@ pub fn salvage(text: Str) -> Progress? {
 }
 
 // What damage has cost this save, or none if it has no damage. Composing a hive takes time, so only
-// the open one's marks are tried against its puzzle.
+// the open one's marks and trial are tried against its puzzle.
 pub fn loss_in(text: Str, open: HiveId, puzzle: Puzzle) -> Loss? {
   reading = read(text) else return :all_marks
-  marks = reading.progress.marks(open)
-  if marks.is_empty() or do_marks_fit(marks, puzzle) { reading.loss } else { :some_marks }
+  (marks, trial) = (reading.progress.marks(open), reading.progress.trial(open))
+  if reading.loss == :some_marks or not (marks.is_empty() or do_marks_fit(marks, puzzle)) {
+    return :some_marks
+  }
+
+  if Position(puzzle, marks, trial).trial == trial { reading.loss } else { :a_trial }
 }
 
 type Reading { progress: Progress, loss: Loss? }
@@ -33,15 +39,28 @@ fn read(text: Str) -> Reading? {
   options = json.Options { allow_duplicates: true, keep_deeper_raw: true }
   save = json.parse_with(text, options) catch _ { return none }
 
-  var parts = List<Part>()
+  var parts = List<Part>(), has_lost_trial = false
   for member in try save.at("records").as_object() {
-    parts.push(Part { name: member.name, record: json.try_decode<Record>(member.value.json()) })
+    record = read_record(member.value)
+    if member.value.at("trial").has_value() and record?.trial is none { has_lost_trial = true }
+    parts.push(Part { name: member.name, record })
   }
 
   var progress = Progress { records: readable_records(parts) }
   if json.try_decode<HiveId>(save.at("last").json()) is some(last) { progress.last = last }
-  loss: Loss = if progress.records.size < parts.size { :some_marks } else { :no_marks }
-  Reading { progress, loss }
+  if progress.records.size < parts.size { return Reading { progress, loss: :some_marks } }
+  Reading { progress, loss: if has_lost_trial { :a_trial } else { :no_marks } }
+}
+
+// Its trial is read apart from the rest, so that damage there costs nothing else.
+fn read_record(value: json.Node) -> Record? {
+  var rest = List<Text>()
+  for member in try value.as_object() {
+    if member.name != "trial" { rest.push("{json.quote(member.name)}:{member.value.json()}") }
+  }
+
+  record = try json.try_decode<Record>("\{{rest.join(",")}}")
+  Record { ..record, trial: json.try_decode<Trial>(value.at("trial").json()) }
 }
 
 // What's saved under one hive's name. `record` is none if that can't be read.

@@ -1,10 +1,16 @@
 import json
 import test_tabs { BrowserTab, css, open_tab }
-import ./page_helpers { cells, enter, picked_out, solve_first_hive, untouched }
+import ./page_helpers {
+  cell_of, cells, enter, picked_out, queen_3, solve_first_hive, suppose, supposition, untouched,
+}
 
 with test_tabs
 
 const some_lost = "Some of your saved marks couldn’t be read, so their hives start afresh."
+
+const trial_lost =
+  "Some of your saved marks couldn’t be read, so a trial is lost. Your real marks are kept."
+
 const all_lost = "Your saved marks couldn’t be read, so every hive starts afresh."
 
 fn save_of(tab: BrowserTab) -> Text {
@@ -169,4 +175,77 @@ test "a damaged save that there was no room to copy is copied before it's replac
   tab.set_storage_full(false)
   tab.press("ctrl+z")
   expect warnings(tab) == 1 and kept_copy(tab) == damaged and save_of(tab) != damaged
+}
+
+// In Queen 3, Eve is really 0, and Bea is supposed to be 3.
+fn save_with_trial() -> Text {
+  tab = open_tab(queen_3, browser: "before")
+  enter(tab, "Eve", 0)
+  suppose(tab, "Bea", 3)
+  save_of(tab)
+}
+
+// A part of a trial, and what it becomes. From the first `cell` on they're well formed, but don't
+// fit the real marks.
+const trial_injuries: List<(Text, Text)> = [
+  ("", "7"),
+  ("", `{}`),
+  ("digit", "9"),
+  ("marks 2 notes", `"x"`),
+  ("cell", "19"),
+  ("cell", "4"),
+  ("digit", "2"),
+  ("marks", "[]"),
+  ("marks 4", `{"entry":1,"notes":{"bits":7}}`),
+  ("marks 4", `{"notes":{"bits":7}}`),
+  ("marks 5 notes bits", "15"),
+]
+
+test "whatever the damage to a trial, it's told of and copied, and costs only itself" {
+  set_time_limit(2m)
+  save = save_with_trial()
+  var saves =
+    trial_injuries.map(((path, value)) => overwritten(save, "records queen-3 trial {path}", value))
+
+  // A name is repeated, or a value is nested too deeply.
+  saves.push(save.replace(`"digit":3`, `"digit":3,"digit":3`))
+  saves.push(save.replace(`"digit":3`, `"digit":` + "[".repeat(2000) + "]".repeat(2000)))
+  for damaged in saves {
+    tab = open_with(damaged, queen_3)
+    expect supposition(tab) is none and cell_of(tab, "Eve") == "0" and cell_of(tab, "Bea") == "0–3"
+    expect tab.is_visible(trial_lost) and kept_copy(tab) == damaged
+
+    tab.press("0")
+    tab.reload()
+    expect cell_of(tab, "Eve") == "0" and warnings(tab) == 0 and kept_copy(tab) == damaged
+    tab.close()
+  }
+}
+
+test "a trial outlasts damage to another record, but not to its own real marks" {
+  save = save_with_trial()
+  tab = open_with(overwritten(save, "records worker-1", "7"), queen_3)
+  expect supposition(tab) == "Bea is 3" and tab.is_visible(some_lost)
+
+  // This trial would fit the opening board.
+  afresh = open_with(
+    overwritten(save, "records queen-3 marks", each("7", `[{"notes":{"bits":1}}]`)),
+    queen_3,
+  )
+  expect supposition(afresh) is none and cell_of(afresh, "Eve") == "0–2"
+  expect afresh.is_visible(some_lost)
+}
+
+test "a hive stays solved when its trial is damaged" {
+  tab = open_with(`{"records":{"hatchling-1":{"marks":[],"is_solved":true,"trial":7}}}`, "/")
+  expect tab.is_visible(trial_lost) and picked_out(tab, "solved") == ["1"]
+}
+
+// The last release without trials wrote this, with Eve at 0 in Queen 3.
+const before_trials: [u8] = embed "old_saves/queen_3_before_trials.json"
+
+test "a save from before trials opens with no trial and no warning" {
+  tab = open_with(before_trials.utf8_lossy(), queen_3)
+  expect cell_of(tab, "Eve") == "0" and supposition(tab) is none
+  expect warnings(tab) == 0 and kept_copy(tab) is none
 }

@@ -112,6 +112,7 @@ fn heed_damage() {
 
 table warning(loss: Loss) -> Str? {
   :no_marks   => none
+  :a_trial    => "Some of your saved marks couldn’t be read, so a trial is lost. Your real marks are kept."
   :some_marks => "Some of your saved marks couldn’t be read, so their hives start afresh."
   :all_marks  => "Your saved marks couldn’t be read, so every hive starts afresh."
 }
