@@ -56,11 +56,15 @@ fn read(text: Str) -> Reading? {
 fn read_record(value: json.Node) -> Record? {
   var rest = List<Text>()
   for member in try value.as_object() {
-    if member.name != "trial" { rest.push("{json.quote(member.name)}:{member.value.json()}") }
+    if member.name is not "trial" | "trial_turns" { rest.push("{json.quote(member.name)}:{member.value.json()}") }
   }
 
   record = try json.try_decode<Record>("\{{rest.join(",")}}")
-  Record { ..record, trial: json.try_decode<Trial>(value.at("trial").json()) }
+  Record {
+    ..record,
+    trial: json.try_decode<Trial>(value.at("trial").json()),
+    trial_turns: json.try_decode<u32>(value.at("trial_turns").json()) else 0,
+  }
 }
 
 // What's saved under one hive's name. `record` is none if that can't be read.

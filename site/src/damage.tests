@@ -236,6 +236,13 @@ test "a trial outlasts damage to another record, but not to its own real marks" 
   expect afresh.is_visible(some_lost)
 }
 
+test "damage to the count of trials costs nothing" {
+  damaged = overwritten(save_with_trial(), "records queen-3 trial_turns", "-1")
+  tab = open_with(damaged, queen_3)
+  expect supposition(tab) == "Bea is 3" and cell_of(tab, "Eve") == "0"
+  expect warnings(tab) == 0 and kept_copy(tab) == damaged
+}
+
 test "a hive stays solved when its trial is damaged" {
   tab = open_with(`{"records":{"hatchling-1":{"marks":[],"is_solved":true,"trial":7}}}`, "/")
   expect tab.is_visible(trial_lost) and picked_out(tab, "solved") == ["1"]

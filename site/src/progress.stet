@@ -5,7 +5,13 @@ import ./mark { Mark }
 import ./trial { Trial }
 
 // A hive stays solved even if it's started over, or replaced.
-pub data Record { marks: List<Mark> = [], is_solved: Bool = false, trial: Trial? = none }
+pub data Record {
+  marks: List<Mark> = [],
+  is_solved: Bool = false,
+  trial: Trial? = none,
+  // This goes up whenever a trial starts or ends, so that a tab can tell that it has missed one.
+  trial_turns: u32 = 0,
+}
 
 pub data Progress {
   records: Map<Text, Record> = Map(),
@@ -27,6 +33,10 @@ pub fn Progress.marks(self, id: HiveId) -> List<Mark> {
 
 pub fn Progress.trial(self, id: HiveId) -> Trial? { @records.get(key(id, id.edition()))?.trial }
 
+pub fn Progress.trial_turns(self, id: HiveId) -> u32 {
+  @records.get(key(id, id.edition()))?.trial_turns else 0
+}
+
 pub fn Progress.keep(edit self, id: HiveId, marks: [Mark], open: Trial?, is_finished: Bool) {
   // Marks are kept for the hive that they were made in, and no other hive's marks change.
   claim @marks(id) == marks
@@ -38,6 +48,12 @@ pub fn Progress.keep(edit self, id: HiveId, marks: [Mark], open: Trial?, is_fini
   claim (@status(id) == :untried)
     == (marks.is_empty() and open is none and not is_finished and (old self).status(id) != :solved)
 
+  // Starting or ending a trial shows in that hive's turns, and nothing else does.
+  claim every other: HiveId {
+    (@trial_turns(other) != (old self).trial_turns(other))
+      == (other == id and (open is none) != ((old self).trial(id) is none))
+  }
+
   // A hive becomes solved just when it's finished, and none ever stops being solved.
   claim every other: HiveId {
     (@status(other) == :solved)
@@ -46,6 +62,7 @@ pub fn Progress.keep(edit self, id: HiveId, marks: [Mark], open: Trial?, is_fini
 
   edit record = @records.get_or_insert(key(id, id.edition()), Record {})
   record.marks = marks.list()
+  if (open is none) != (record.trial is none) { record.trial_turns = record.trial_turns +% 1 }
   record.trial = open
   if is_finished { record.is_solved = true }
   @last = id

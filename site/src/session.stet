@@ -55,9 +55,17 @@ var wants_hint = false
 // Which of the hint's scenes is on the board.
 pub var link = 0
 
-live current_hint: Hint? = if @wants_hint and @position.trial is none { hint_for(@game) } else { none }
-live trial_hint: TrialHint? =
-  if @wants_hint and @position.trial is not none { hint_in_trial(@puzzle.hive, @limits) } else { none }
+live current_hint: Hint? = if @wants_hint and @position.trial is none {
+  hint_for(@game)
+} else {
+  none
+}
+
+live trial_hint: TrialHint? = if @wants_hint and @position.trial is not none {
+  hint_in_trial(@puzzle.hive, @limits)
+} else {
+  none
+}
 
 pub live explanation: Explanation? = if @trial_hint is some(found) {
   explain_in_trial(@puzzle.hive, @limits, found)
@@ -66,7 +74,9 @@ pub live explanation: Explanation? = if @trial_hint is some(found) {
 }
 
 pub live can_mark_hint = @current_hint is not none or @trial_hint is some(:step(_))
-pub live scene: Scene = @explanation?.scenes.get(@link) else Scene.of(@puzzle.hive, @limits, @selected)
+
+pub live scene: Scene =
+  @explanation?.scenes.get(@link) else Scene.of(@puzzle.hive, @limits, @selected)
 
 // An address that names no hive opens the one that was played last, and becomes that hive's.
 task follow_address {
@@ -144,7 +154,7 @@ pub fn close_hint() { @wants_hint = false }
 
 pub fn write(change: Edit) { play(:write(change)) }
 
-pub fn suppose(digit: Digit) { play(:suppose(digit)) }
+pub fn start_trial(digit: Digit) { play(:suppose(digit)) }
 
 pub fn end_trial(ending: Ending) { play(:end(ending)) }
 
@@ -158,7 +168,7 @@ pub fn step_forward() { play(:redo) }
 pub action start_over() {
   skip if running
 
-  catch_up()
+  if not catch_up() { return }
   if not @is_finished and not @position.is_untouched() {
     is_agreed = await dialog.confirm(
       "Start {@id.title()} over?",
@@ -173,15 +183,26 @@ pub action start_over() {
   play(:start_over)
 }
 
-// A tab that was frozen hasn't heard what the others saved.
-fn catch_up() { @saved.read_again() }
+// A tab that was frozen hasn't heard what the others saved. If one has started or ended a trial,
+// a move could land on marks that it wasn't meant for, so this says so and returns false.
+fn catch_up() -> Bool {
+  seen = trial_stamp()
+  @saved.read_again()
+  if trial_stamp() == seen { return true }
+
+  toasts.show("Another tab has started or ended a trial here, so that move wasn’t made.")
+  false
+}
+
+// Damage, or a tab from an earlier release, can take a trial away without counting a turn.
+fn trial_stamp() -> (u32, Bool) { (@progress.trial_turns(@id), @position.trial is none) }
 
 // What a move is to do. It holds no marks, since those could be stale by the time it's played.
 type Intent = write(Edit) | suppose(Digit) | end(Ending) | accept_hint | start_over | undo | redo
 
 // This is the only way to save, so every move starts from the newest saved marks.
 fn play(intent: Intent) {
-  catch_up()
+  if not catch_up() { return }
   next = position_after(intent) else return
   close_hint()
   if next == @position { return }
@@ -230,10 +251,13 @@ fn refusal(move: position.Move) -> Text? {
   if move is not :write(_, _) | :suppose(_, _) { return none }
 
   name = words.name(@selected)
-  if @game.is_starter(@selected) { return "{name} has a starting number, which can’t be changed." }
+  if @game.is_starter(@selected) {
+    return "{name} has a starting number, which can’t be changed."
+  }
 
   seen = @puzzle.hive.members[@selected].line.size
-  if move is :write(_, :enter(digit) | :rule_out_or_in(digit)) | :suppose(_, digit) and digit > seen {
+  if move is :write(_, :enter(digit) | :rule_out_or_in(digit)) | :suppose(_, digit)
+      and digit > seen {
     return "{name} sees only {seen.with_noun("cell", "cells")}, so she can’t be {digit}."
   }
 
@@ -244,7 +268,8 @@ fn reason_for(why: Refusal) -> Text {
   match why {
     :has_trial => "A hive has one trial at a time. End this one first."
     :has_no_trial => "There’s no trial to end."
-    :is_supposed(cell) => "This trial supposes {words.name(cell)}’s number, so it can’t change that."
+    :is_supposed(cell) =>
+      "This trial supposes {words.name(cell)}’s number, so it can’t change that."
     :is_filled(cell) => "{words.name(cell)} is really filled, so a trial can’t change her."
     :is_ruled_out(cell, digit) =>
       "{digit} is really ruled out for {words.name(cell)}, so a trial can’t bring it back."

@@ -1,5 +1,8 @@
 import test_tabs { BrowserTab, css, open_tab }
-import ./page_helpers { agree, cells, choose, enter, picked_out, solve_first_hive, untouched }
+import ./page_helpers {
+  agree, cell_of, cells, choose, enter, picked_out, queen_3, solve_first_hive, suppose, supposition,
+  untouched,
+}
 
 with test_tabs
 
@@ -180,6 +183,88 @@ test "whatever a tab does, it goes as it would have if no other hive had been pl
 
   shared.visit("/?level=hatchling&hive=2")
   expect cells(shared) == cells(other)
+}
+
+const missed_trial = "Another tab has started or ended a trial here, so that move wasn’t made."
+
+test "two tabs share a trial" {
+  (first, second) = (open_tab(queen_3), open_tab(queen_3))
+  suppose(first, "Bea", 3)
+  enter(second, "Fay", 0)
+  expect supposition(second) == "Bea is 3" and cell_of(first, "Fay") == "0"
+  second.click("Drop")
+  expect supposition(first) is none and first.is_disabled("Undo")
+  enter(first, "Fay", 1)
+  expect cell_of(second, "Fay") == "1" and not first.is_visible(missed_trial)
+}
+
+test "a mark that was meant for a trial isn't made real when another tab has dropped that" {
+  (first, second) = (open_tab(queen_3), open_tab(queen_3, browser: "another"))
+  suppose(second, "Bea", 3)
+  pass_on(second, first, true)
+  expect supposition(first) == "Bea is 3"
+  second.click("Drop")
+  pass_on(second, first, false)
+  enter(first, "Fay", 0)
+  expect first.is_visible(missed_trial) and supposition(first) is none
+  expect cell_of(first, "Fay") == "0–2"
+  first.reload()
+  expect cell_of(first, "Fay") == "0–2"
+}
+
+test "a frozen tab's mark goes on top of another's in the same trial" {
+  (sleeper, other) = (open_tab("/"), open_tab("/", browser: "another"))
+  suppose(other, "Cy", 2)
+  pass_on(other, sleeper, true)
+  enter(other, "Bea", 1)
+  pass_on(other, sleeper, false)
+  enter(sleeper, "Dot", 1)
+  expect cells(sleeper) == "1 1 2 1 0–2 0–2 0–2" and not sleeper.is_visible(missed_trial)
+}
+
+// Whether the sleeper is in a trial, and what the other tab clicks meanwhile.
+const unseen: List<(Bool, List<Text>)> = [
+  (false, ["Suppose 1"]),
+  (false, ["Suppose 1", "Keep"]),
+  (true, ["Keep"]),
+  (true, ["Undo"]),
+  (true, ["Drop", "Suppose 0"]),
+  (true, ["Drop", "Suppose 1"]),
+]
+
+test "whatever the move, it's refused once if a trial has started or ended unseen" {
+  set_time_limit(2m)
+  (is_trying, clicks) = unseen[each(0..unseen.size)]
+  other = open_tab("/", browser: "other")
+  if is_trying { other.click("Suppose 1") }
+  before = other.stored(:local, "hive-counts-itself")
+  for button in clicks { other.click(button) }
+  after = other.stored(:local, "hive-counts-itself")
+
+  own_moves: List<Text> = if is_trying { ["Drop", "Keep", "Rule it out"] } else { ["Suppose 0"] }
+  for button in own_moves + ["Enter 0", "Rule out 0", "Erase", "Mark it", "Start over", "Undo"] {
+    sleeper = open_tab("/", browser: button)
+    sleeper.store(:local, "hive-counts-itself", before)
+    if button == "Undo" {
+      enter(sleeper, "Bea", 0)
+    } else if button == "Mark it" {
+      sleeper.click("Hint")
+
+      // Gia is red, so this trial's hint has nothing to mark.
+      if is_trying { continue }
+    } else {
+      choose(sleeper, "Bea")
+    }
+
+    sleeper.store(:local, "hive-counts-itself", after, is_heard: false)
+    sleeper.click(button)
+    expect sleeper.is_visible(missed_trial) and sleeper.count(css("dialog")) == 0
+    expect sleeper.stored(:local, "hive-counts-itself") == after
+    expect cells(sleeper) == cells(other) and supposition(sleeper) == supposition(other)
+    enter(sleeper, "Cy", 2)
+    expect cell_of(sleeper, "Cy") == "2"
+    sleeper.close()
+  }
 }
 
 test "the game goes on when nothing can be saved" {

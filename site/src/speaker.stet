@@ -95,7 +95,7 @@ view Keypad(mark: Mark, widest: Digits, can_suppose: Bool) {
             class="plain suppose"
             aria-label="Suppose {digit}"
             disabled={mark.is_filled() or not mark.notes.has(digit)}
-            on.click={session.suppose(digit)}
+            on.click={session.start_trial(digit)}
           >
             {digit}
           </button>
