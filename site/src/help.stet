@@ -37,9 +37,24 @@ pub view Help(on.close) {
       "In a queen’s hive that isn’t enough. Suppose that a cell is at one of its limits, and follow "
       "the reports around until one of them can’t be true."
     </p>
+    <h3>"Try it in a trial"</h3>
+    <p>
+      "Choose an open cell, and press a digit beside "<b>"Suppose"</b>". That starts a trial, at "
+      "any level. What you mark in it is drawn in a dashed box, and can only narrow your real marks, "
+      "which stay as they are. Hints reason from the trial’s board. There are three ways to end it."
+    </p>
+    <ul>
+      <li><b>"Drop"</b>" forgets the trial."</li>
+      <li><b>"Keep"</b>" makes its marks real."</li>
+      <li>
+        <b>"Rule it out"</b>" drops it, and really rules out the digit that you supposed. It’s "
+        "offered while someone is red, and only works if a false report follows from the supposition "
+        "and your real marks, with no guessing."
+      </li>
+    </ul>
     <details>
       <summary>"Keys"</summary>
-      <p>"A digit enters that number, and with Shift it rules it out."</p>
+      <p>"A digit enters that number, and with Shift it rules it out. After S, it’s supposed."</p>
       <shortcuts.Sheet commands={keyboard.commands}/>
     </details>
   </dialog.Dialog>

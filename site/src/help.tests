@@ -19,3 +19,11 @@ test "keys don't reach the comb behind the help" {
   tab.press("escape")
   expect tab.count(css("dialog")) == 0 and cells(tab) == untouched
 }
+
+test "it explains a trial, its endings and its keys" {
+  tab = open_tab("/")
+  tab.click("How to play")
+  expect tab.texts(css(".help li b")) == ["Drop", "Keep", "Rule it out"]
+  tab.click(css("summary"))
+  expect tab.is_visible("Suppose the next digit") and tab.is_visible("Keep the trial")
+}

@@ -5,7 +5,20 @@ import ./hive { Digit }
 import ./mark { Edit }
 import ./session
 
-pub type Action = left | right | up | down | erase | hint | close_hint | undo | redo
+pub type Action =
+  | left
+  | right
+  | up
+  | down
+  | erase
+  | hint
+  | close_hint
+  | suppose
+  | drop
+  | keep
+  | rule_it_out
+  | undo
+  | redo
 
 pub const commands: List<Command<Action>> = [
   Command { id: :left, label: "Previous cell", keys: "left" },
@@ -15,6 +28,10 @@ pub const commands: List<Command<Action>> = [
   Command { id: :erase, label: "Erase", keys: "backspace" },
   Command { id: :hint, label: "Show a hint, or mark it", keys: "h" },
   Command { id: :close_hint, label: "Close the hint", keys: "escape" },
+  Command { id: :suppose, label: "Suppose the next digit", keys: "s" },
+  Command { id: :drop, label: "Drop the trial", keys: "d" },
+  Command { id: :keep, label: "Keep the trial", keys: "k" },
+  Command { id: :rule_it_out, label: "Rule it out", keys: "r" },
   Command { id: :undo, label: "Undo", keys: "mod+z" },
   Command { id: :redo, label: "Redo", keys: "mod+shift+z" },
 ]
@@ -26,7 +43,11 @@ pub fn press(key: KeyEvent) {
     key.prevent_default()
 
     // A held key would rule its digit out and in again many times a second.
-    if not key.repeat { session.write(change) }
+    if key.repeat { return }
+    match change {
+      :enter(digit) | :rule_out_or_in(digit) if session.is_supposing => session.start_trial(digit)
+      else => session.write(change)
+    }
   } else if @listener.press(key, commands) is some(action) {
     if not key.repeat or goes_on_while_held(action) { run(action) }
   }
@@ -50,6 +71,7 @@ fn edit_for(key: KeyEvent) -> Edit? {
 
 fn run(action: Action) {
   size = session.puzzle.hive.size()
+  session.set_supposing(action == :suppose)
   match action {
     :left => go_to((session.selected + size - 1) % size)
     :right => go_to((session.selected + 1) % size)
@@ -57,7 +79,10 @@ fn run(action: Action) {
     :down => change_row([:south_west, :south_east])
     :erase => session.write(:erase)
     :hint => if session.explanation is none { show_hint() } else { session.accept_hint() }
-    :close_hint => session.close_hint()
+    :close_hint | :suppose => session.close_hint()
+    :drop => session.end_trial(:drop)
+    :keep => session.end_trial(:keep)
+    :rule_it_out => session.end_trial(:rule_it_out)
     :undo => session.step_back()
     :redo => session.step_forward()
   }

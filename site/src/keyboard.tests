@@ -1,6 +1,6 @@
 import random
 import test_tabs { BrowserTab, css, open_tab }
-import ./page_helpers { cells, choose, untouched }
+import ./page_helpers { cell_of, cells, choose, picked_out, queen_3, supposition, untouched }
 
 with test_tabs
 
@@ -159,4 +159,77 @@ test "a cell that has the focus is always the selected one" {
     // Enter may have opened one.
     if tab.count(css("dialog")) > 0 { tab.press("escape") }
   }
+}
+
+fn press_all(tab: BrowserTab, keys: Str) {
+  for key in keys.words() { tab.press(key) }
+}
+
+test "by keys alone, a trial that has the answer only finishes the hive once it's kept" {
+  tab = open_tab("/")
+  press_all(tab, "right s 1")
+  expect tab.is_visible("Ada has a starting number, which can’t be changed.")
+  expect supposition(tab) is none
+
+  press_all(tab, "right right s 2 left 1 right right 1 right 1 right 0 right 0")
+  for _ in 0..2 {
+    expect supposition(tab) == "Cy is 2" and tab.is_visible("7 of 7 reports are true")
+    expect tab.count(css(".finale, .bee")) == 0 and picked_out(tab, "begun") == ["1"]
+    tab.reload()
+  }
+
+  tab.press("k")
+  expect tab.count(css(".finale")) == 1 and picked_out(tab, "solved") == ["1"]
+  tab.press("ctrl+z")
+  expect supposition(tab) == "Cy is 2" and tab.count(css(".finale")) == 0
+  expect picked_out(tab, "solved") == ["1"]
+}
+
+test "a digit that can't be supposed is refused with the reason, and isn't entered instead" {
+  tab = open_tab(queen_3)
+  press_all(tab, "right right right right 0 right shift+2")
+  real = cells(tab)
+  press_all(tab, "s 2 s 3 left s 1")
+  expect tab.is_visible("2 is really ruled out for Fay, so a trial can’t bring it back.")
+  expect tab.is_visible("Fay sees only 2 cells, so she can’t be 3.")
+  expect tab.is_visible("Eve is really filled, so a trial can’t change her.")
+  expect cells(tab) == real and supposition(tab) is none
+
+  press_all(tab, "left left left s 3")
+  trying = cells(tab)
+  press_all(tab, "right s 1")
+  expect tab.is_visible("A hive has one trial at a time. End this one first.")
+  expect cells(tab) == trying and supposition(tab) == "Bea is 3"
+}
+
+test "S waits for a digit, until the player does anything else" {
+  tab = open_at_bea()
+  tab.press("s")
+  expect tab.is_visible("Press the digit to suppose for Bea, or Escape.")
+  match each(0, 1, 2, 3) {
+    0 => tab.press("escape")
+    1 => choose(tab, "Cy")
+    2 => tab.click("Erase")
+    else => tab.click("Hint")
+  }
+
+  tab.press("1")
+  expect supposition(tab) is none and cells(tab) != untouched
+}
+
+test "R waits for someone to be red, H marks a trial's steps, and D drops it" {
+  tab = open_tab(queen_3)
+  opening = cells(tab)
+  press_all(tab, "right s 3 r")
+  expect tab.is_visible("Nobody is red, so there’s nothing to rule out yet.")
+  while not tab.is_visible("Rule it out") { press_all(tab, "h h") }
+
+  // There's nothing to mark in a false report, so the second H just closes it.
+  trying = cells(tab)
+  press_all(tab, "h h")
+  expect cells(tab) == trying and tab.count(css(".hint")) == 0
+  tab.press("r")
+  expect supposition(tab) is none and cell_of(tab, "Bea") == "0–2"
+  press_all(tab, "ctrl+z d")
+  expect supposition(tab) is none and cells(tab) == opening
 }

@@ -52,6 +52,9 @@ var known: Position = @position
 pub var selected: Cell = opening_cell(@game, @id.level)
 var wants_hint = false
 
+// Whether the next digit that's pressed is to be supposed.
+pub var is_supposing = false
+
 // Which of the hint's scenes is on the board.
 pub var link = 0
 
@@ -91,6 +94,7 @@ fn open(next: HiveId) {
   if next == @id { return }
   @id = next
   @selected = opening_cell(@game, @id.level)
+  @is_supposing = false
   forget_moves()
 }
 
@@ -135,13 +139,17 @@ fn forget_moves() {
 
 pub fn select(cell: Cell) {
   @selected = cell
+  @is_supposing = false
   close_hint()
 }
+
+pub fn set_supposing(is_on: Bool) { @is_supposing = is_on }
 
 // The cell that the hint is about gets selected, so that the player can fill it in by hand.
 pub fn show_hint() {
   if @is_finished { return }
   @wants_hint = true
+  @is_supposing = false
   @link = 0
   if @current_hint is some(found) { @selected = found.changes[0].cell }
   if @trial_hint is some(:step(found)) { @selected = found.changes[0].cell }
@@ -202,6 +210,7 @@ type Intent = write(Edit) | suppose(Digit) | end(Ending) | accept_hint | start_o
 
 // This is the only way to save, so every move starts from the newest saved marks.
 fn play(intent: Intent) {
+  @is_supposing = false
   if not catch_up() { return }
   next = position_after(intent) else return
   close_hint()

@@ -39,9 +39,11 @@
 
 .suppose { height: var(--small-key); border: 1px dashed var(--supposed); color: var(--supposed); font-style: italic }
 .suppose:hover:enabled { background: color-mix(in srgb, var(--supposed) 20%, transparent) }
+.awaited .suppose:enabled { background: var(--supposed); color: var(--ink) }
 .suppose:disabled { opacity: .25 }
 
 .so-far, .watchers { color: var(--faded); font-size: .875rem }
+.so-far b { color: var(--supposed) }
 .so-far[data-verdict=holds] { color: var(--honey) }
 .so-far[data-verdict=broken] { color: var(--alarm) }
 

@@ -36,7 +36,11 @@ pub view Speaker() {
     }
     <Contributors tally={tally} limits={session.limits}/>
     <p class="so-far" data-verdict={session.verdicts[cell].name} role="status">
-      {so_far(tally, session.limits[cell], session.verdicts[cell])}
+      if session.is_supposing {
+        <b>"Press the digit to suppose for {words.name(cell)}, or Escape."</b>
+      } else {
+        {so_far(tally, session.limits[cell], session.verdicts[cell])}
+      }
     </p>
     <p class="watchers">
       "Watched by "
@@ -89,7 +93,7 @@ view Keypad(mark: Mark, widest: Digits, can_suppose: Bool) {
     </div>
     if can_suppose {
       <span>"Suppose"</span>
-      <div class="keys">
+      <div class="keys" class.awaited={session.is_supposing}>
         for digit in widest.list() {
           <button
             class="plain suppose"
