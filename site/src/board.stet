@@ -25,8 +25,9 @@ pub view Board() {
     for cell, member in hive.members key cell {
       <polygon class="wall" points={hexagon} transform={layout.place(member.spot)}/>
     }
-    <Beam member={speaker}/>
+    if not session.is_finished { <Beam member={speaker}/> }
     for cell, member in hive.members key cell {
+      is_on_line = speaker.line.has(cell) and not session.is_finished
       <WaxCell
         cell={cell}
         member={member}
@@ -34,7 +35,7 @@ pub view Board() {
         verdict={session.verdicts[cell]}
         is_starter={session.game.is_starter(cell)}
         pencil={pencil(cell)}
-        standing={if speaker.line.has(cell) { scene.tally.standing_of(cell) } else { none }}
+        standing={if is_on_line { scene.tally.standing_of(cell) } else { none }}
         class.speaking={cell == scene.speaker}
         class.supposed={scene.limits[cell] != session.limits[cell]}
         id="cell-{cell}"

@@ -1,5 +1,5 @@
 import test_tabs { css, open_tab }
-import ./page_helpers { cells, enter, solve_first_hive, untouched }
+import ./page_helpers { cells, choose, enter, solve_first_hive, untouched }
 
 with test_tabs
 
@@ -17,6 +17,15 @@ test "a finished hive introduces itself, sends a bee for each count, and leads o
   expect tab.texts(css(".finale a")) == ["Hatchling 2", "Worker 1"]
   tab.click("Worker 1")
   expect tab.count(css(".cell")) == 19 and tab.count(css(".finale, .bee")) == 0
+}
+
+test "a finished hive shows no beam or badges, until it's undone" {
+  tab = open_tab("/")
+  solve_first_hive(tab)
+  choose(tab, "Cy")
+  expect tab.count(css(".beam, .count-badge, [data-standing]")) == 0
+  tab.click("Undo")
+  expect tab.count(css(".beam")) == 1 and tab.count(css(".count-badge")) == 2
 }
 
 test "a comb that's full but wrong isn't finished" {

@@ -26,6 +26,7 @@ test "a true report fills with honey, and a false one is marked" {
   // Ada is 1, but now has no odd number to count.
   enter(tab, "Dot", 0)
   expect tab.texts(css(".cell[data-verdict=broken] .name")) == ["Ada"]
+  expect tab.texts(css(".cell:has(.cross) .name")) == ["Ada"]
   choose(tab, "Ada")
   expect tab.texts(css(".so-far")) == ["Her count is 0, so her report is false."]
 }

@@ -35,7 +35,8 @@ text { transition: fill .3s }
 
 .cell[data-verdict=broken] .wax { fill: #5c1710 }
 [data-verdict=broken] .rim { stroke: var(--alarm) }
-[data-verdict=broken] :is(.number, .limits) { text-decoration: line-through }
+.cross circle { fill: var(--alarm); stroke: var(--wall); stroke-width: 2 }
+.cross path { stroke: var(--wall); stroke-width: 2.5; stroke-linecap: round }
 
 /* The speaker, and the cells on her line. */
 .cell.speaking .rim { stroke: var(--cream); stroke-width: 5 }
@@ -63,13 +64,12 @@ text { transition: fill .3s }
 [data-standing=definite] .count-badge circle { fill: var(--line-tint); stroke: var(--wall) }
 [data-standing=definite] .count-badge text { fill: var(--wall) }
 
-/* A phone has little room for the largest comb, so its words are larger, and most names go. */
+/* A phone has little room for the largest comb, so its words are larger. */
 @media (max-width: 34rem) {
   :global(.rings-3) .question { font-size: 18px }
   :global(.rings-3) .limits { font-size: 22px; translate: 0 3px }
   :global(.rings-3) .limits.long { font-size: 15px }
   :global(.rings-3) .name { font-size: 17px; translate: 0 2px }
-  :global(.rings-3) .cell:not(.speaking, [data-standing]) .name { opacity: 0 }
 }
 
 @keyframes land {

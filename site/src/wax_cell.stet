@@ -56,6 +56,7 @@ pub view WaxCell(
       <text class="limits" class.long={brief.char_count() > 6} y="9">{brief}</text>
     }
     <text class="name" y="33">{words.name(cell)}</text>
+    if verdict == :broken { <Cross/> }
     if standing == :definite { <Badge text="+1"/> }
     if standing == :possible { <Badge text="?"/> }
   </g>
@@ -67,6 +68,14 @@ view Slip(digits: Digits, kind: Pencil) {
 
   <rect class="slip" x={F64(width) / -2.0} y="-12" width={width} height="31" rx="5"/>
   if kind == :supposition { <text class="if" x="-13" y="10">"if"</text> }
+}
+
+// A false report is crossed at the cell's corner, since a stroke through a 0 makes it another sign.
+view Cross() {
+  <g class="cross" transform="translate(42 -28)">
+    <circle r="9.5"/>
+    <path d="M-3.5 -3.5l7 7m0 -7l-7 7"/>
+  </g>
 }
 
 view Badge(text: Str) {
