@@ -7,15 +7,16 @@
 
 .stop { fill: var(--mark); stroke: var(--wall); stroke-width: 2 }
 
+/* Seven dots make a wall, so two strides along the same one have the same dots. */
 .trail {
   fill: none;
   stroke: var(--mark);
-  stroke-width: 3.5;
+  stroke-width: 4.5;
   stroke-linecap: round;
-  stroke-dasharray: .1 8;
+  stroke-dasharray: .1 8.148;
   animation: march 1.2s linear 5;
 }
 
 @keyframes march {
-  to { stroke-dashoffset: -16.2 }
+  to { stroke-dashoffset: -16.496 }
 }

@@ -1,7 +1,7 @@
 // What a hint draws over the board: the new limits, and the circle that leads to them.
-import ./comb { Cell }
+import ./comb { Cell, Spot }
 import ./explain { Explanation, Stride }
-import ./layout { Point }
+import ./layout
 import ./session
 import ./words
 
@@ -15,7 +15,7 @@ pub view HintMarks(explanation: Explanation) {
         class="new-limits"
         class.impossible={change.after.is_empty()}
         data-name={words.name(change.cell)}
-        transform="translate({foot(change.cell).text()})"
+        transform="translate({layout.foot(spot(change.cell)).text()})"
       >
         <rect x={-width / 2.0} y="-11" width={width} height="24" rx="12"/>
         <text y="6.5">{text}</text>
@@ -26,11 +26,12 @@ pub view HintMarks(explanation: Explanation) {
 
 view Trail(strides: [Stride]) {
   for at, stride in strides key at {
-    (from, to) = (foot(stride.from), foot(stride.to))
-    <path class="trail" d={layout.arc(from, to)}/>
-    <circle class="stop" r="5" cx={from.x} cy={from.y}/>
-    <circle class="stop" r="5" cx={to.x} cy={to.y}/>
+    (from, to) = (spot(stride.from), spot(stride.to))
+    <polyline class="trail" points={layout.way_along_walls(from, to).map(it => it.text()).join(" ")}/>
+    for side, end in [layout.junction(from), layout.junction(to)] key side {
+      <circle class="stop" r="6.5" cx={end.x} cy={end.y}/>
+    }
   }
 }
 
-fn foot(cell: Cell) -> Point { layout.foot(session.puzzle.hive.members[cell].spot) }
+fn spot(cell: Cell) -> Spot { session.puzzle.hive.members[cell].spot }

@@ -28,14 +28,33 @@ pub fn reach(cells: Int) -> F64 { pitch * F64(cells) + 56.0 }
 // Where a note is pinned to a cell: its bottom corner, clear of everything that's written in it.
 pub fn foot(spot: Spot) -> Point { Point { x: center(spot).x, y: center(spot).y + 49.0 } }
 
-// A curve that bows to its left, so that one there and one back make a loop.
-pub fn arc(from: Point, to: Point) -> Text {
-  bow = Point {
-    x: (from.x + to.x) / 2.0 + (to.y - from.y) * 0.22,
-    y: (from.y + to.y) / 2.0 - (to.x - from.x) * 0.22,
+// The length of one wall, which is also how far its ends are from the middles of its cells.
+const wall = pitch / 1.732
+
+// Where three walls meet, just under a cell.
+pub fn junction(spot: Spot) -> Point { Point { x: center(spot).x, y: center(spot).y + wall } }
+
+// A way from under one cell to under another. It keeps to the walls, where nothing is written.
+pub fn way_along_walls(from: Spot, to: Spot) -> List<Point> {
+  var here = from, way: List<Point> = [junction(from)]
+  while here != to {
+    neighbors = Direction.all.map(direction => here.step(direction, 1))
+    next = neighbors.min_by(it => Spot { q: to.q - it.q, r: to.r - it.r }.ring())
+      else panic("a spot has neighbors")
+    way.push(corner_between(junction(here), junction(next)))
+    way.push(junction(next))
+    here = next
   }
 
-  "M{from.text()}Q{bow.text()} {to.text()}"
+  way
+}
+
+// Two walls join the junctions of neighbors. Between rows, one runs straight down from the upper.
+fn corner_between(a: Point, b: Point) -> Point {
+  if a.y == b.y { return Point { x: (a.x + b.x) / 2.0, y: a.y - wall / 2.0 } }
+
+  upper = if a.y < b.y { a } else { b }
+  Point { x: upper.x, y: upper.y + wall }
 }
 
 pub fn Point.text(self) -> Text { "{@x.to_fixed(1)} {@y.to_fixed(1)}" }
