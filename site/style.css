@@ -80,6 +80,22 @@ h2, h3 { font-family: var(--font-heading) }
   .sheet { gap: .6rem; padding: .8rem }
 }
 
+/* A phone on its side has the panel beside the comb, and no height to spare. */
+@media (max-height: 30rem) and (min-width: 36rem) {
+  .play {
+    grid-template: "board panel" auto "lede panel" 1fr / minmax(0, 1fr) min(26rem, 54vw);
+    gap: 0 .75rem;
+    padding: 0 .75rem .25rem;
+  }
+
+  .lede { margin: 0; font-size: .875rem; text-align: center }
+  .lede:not(.for-newcomer) { display: none }
+  .panel { grid-template-columns: 1fr auto; align-items: center; gap: .3rem .5rem }
+  .panel > section { grid-column: 1 / -1 }
+  .toasts { --toasts-inset: auto auto .5rem .5rem }
+  .sheet { gap: .4rem; padding: .55rem .8rem }
+}
+
 @media (prefers-reduced-motion: reduce) {
   *, ::before, ::after { animation: none !important; transition: none !important }
 }

@@ -1,4 +1,4 @@
-import test_tabs { css, open_tab }
+import test_tabs { BrowserTab, css, open_tab }
 
 with test_tabs
 
@@ -37,6 +37,46 @@ test "the largest comb and its keypad fit a phone" {
   expect not tab.overflows_horizontally(css("html"))
   keypad = tab.bounding_box(css(".keypad"))
   expect keypad.y + keypad.height <= 740.0
+}
+
+// Whether each of these is wholly in the window, which has been scrolled nowhere.
+fn are_in_sight(tab: BrowserTab, selector: Str, width: Int, height: Int) -> Bool {
+  boxes = tab.bounding_boxes(css(selector))
+  not boxes.is_empty() and tab.bounding_box(css(".masthead")).y == 0.0 and boxes.all(box => {
+    box.x >= 0.0 and box.x + box.width <= F64(width) and box.y + box.height <= F64(height)
+  })
+}
+
+test "on a phone, either way up, the board, the keys and a trial's endings need no scrolling" {
+  set_time_limit(2m)
+  (width, height) = each((390, 800), (844, 390))
+  tab = open_tab("/?level={each("hatchling", "worker", "forager", "queen")}&hive=1")
+  tab.resize(width, height)
+  expect are_in_sight(tab, ".board, .key, .strike, .suppose", width, height)
+
+  for key in ["s", "1"] { tab.press(key) }
+  while not tab.is_visible("Rule it out") {
+    for key in ["right", "0"] { tab.press(key) }
+  }
+
+  expect tab.count(css(".strike")) > 0 and tab.count(css(".trial-bar button")) == 3
+  expect are_in_sight(tab, ".board, .key, .strike, .trial-bar button", width, height)
+}
+
+test "on a phone, each of a circle's reports has a button, and the conclusion covers none" {
+  (width, height) = each((390, 800), (844, 390))
+  tab = open_tab("/?level=queen&hive=3")
+  tab.resize(width, height)
+  for _ in 0..17 { tab.press("h") }
+  expect tab.texts(css(".pager button")) == ["1. Lee", "2. Mae"]
+  for (button, name) in [("2. Mae", "Mae"), ("1. Lee", "Lee")] {
+    tab.click(button)
+    expect tab.texts(css(".speaking .name")) == [name]
+      and tab.has_text(css(".report.shown"), button)
+    expect are_in_sight(tab, ".board, .pager, .report.shown, .hint footer", width, height)
+    expect not tab.bounding_box(css(".report.shown"))
+      .overlaps(tab.bounding_box(css(".hint footer")))
+  }
 }
 
 test "nothing that a player does at random breaks the page" {

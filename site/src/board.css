@@ -31,3 +31,8 @@
   .board { max-height: max(52dvh, 16rem) }
   .rings-1 { max-height: max(36dvh, 14rem) }
 }
+
+@media (max-height: 30rem) and (min-width: 36rem) {
+  .board { position: sticky; top: .25rem; height: calc(100dvh - 3.25rem); max-height: none; margin-block: 0 }
+  .rings-1 { height: calc(100dvh - 7rem) }
+}

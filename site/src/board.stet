@@ -13,6 +13,7 @@ pub view Board() {
   hive = session.puzzle.hive
   scene = session.scene
   speaker = hive.members[scene.speaker]
+  watched: List<Cell> = if session.is_finished { [] } else { speaker.line }
 
   <svg
     class="board rings-{session.id.level.radius} {tint(speaker.question)}"
@@ -27,7 +28,6 @@ pub view Board() {
     }
     if not session.is_finished { <Beam member={speaker}/> }
     for cell, member in hive.members key cell {
-      is_on_line = speaker.line.has(cell) and not session.is_finished
       <WaxCell
         cell={cell}
         member={member}
@@ -35,7 +35,7 @@ pub view Board() {
         verdict={session.verdicts[cell]}
         is_starter={session.game.is_starter(cell)}
         pencil={pencil(cell)}
-        standing={if is_on_line { scene.tally.standing_of(cell) } else { none }}
+        standing={if watched.has(cell) { scene.tally.standing_of(cell) } else { none }}
         class.speaking={cell == scene.speaker}
         class.supposed={scene.limits[cell] != session.limits[cell]}
         id="cell-{cell}"

@@ -33,3 +33,17 @@ footer {
   padding-block: .6rem;
   background: var(--panel);
 }
+
+.pager { display: none; flex-wrap: wrap; gap: .3rem }
+.pager button { padding: .25rem .75rem; border: 1px solid var(--supposed); border-radius: 1rem; color: var(--supposed) }
+.pager [aria-pressed=true] { background: var(--supposed); color: var(--ink) }
+
+/* A phone has room for one report, so a circle has a button for each, and nothing is covered. */
+@media (max-width: 52rem), (max-height: 30rem) {
+  .hint { gap: .35rem; padding-block: .55rem; font-size: .875rem }
+  .hint h2, .conclusion { font-size: 1.05rem }
+  .pager { display: flex }
+  .report { gap: .2rem }
+  .report:not(.shown) { display: none }
+  footer { position: static; gap: .35rem; margin: 0; padding-block: .35rem 0 }
+}

@@ -10,6 +10,13 @@ pub view HintCard(explanation: Explanation) {
     <h2>{explanation.title}</h2>
     if explanation.premise is some(premise) {
       <p class="premise">{premise}</p>
+      <div class="pager" role="group" aria-label="Reports">
+        for at, scene in explanation.scenes key at {
+          <button class="plain" aria-pressed={at == session.link} on.click={session.show_link(at)}>
+            "{at + 1}. {words.name(scene.speaker)}"
+          </button>
+        }
+      </div>
       for at, scene in explanation.scenes key at {
         <Report scene={scene} is_shown={at == session.link}>
           <button class="plain" aria-pressed={at == session.link} on.click={session.show_link(at)}>

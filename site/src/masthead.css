@@ -37,3 +37,10 @@ nav a[aria-current] { background: var(--wax-edge); color: var(--cream) }
   nav { grid-area: 2 / 1 / auto / -1 }
   nav a { padding: .3rem 0; font-size: .875rem }
 }
+
+@media (max-height: 30rem) and (min-width: 36rem) {
+  .masthead { grid-template-columns: 1fr auto auto; gap: .5rem; padding: .2rem .75rem }
+  h1 { font-size: clamp(.8rem, 2.3vw, 1.2rem) }
+  nav { grid-area: auto }
+  nav a { padding: .25rem 1.2vw; font-size: .875rem }
+}

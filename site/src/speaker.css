@@ -49,3 +49,12 @@
 
 .watchers { padding-top: .75rem; border-top: 1px solid var(--wax) }
 .watchers button { margin-inline: .3rem }
+
+@media (max-width: 52rem), (max-height: 30rem) {
+  .speech { font-size: 1.1rem }
+}
+
+@media (max-height: 30rem) {
+  .speaker { --key: 2.5rem; --small-key: 2.1rem }
+  .speech { font-size: 1rem; line-height: 1.2; min-height: 2.4em }
+}

@@ -65,7 +65,7 @@ text { transition: fill .3s }
 [data-standing=definite] .count-badge text { fill: var(--wall) }
 
 /* A phone has little room for the largest comb, so its words are larger. */
-@media (max-width: 34rem) {
+@media (max-width: 34rem), (max-height: 30rem) {
   :global(.rings-3) .question { font-size: 18px }
   :global(.rings-3) .limits { font-size: 22px; translate: 0 3px }
   :global(.rings-3) .limits.long { font-size: 15px }
