@@ -56,7 +56,9 @@ fn read(text: Str) -> Reading? {
 fn read_record(value: json.Node) -> Record? {
   var rest = List<Text>()
   for member in try value.as_object() {
-    if member.name is not "trial" | "trial_turns" { rest.push("{json.quote(member.name)}:{member.value.json()}") }
+    if member.name is not "trial" | "trial_turns" {
+      rest.push("{json.quote(member.name)}:{member.value.json()}")
+    }
   }
 
   record = try json.try_decode<Record>("\{{rest.join(",")}}")
@@ -82,7 +84,21 @@ fn readable_records(parts: [Part]) -> Map<Text, Record> {
   }
 
   var records = Map<Text, Record>()
-  for part in parts {
+  for at, part in parts {
+    invariant every name: Text {
+      records.has(name) == any done in parts[..at] { done.name == name and done.record is not none }
+    }
+
+    invariant every done in 0..at {
+      spec is_first = every earlier in parts[..done] {
+        earlier.name != parts[done].name or earlier.record is none
+      }
+
+      if parts[done].record is not none and is_first {
+        records.get(parts[done].name) == parts[done].record
+      }
+    }
+
     if part.record is some(record) and not records.has(part.name) { records[part.name] = record }
   }
 

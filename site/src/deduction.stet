@@ -97,6 +97,13 @@ pub fn deduce(hive: Hive, limits: [Digits], step: Step) -> Deduction {
   claim result.tally == Tally(hive, limits, step.speaker, step.supposed(limits))
   claim if result.changes.is_empty() and none_empty(limits) { is_spent(hive, limits, step) }
 
+  // While one of the speaker's digits fits, no step of hers leaves a cell without one.
+  spec can_be_true = any digit in 0..7 {
+    limits[step.speaker].has(digit) and fits(hive.members[step.speaker], limits, digit)
+  }
+
+  claim if none_empty(limits) and can_be_true { not result.is_contradiction() }
+
   own = step.supposed(limits)
   tally = Tally(hive, limits, step.speaker, own)
   changes: List<Change> = match step.rule {
@@ -115,6 +122,11 @@ pub fn deduce(hive: Hive, limits: [Digits], step: Step) -> Deduction {
     if is_stalled(hive, stalled) and is_inside(stalled, limits) { leave(changes, stalled) }
   } by {
     tally_holds_stall(hive, limits, step.speaker, own, stalled)
+  }
+
+  proof if none_empty(limits) { tally_has_fitting(hive, limits, step.speaker, own) }
+  prove if none_empty(limits) and can_be_true {
+    every change in changes { not change.after.is_empty() }
   }
 
   proof tally_is_exact(hive, limits, step.speaker, own)
@@ -141,6 +153,7 @@ fn settle_possible(hive: Hive, limits: [Digits], step: Step, tally: Tally) -> Li
   proved require tally == Tally(hive, limits, step.speaker, limits[step.speaker])
   claim are_narrowing(result, limits)
   claim keep_stalls(result, hive, limits)
+  claim every change in result { not change.after.is_empty() }
 
   number = limits[step.speaker].single() else return []
   all_count = step.rule == :all_needed

@@ -1,7 +1,7 @@
 // The deduction engine, which both sets the puzzles and gives the hints.
 import ./circle { Circle, any_length, find_circle, spares_dead_end }
 import ./deduction {
-  Change, Deduction, apply, are_narrowing, keep_answers, keep_stalls, leave, listen,
+  Change, Deduction, apply, are_narrowing, deduce, keep_answers, keep_stalls, leave, listen,
 }
 import ./digits { Digits }
 import ./hive { Digit, Hive }
@@ -37,6 +37,7 @@ pub fn next_insight(hive: Hive, limits: [Digits], max_links: Int) -> Insight? {
   }
 
   claim if result is some(insight) { insight.is_drawn_from(hive, limits) }
+  claim if result is some(:direct(found)) { found == deduce(hive, limits, found.step) }
   claim if result is some(:circular(_)) { max_links != 0 }
   claim if result is none and max_links == any_length and none_empty(limits) {
     is_dead_end(hive, limits)

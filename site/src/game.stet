@@ -15,7 +15,7 @@ pub type Game { pub readonly puzzle: Puzzle, pub readonly marks: List<Mark> }
   claim are_fitting(@marks, @puzzle)
 
 // No mark has a digit that's too large for its line, and a starting number has no other notes.
-spec fn are_fitting(marks: [Mark], puzzle: Puzzle) -> Bool {
+pub spec fn are_fitting(marks: [Mark], puzzle: Puzzle) -> Bool {
   marks.size == puzzle.hive.size() and every cell, mark in marks {
     mark.notes.is_among(Digits.between(0, puzzle.hive.members[cell].line.size))
       and if puzzle.starters.has(cell) {
@@ -90,6 +90,9 @@ pub fn Game.first_open(self) -> Cell {
 pub fn Game.write(edit self, cell: Cell, change: Edit) {
   claim @puzzle == old @puzzle
   claim every other, mark in @marks { other == cell or mark == (old @marks)[other] }
+  claim if cell < @marks.size and not @is_starter(cell) {
+    @marks[cell] == (old @marks)[cell].edited(change, @widest(cell))
+  }
 
   if @is_starter(cell) { return }
   @marks[cell] = @marks[cell].edited(change, @widest(cell))

@@ -27,7 +27,10 @@ pub view HintMarks(explanation: Explanation) {
 view Trail(strides: [Stride]) {
   for at, stride in strides key at {
     (from, to) = (spot(stride.from), spot(stride.to))
-    <polyline class="trail" points={layout.way_along_walls(from, to).map(it => it.text()).join(" ")}/>
+    <polyline
+      class="trail"
+      points={layout.way_along_walls(from, to).map(it => it.text()).join(" ")}
+    />
     for side, end in [layout.junction(from), layout.junction(to)] key side {
       <circle class="stop" r="6.5" cx={end.x} cy={end.y}/>
     }

@@ -21,6 +21,14 @@ pub fn Mark.is_filled(self) -> Bool { @digits().single() is not none }
 
 // `widest` has every digit that fits the cell's line, and any other is refused.
 pub fn Mark.edited(self, change: Edit, widest: Digits) -> Mark {
+  // Ruling out one of an open cell's digits leaves just the others.
+  claim if change is :rule_out_or_in(digit)
+      and widest.has(digit)
+      and @notes.has(digit)
+      and not @is_filled() {
+    result.digits() == @digits().without(Digits.only(digit))
+  }
+
   match change {
     :enter(digit) if widest.has(digit) => Mark { entry: digit, notes: @notes.plus(digit) }
     :rule_out_or_in(digit) if widest.has(digit) => @toggled(digit)

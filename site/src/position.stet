@@ -1,7 +1,7 @@
 // All that the player has in one hive: her real marks, and a trial if she's in one.
 import ./comb { Cell }
 import ./digits { Digits }
-import ./game { Game, Verdict, do_marks_fit, verdict, verdicts }
+import ./game { Game, Verdict, are_fitting, do_marks_fit, verdict, verdicts }
 import ./hive { Digit }
 import ./mark { Edit, Mark }
 import ./puzzle { Puzzle }
@@ -64,10 +64,19 @@ pub fn Position.after(self, move: Move) -> Position {
     result.game.marks == @game.marks and not result.game.is_finished()
   }
 
+  // If her real marks are right, Rule it out leaves them so, whatever she wrote in the trial.
+  claim if succeeds and move == :end(:rule_it_out) and allow(@game.limits(), @game.puzzle.answer) {
+    allow(result.game.limits(), @game.puzzle.answer)
+  }
+
   // A hive has one trial at a time, which lasts until it's ended.
   claim if @trial is not none and move is :suppose(_, _) { fails }
   claim if succeeds and @trial is some(open) and move is not :end(_) {
     result.trial?.cell == open.cell and result.trial?.digit == open.digit
+  }
+
+  claim if succeeds and move is :end(ending) {
+    result.trial is none and @trial is some(open) and result.game == ended(@game, open, ending)
   }
 
   match move {
@@ -117,23 +126,31 @@ fn ended(real: Game, open: Trial, ending: Ending) -> Game {
     }
   }
 
-  // If her real marks were right they still are, whatever she wrote in the trial.
-  claim if succeeds and ending == :rule_it_out and allow(real.limits(), real.puzzle.answer) {
-    allow(result.limits(), real.puzzle.answer)
-  }
-
   match ending {
     :drop => real
-    :keep => Game(real.puzzle, open.marks)
+    :keep => {
+      proof fits_puzzle(real, open)
+      Game(real.puzzle, open.marks)
+    }
     :rule_it_out => {
       if first_red(real.puzzle.hive, limits_of(open.marks)) is none { fail Refusal.nobody_is_red }
       if not leads_to_false_report(real.puzzle.hive, real.limits(), open.cell, open.digit) {
         fail Refusal.not_shown_to_fail
       }
 
+      prove real.marks[open.cell].notes.has(open.digit) and real.widest(open.cell).has(open.digit)
+      prove not real.is_starter(open.cell)
       var next = copy real
       next.write(open.cell, :rule_out_or_in(open.digit))
       next
     }
   }
+}
+
+proof fn fits_puzzle(real: Game, open: Trial) {
+  require open.fits(real.marks)
+  claim are_fitting(open.marks, real.puzzle)
+
+  prove every cell, mark in open.marks { mark.notes.is_among(real.marks[cell].notes) }
+  prove every cell in real.puzzle.starters { open.marks[cell] == real.marks[cell] }
 }

@@ -30,6 +30,10 @@ pub fn limits_of(marks: [Mark]) -> List<Digits> { marks.map(mark => mark.digits(
 
 // Whether it supposes a digit of an open cell, and otherwise only narrows the open cells.
 pub fn Trial.fits(self, real: [Mark]) -> Bool {
+  claim if result {
+    every cell, mark in @marks { cell < real.size and narrows(mark, real[cell]) }
+  }
+
   @cell < real.size
     and @marks.size == real.size
     and not real[@cell].is_filled()
@@ -105,14 +109,40 @@ pub fn Trial.narrowed(self, real: [Mark], changes: [Change]) -> Trial {
   }
 
   var marks = copy @marks
-  for change in changes { marks[change.cell] = Mark { notes: change.after } }
+  for at, change in changes {
+    invariant marks.size == @marks.size
+    invariant every done in changes[..at] { marks[done.cell] == Mark { notes: done.after } }
+    invariant every cell, mark in marks {
+      mark == @marks[cell] or any done in changes[..at] { done.cell == cell }
+    }
+
+    marks[change.cell] = Mark { notes: change.after }
+  }
+
+  prove every change in changes {
+    change.cell != @cell and narrows(Mark { notes: change.after }, real[change.cell])
+  } by {
+    only_open_cells_narrow(@marks[change.cell], real[change.cell], change.after)
+  }
+
+  prove every cell, mark in marks { narrows(mark, real[cell]) }
   Trial { ..self, marks }
+}
+
+// A filled cell has no digit to lose.
+proof fn only_open_cells_narrow(mark: Mark, real: Mark, after: Digits) {
+  require narrows(mark, real)
+  require not after.is_empty() and after.is_among(mark.digits()) and after != mark.digits()
+  claim mark.entry is none and narrows(Mark { notes: after }, real)
 }
 
 // The first member in reading order whose report is false.
 pub fn first_red(hive: Hive, limits: [Digits]) -> Cell? {
   require limits.size == hive.size()
-  claim if result is some(cell) { cell < hive.size() and verdict(hive, limits, cell) == :broken }
+  claim if result is some(cell) {
+    cell < hive.size() and verdict(hive, limits, cell) == :broken
+  }
+
   claim every cell in 0..(result else hive.size()) { verdict(hive, limits, cell) != :broken }
 
   for cell in 0..hive.size() {

@@ -13,7 +13,8 @@ pub type TrialHint = false_report(Cell) | step(Deduction) | stalled | all_true
 
 pub fn hint_in_trial(hive: Hive, limits: [Digits]) -> TrialHint {
   require limits.size == hive.size()
-  proved require none_empty(limits)
+  claim never panics
+  claim terminates
 
   // The first false report comes before anything else.
   claim match result {
@@ -35,12 +36,21 @@ pub fn hint_in_trial(hive: Hive, limits: [Digits]) -> TrialHint {
   }
 
   if first_red(hive, limits) is some(cell) { return :false_report(cell) }
-  if next_step(hive, limits) is some(found) { return :step(found) }
+  prove none_empty(limits)
+  if next_step(hive, limits) is some(found) {
+    prove verdict(hive, limits, found.step.speaker) != :broken
+    return :step(found)
+  }
+
   if hive.cells().all(cell => verdict(hive, limits, cell) == :holds) { :all_true } else { :stalled }
 }
 
 fn next_step(hive: Hive, limits: [Digits]) -> Deduction? {
   require limits.size == hive.size()
+  claim match result {
+    some(found) => found.is_drawn_from(hive, limits) and found == deduce(hive, limits, found.step)
+    none => if none_empty(limits) { is_stalled(hive, limits) }
+  }
 
   if find_lead(hive, limits) is some(step) { return deduce(hive, limits, step) }
   if next_insight(hive, limits, 0) is some(:direct(found)) { found } else { none }

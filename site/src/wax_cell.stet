@@ -17,7 +17,8 @@ pub table tint(question: Question) -> Literal {
 // What a trial has written in a cell: the number that it supposes, or any other mark.
 pub type Pencil = supposition | trial
 
-// `standing` is none unless the cell is on the speaker's line, and `pencil` is none for a real mark.
+// `standing` is none unless the cell is on the speaker's line, and `pencil` is none for a real
+// mark.
 pub view WaxCell(
   cell: Cell,
   member: Member,

@@ -182,3 +182,20 @@ proof fn line_holds_stall(
     line_holds_stall(question, line[..line.size - 1], own, limits, digit, board)
   }
 }
+
+// A digit that fits the speaker lies within her tally.
+proof fn tally_has_fitting(hive: Hive, limits: [Digits], speaker: Cell, own: Digits) {
+  require speaker < hive.size() and limits.size == hive.size() and none_empty(limits)
+
+  spec member = hive.members[speaker]
+  spec tally = Tally(hive, limits, speaker, own)
+  claim every digit in 0..7 {
+    if own.has(digit) and fits(member, limits, digit) { tally.range().has(digit) }
+  }
+
+  prove every digit in 0..7 {
+    if own.has(digit) { encloses(tally, member.question, member.line, digit, limits) }
+  } by {
+    line_holds_stall(member.question, member.line, own, limits, digit, limits)
+  }
+}
