@@ -8,7 +8,7 @@ Find the numbers that make every report true together.
 Choose a cell, and say what she is or what she isn't. A cell fills with honey when its report is
 true, and turns red when none of its digits could make it so. **Hint** shows one step of reasoning
 from your own marks. The digits, the arrows and H do the same from a keyboard, and **How to play**
-has the rest.
+has the rest. **Suppose** starts a trial, in which to try a number without spoiling your marks.
 
 There are four levels of 37 hives each. A hatchling's hive has 7 cells, a worker's 19 and a
 forager's 37, and each can be solved by the two kinds of step below. A queen's has 19, and can't:
@@ -63,6 +63,7 @@ at most four steps was left, and no other hive did.
 A *trial* lets the player suppose a number without spoiling her real marks. She can start one at any
 level, from any digit that an open cell still shows, and a hive has one at a time.
 
+- **Starting** is by the card's Suppose row, or by S and then a digit. D, K and R end it.
 - **Marking.** Entering and ruling out go to the trial, which can only narrow her real marks. It
   refuses to change the supposed cell or a really filled one, or to bring back a digit that's really
   ruled out. One Erase returns a cell to its real limits. Honey, red, the meter and the card follow
@@ -77,9 +78,12 @@ level, from any digit that an open cell still shows, and a hive has one at a tim
   a mistake, and never goes around a circle.
 - **Undo** takes starting, each mark and each ending as one move.
 - **A trial is saved with its hive,** and makes it begun. Start over asks first, and clears it too.
-  One that can't be read, or doesn't fit its real marks, costs only itself.
+  One that can't be read, or doesn't fit its real marks, costs only itself. It gets the usual
+  warning and copy, but the warning ends by saying that the real marks are kept. If those can't be
+  read or don't fit, the trial goes with them.
 - **Tabs share a trial.** If another has started or ended one in this hive unseen, the next move is
-  refused, and the page catches up and says why. That's so even if it has done both.
+  refused, and the page catches up and says why. That's so even if it has done both. A tab from
+  before trials drops every hive's trial when it saves, but no real mark.
 
 Three things must hold. Nothing in a trial changes her real marks or solves a hive, until she
 chooses Keep or Rule it out. If her real marks are right, Rule it out never takes away a right
@@ -128,8 +132,22 @@ These are proved, for every call that returns. That composing a hive ends is onl
   Once the speaker's number is known, it's judged as soon as that's so. Open or not, it's false just
   when none of her digits fits. That she's then drawn red is only tested, and so is her card's saying
   that none fits, where her count alone would seem to allow one.
-- **Keeping one hive's marks changes no other hive's,** and they read back as they were kept. That
-  the page keeps and shows them for the hive that's open is only tested.
+- **Nothing in a trial changes the real marks or finishes the hive,** but Keep and Rule it out. That
+  covers starting, marking, "Mark it" and Drop. That the page makes those moves, and what Undo and
+  Start over do, is only tested.
+- **A trial only narrows the real marks,** and always shows what it supposes. It starts just from a
+  digit of an open cell, when there's no other. It refuses a mark just for the three reasons above,
+  an entry shows as entered, and Erase gives back the real mark. Keep makes its board the real one.
+- **If the real marks are right, they still are after Rule it out,** whatever was written in the
+  trial. It takes away the supposed digit and nothing else. It's accepted just when someone is red,
+  and steps from the real marks and the supposition can't stall without a false report.
+- **A trial always has a hint,** and that's the first false report if there is one. A step rules
+  something out, leaves every cell a digit, and lists just its contributors. It only says that the
+  trial has stalled, or is all true, when that's so. Its words, and that "Mark it" writes the step
+  that was shown, are only tested.
+- **Keeping one hive's marks and trial changes no other hive's,** and they read back as they were
+  kept. A trial makes its hive begun, unless it's solved. That the page keeps and shows them for the
+  hive that's open is only tested.
 - **A hive becomes solved just when it's kept as finished, and stays solved.** That the page says
   rightly when it's finished is only tested.
 - **A save with no damage is read whole.** In a damaged one, each record that can be read is kept as
@@ -154,8 +172,13 @@ These are only tested.
   site/src/released_hives.txt. Saved marks and shared addresses rely on that, and changing
   sketch.stet, levels.stet or the engine's strength can change people's hives. To replace one on
   purpose, raise its `edition` in levels.stet, and add a line for it to that file.
-- What entering, ruling out and erasing a digit do to a cell's limits. The claims about hints and
-  finishing take those limits as they find them.
+- What entering, ruling out and erasing a digit do to a cell's limits, beyond what's said above. The
+  claims about hints and finishing take those limits as they find them.
+- A trial never peeks at the answer. trial.stet and trial_hint.stet are given only the questions and
+  the marks, and the plain solver, given the same, agrees with their hints and with Rule it out.
+- A damaged trial costs only itself, and a move is refused after another tab's unseen start or end.
+- At 390×800 and 844×390, the board, the keys and a trial's endings need no scrolling. A circle
+  shows one report at a time there, with a button for each, and its trail keeps to the walls.
 - Marks don't pass between a replaced hive and its replacement, but being solved carries forward.
 - A move starts from the newest saved marks, even in a tab that was frozen while another played.
   A new kind of move is a case of `Intent` in session.stet, which `play` works out from those marks.
@@ -167,9 +190,9 @@ These are only tested.
 - Whenever marks couldn't be read, the page says so until that's dismissed, and the latest damaged
   save is kept under `hive-counts-itself.unread`. Marks that are well formed but don't fit their
   hive are only noticed when it's opened. It stays solved, or shows as begun until it's next played.
-- Start over asks first if the hive is unfinished and has any mark of the player's, and no key plays
-  on the board meanwhile. Declining changes nothing, and Back declines too. Undo takes it back, until
-  a reload or a change of hive.
+- Start over asks first if the hive is unfinished and has a trial or any mark of the player's, and
+  no key plays on the board meanwhile. Declining changes nothing, and Back declines too. Undo takes
+  it back, until a reload or a change of hive.
 - A hive that's back at its opening board, by any route, shows as untried, unless it's solved. One
   that an earlier release saved that way stays begun until it's next played.
 - An address that names no hive, or one that doesn't exist, opens the hive that was played last in
@@ -191,6 +214,7 @@ It's all in site/src. The rules have no vars or views, and their longer lemmas a
 | deduction, circle, engine | The deduction engine: one report, a circle of them, and running until it stalls |
 | sketch, puzzle, levels | Inventing a hive, giving it starting numbers, and choosing a good one |
 | mark, game, progress, damage | What the player has written, what's saved, and reading a damaged save |
+| trial, position, trial_hint | A trial, the moves in and out of one, and its hints |
 | hint, lead, explain, words, introduction | Choosing a hint, and all that the hive says |
 | session, keyboard | The page's state, and the keys that change it |
 | The rest | The views, most with a style sheet of their own |

@@ -125,10 +125,6 @@ pub fn deduce(hive: Hive, limits: [Digits], step: Step) -> Deduction {
   }
 
   proof if none_empty(limits) { tally_has_fitting(hive, limits, step.speaker, own) }
-  prove if none_empty(limits) and can_be_true {
-    every change in changes { not change.after.is_empty() }
-  }
-
   proof tally_is_exact(hive, limits, step.speaker, own)
   Deduction { step, tally, changes: changes.filter(change => change.after != change.before) }
 }

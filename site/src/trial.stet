@@ -110,7 +110,6 @@ pub fn Trial.narrowed(self, real: [Mark], changes: [Change]) -> Trial {
 
   var marks = copy @marks
   for at, change in changes {
-    invariant marks.size == @marks.size
     invariant every done in changes[..at] { marks[done.cell] == Mark { notes: done.after } }
     invariant every cell, mark in marks {
       mark == @marks[cell] or any done in changes[..at] { done.cell == cell }

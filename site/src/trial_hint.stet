@@ -36,12 +36,10 @@ pub fn hint_in_trial(hive: Hive, limits: [Digits]) -> TrialHint {
   }
 
   if first_red(hive, limits) is some(cell) { return :false_report(cell) }
-  prove none_empty(limits)
-  if next_step(hive, limits) is some(found) {
-    prove verdict(hive, limits, found.step.speaker) != :broken
-    return :step(found)
-  }
 
+  // A member with no digit left would be red.
+  prove none_empty(limits)
+  if next_step(hive, limits) is some(found) { return :step(found) }
   if hive.cells().all(cell => verdict(hive, limits, cell) == :holds) { :all_true } else { :stalled }
 }
 
