@@ -108,7 +108,10 @@ pub fn hint_for(game: Game) -> Hint? {
 
   claim if result is some(hint) { hint.is_drawn_from(game) }
 
-  if find_mistake(game) is some(cell) { return correction(game, cell) }
+  if find_mistake(game) is some(cell) {
+    prove game.marks[cell].digits().single() != answer[cell]
+    return correction(game, cell)
+  }
 
   limits = game.limits()
   prove allow(limits, answer)
@@ -118,6 +121,7 @@ pub fn hint_for(game: Game) -> Hint? {
   prove are_narrowing(changes, limits)
   prove every change in changes { change.after.has(answer[change.cell]) }
   prove every change in changes { limits[change.cell] != Digits.only(answer[change.cell]) }
+  prove game.marks[changes[0].cell].digits().single() != answer[changes[0].cell]
   prove every change in changes { not game.is_starter(change.cell) }
   prove every cell, digits in limits { digits.is_among(game.widest(cell)) }
   Hint { grounds: :reasoning(insight), changes }
