@@ -120,11 +120,20 @@ pub fn hint_for(game: Game) -> Hint? {
   changes = insight.changes(limits)
   prove are_narrowing(changes, limits)
   prove every change in changes { change.after.has(answer[change.cell]) }
-  prove every change in changes { limits[change.cell] != Digits.only(answer[change.cell]) }
+  prove every change in changes { limits[change.cell] != Digits.only(answer[change.cell]) } by {
+    was_open(limits[change.cell], change.after, answer[change.cell])
+  }
+
   prove game.marks[changes[0].cell].digits().single() != answer[changes[0].cell]
   prove every change in changes { not game.is_starter(change.cell) }
   prove every cell, digits in limits { digits.is_among(game.widest(cell)) }
   Hint { grounds: :reasoning(insight), changes }
+}
+
+// A cell that loses a digit and keeps another wasn't filled.
+proof fn was_open(before: Digits, after: Digits, kept: Digit) {
+  require after.is_among(before) and after != before and after.has(kept)
+  claim before != Digits.only(kept)
 }
 
 fn best_insight(hive: Hive, limits: [Digits]) -> Insight? {
