@@ -9,6 +9,7 @@ Choose a cell, and say what she is or what she isn't. A cell fills with honey wh
 true, and turns red when none of its digits could make it so. **Hint** shows one step of reasoning
 from your own marks. The digits, the arrows and H do the same from a keyboard, and **How to play**
 has the rest. **Suppose** starts a trial, in which to try a number without spoiling your marks.
+**Check** says how many cells are wrong, without giving away a step.
 
 There are four levels of 37 hives each. A hatchling's hive has 7 cells, a worker's 19 and a
 forager's 37, and each can be solved by the two kinds of step below. A queen's has 19, and can't:
@@ -88,6 +89,27 @@ level, from any digit that an open cell still shows, and a hive has one at a tim
 Three things must hold. Nothing in a trial changes her real marks or solves a hive, until she
 chooses Keep or Rule it out. If her real marks are right, Rule it out never takes away a right
 number. And a trial never peeks at the answer.
+
+## Check
+
+A cell is *wrong* if what it shows leaves out its number in the answer, by a wrong entry or by a
+right digit that's ruled out. Being red doesn't make it so.
+
+- **Check,** or C, says how many cells are wrong, and not which. It changes no mark, adds nothing to
+  Undo, and closes an open hint. It's off on a finished hive.
+- **Its message stays** until the marks or the hive change, or she chooses a cell, asks for a hint
+  or presses Escape. A move that's refused, or that changes nothing, leaves it there.
+- **Clear mistakes** is offered while the message counts any, and C then does it. It puts each wrong
+  cell back to its opening limits, with no entry and nothing ruled out, in one move. The Check
+  button itself never clears.
+- **In a trial, Check gives no count and clears nothing,** and says why. Its ticket doesn't mention
+  trials, so their rules stand: a count would peek at the answer, and clearing real marks would
+  change them before Keep or Rule it out. It works again once the trial has ended.
+- **Both start from the newest saved marks,** even in a tab that was frozen. Like a move, each is
+  refused if another tab has started or ended a trial unseen.
+
+Two things must hold. When Check gives a count, or says that there's no mistake, that's exactly so.
+And Clear mistakes leaves no wrong cell, and never changes one that was right.
 
 ## The rules that it keeps
 
