@@ -82,6 +82,16 @@ pub fn Game.sees_wrong_mark(self, cell: Cell) -> Bool {
   @puzzle.hive.members[cell].line.any(seen => @is_wrong(seen))
 }
 
+pub fn Game.count_mistakes(self) -> Int {
+  @puzzle.hive.cells().count(cell => @is_wrong(cell))
+}
+
+pub fn Game.clear_mistakes(edit self) {
+  for cell in 0..@marks.size {
+    if @is_wrong(cell) { @marks[cell] = Mark { notes: @widest(cell) } }
+  }
+}
+
 // The first cell that has no number yet, or else the first of all.
 pub fn Game.first_open(self) -> Cell {
   @marks.find_where(mark => mark.digits().single() is none) else 0

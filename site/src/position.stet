@@ -48,10 +48,15 @@ pub fn Position.verdicts(self) -> List<Verdict> { verdicts(@game.puzzle.hive, @l
 
 pub fn Position.is_untouched(self) -> Bool { @trial is none and @game.is_untouched() }
 
+// How many cells on the board are wrong. A trial never peeks at the answer, so it gets no count.
+pub fn Position.check(self) -> Int? {
+  if @trial is none { @game.count_mistakes() } else { none }
+}
+
 pub type Ending = drop | keep | rule_it_out
 
 // `take_step` marks the trial's hint, if that's a step.
-pub type Move = write(Cell, Edit) | suppose(Cell, Digit) | take_step | end(Ending)
+pub type Move = write(Cell, Edit) | suppose(Cell, Digit) | take_step | end(Ending) | clear_mistakes
 
 pub fn Position.after(self, move: Move) -> Position {
   require if move is :write(cell, _) | :suppose(cell, _) { cell < @game.marks.size }
@@ -99,6 +104,13 @@ pub fn Position.after(self, move: Move) -> Position {
       Position { game: @game, trial: open.narrowed(@game.marks, found.changes) }
     }
     :end(ending) => Position { game: ended(@game, @trial else fail Refusal.has_no_trial, ending) }
+    :clear_mistakes => {
+      if @trial is not none { fail Refusal.would_peek }
+
+      var next = copy @game
+      next.clear_mistakes()
+      Position { game: next }
+    }
   }
 }
 

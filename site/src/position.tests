@@ -93,3 +93,44 @@ test "Rule it out is accepted just when someone is red and the plain solver's st
     expect (ending.trial is none) == (is_red and is_shown)
   }
 }
+
+test "a wrong entry and a right digit that's ruled out each count once, and nothing else does" {
+  expect queen_3([]).check() == 0
+  expect queen_3([:write(bea, :enter(2)), :write(fay, :rule_out_or_in(2))]).check() == 0
+  expect queen_3([:write(bea, :enter(1)), :write(fay, :rule_out_or_in(0))]).check() == 2
+  expect queen_3([:write(bea, :rule_out_or_in(2)), :write(bea, :enter(1))]).check() == 1
+}
+
+test "Clear mistakes takes a wrong cell's notes too, and leaves those under a right entry" {
+  right: List<Move> = [:write(eve, :rule_out_or_in(2)), :write(eve, :enter(0))]
+  wrong: List<Move> = [:write(bea, :rule_out_or_in(0)), :write(bea, :enter(1))]
+  expect queen_3(right + wrong).after(:clear_mistakes) == queen_3(right)
+}
+
+test "a trial gets no count and no clearing, whether its marks or the real ones are wrong" {
+  trying = queen_3([:write(eve, :enter(each(0, 1))), :suppose(bea, each(2, 3))])
+  expect trying.check() is none
+  expect trying.after(:clear_mistakes) fails Refusal.would_peek
+}
+
+test "from random marks, Check counts just the cells that Clear mistakes opens again" {
+  id = HiveId { level: Level.all[each(0..4)], number: each(1..=3) }
+  puzzle = compose(id)
+  opening = Game(puzzle, [])
+  var rng = random.new(id.number)
+  for _ in 0..30 {
+    var real = copy opening
+    scribble(edit real, edit rng)
+    before = Position(puzzle, real.marks, none)
+    cleared = before.after(:clear_mistakes)
+    var wrong = 0
+    for cell, shown in model.board_of(before.limits()) {
+      is_right = shown.has(puzzle.answer[cell])
+      expect cleared.game.marks[cell]
+        == if is_right { real.marks[cell] } else { opening.marks[cell] }
+      if not is_right { wrong += 1 }
+    }
+
+    expect before.check() == wrong and cleared.check() == 0
+  }
+}

@@ -285,5 +285,6 @@ fn reason_for(why: Refusal) -> Text {
     :nobody_is_red => "Nobody is red, so there’s nothing to rule out yet."
     :not_shown_to_fail =>
       "The supposition hasn’t been shown to fail. Steps from it alone reach no false report."
+    :would_peek => "A trial never peeks at the answer, so Check has to wait until this one ends."
   }
 }

@@ -25,6 +25,7 @@ pub type Refusal =
   | is_ruled_out(Cell, Digit)
   | nobody_is_red
   | not_shown_to_fail
+  | would_peek
 
 pub fn limits_of(marks: [Mark]) -> List<Digits> { marks.map(mark => mark.digits()) }
 
