@@ -3,6 +3,7 @@ import widgets/dialog
 import widgets/toasts
 import widgets/tooltips
 import ./board { Board }
+import ./check_bar { CheckBar }
 import ./finale { Finale }
 import ./hint_card { HintCard }
 import ./keyboard
@@ -31,6 +32,7 @@ view Page() {
         <Meter/>
         <Toolbar/>
         if session.position.trial is some(open) { <TrialBar open={open}/> }
+        if session.wrong_cells is some(count) { <CheckBar count={count}/> }
         if session.explanation is some(explanation) {
           <HintCard explanation={explanation}/>
         } else if session.is_finished {

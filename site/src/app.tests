@@ -1,4 +1,4 @@
-import test_tabs { BrowserTab, css, open_tab }
+import test_tabs { BrowserTab, css, open_blank_tab, open_tab }
 
 with test_tabs
 
@@ -61,6 +61,32 @@ test "on a phone, either way up, the board, the keys and a trial's endings need 
 
   expect tab.count(css(".strike")) > 0 and tab.count(css(".trial-bar button")) == 3
   expect are_in_sight(tab, ".board, .key, .strike, .trial-bar button", width, height)
+}
+
+test "on a phone, either way up, Check's message and its button need no scrolling" {
+  set_time_limit(2m)
+  (width, height) = each((390, 800), (844, 390))
+  tab = open_blank_tab()
+  if each(false, true) { tab.add_touch_screen() }
+  tab.resize(width, height)
+  for level in ["hatchling", "worker", "forager", "queen"] {
+    tab.visit("/?level={level}&hive=1")
+    for key in ["1", "right", "0", "right", "0"] { tab.press(key) }
+    tab.click("Check")
+    expect tab.is_visible("Clear mistakes")
+    expect are_in_sight(tab, ".board, .toolbar button, .check-bar, .key, .strike", width, height)
+  }
+}
+
+test "the toolbar fits a touch screen, whose buttons are larger, at any width" {
+  tab = open_blank_tab()
+  tab.add_touch_screen()
+  tab.visit("/")
+  for width in [320, 385, 833, 1152] {
+    tab.resize(width, 800)
+    expect not tab.overflows_horizontally(css(".panel"))
+      and are_in_sight(tab, ".toolbar", width, 800)
+  }
 }
 
 test "on a phone, each of a circle's reports has a button, and the conclusion covers none" {

@@ -82,9 +82,7 @@ pub fn Game.sees_wrong_mark(self, cell: Cell) -> Bool {
   @puzzle.hive.members[cell].line.any(seen => @is_wrong(seen))
 }
 
-pub fn Game.count_mistakes(self) -> Int {
-  @puzzle.hive.cells().count(cell => @is_wrong(cell))
-}
+pub fn Game.count_mistakes(self) -> Int { @puzzle.hive.cells().count(cell => @is_wrong(cell)) }
 
 pub fn Game.clear_mistakes(edit self) {
   for cell in 0..@marks.size {

@@ -7,6 +7,11 @@ pub fn enter(tab: BrowserTab, name: Str, digit: Int) {
   tab.click("Enter {digit}")
 }
 
+pub fn rule_out(tab: BrowserTab, name: Str, digit: Int) {
+  choose(tab, name)
+  tab.click("Rule out {digit}")
+}
+
 // What each cell shows, in reading order.
 pub fn cells(tab: BrowserTab) -> Text { tab.texts(css(".cell :is(.number, .limits)")).join(" ") }
 
@@ -43,4 +48,12 @@ pub fn supposition(tab: BrowserTab) -> Text? { tab.texts(css(".trial-bar b")).fi
 pub fn cell_of(tab: BrowserTab, name: Str) -> Text {
   at = tab.texts(css(".cell .name")).find(name) else panic("there's no {name}")
   tab.texts(css(".cell :is(.number, .limits)"))[at]
+}
+
+// What Check's message says, if it shows.
+pub fn check_message(tab: BrowserTab) -> Text? { tab.texts(css(".check-bar p")).first() }
+
+pub fn check(tab: BrowserTab) -> Text? {
+  tab.click("Check")
+  check_message(tab)
 }

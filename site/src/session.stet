@@ -46,11 +46,12 @@ pub live verdicts = @position.verdicts()
 
 pub var history = undo.History<Position>.new()
 
-// The position that the history leads to, and that an open hint is about.
+// The position that the history leads to, and that an open hint or check is about.
 var known: Position = @position
 
 pub var selected: Cell = opening_cell(@game, @id.level)
 var wants_hint = false
+var wants_check = false
 
 // Whether the next digit that's pressed is to be supposed.
 pub var is_supposing = false
@@ -77,6 +78,9 @@ pub live explanation: Explanation? = if @trial_hint is some(found) {
 }
 
 pub live can_mark_hint = @current_hint is not none or @trial_hint is some(:step(_))
+
+// What Check found, while its message shows.
+pub live wrong_cells: Int? = if @wants_check { @position.check() } else { none }
 
 pub live scene: Scene =
   @explanation?.scenes.get(@link) else Scene.of(@puzzle.hive, @limits, @selected)
@@ -135,12 +139,14 @@ fn forget_moves() {
   @history.clear()
   @known = @position
   close_hint()
+  close_check()
 }
 
 pub fn select(cell: Cell) {
   @selected = cell
   @is_supposing = false
   close_hint()
+  close_check()
 }
 
 pub fn set_supposing(is_on: Bool) { @is_supposing = is_on }
@@ -148,6 +154,7 @@ pub fn set_supposing(is_on: Bool) { @is_supposing = is_on }
 // The cell that the hint is about gets selected, so that the player can fill it in by hand.
 pub fn show_hint() {
   if @is_finished { return }
+  close_check()
   @wants_hint = true
   @is_supposing = false
   @link = 0
@@ -159,6 +166,18 @@ pub fn show_hint() {
 pub fn show_link(at: Int) { @link = at }
 
 pub fn close_hint() { @wants_hint = false }
+
+// This catches up first, so that it never counts marks that another tab has since changed.
+pub fn show_check() {
+  @is_supposing = false
+  if not catch_up() or @is_finished { return }
+  close_hint()
+  if @position.trial is none { @wants_check = true } else { toasts.show(reason_for(:would_peek)) }
+}
+
+pub fn close_check() { @wants_check = false }
+
+pub fn clear_mistakes() { play(:clear_mistakes) }
 
 pub fn write(change: Edit) { play(:write(change)) }
 
@@ -206,7 +225,15 @@ fn catch_up() -> Bool {
 fn trial_stamp() -> (u32, Bool) { (@progress.trial_turns(@id), @position.trial is none) }
 
 // What a move is to do. It holds no marks, since those could be stale by the time it's played.
-type Intent = write(Edit) | suppose(Digit) | end(Ending) | accept_hint | start_over | undo | redo
+type Intent =
+  | write(Edit)
+  | suppose(Digit)
+  | end(Ending)
+  | accept_hint
+  | clear_mistakes
+  | start_over
+  | undo
+  | redo
 
 // This is the only way to save, so every move starts from the newest saved marks.
 fn play(intent: Intent) {
@@ -215,6 +242,7 @@ fn play(intent: Intent) {
   next = position_after(intent) else return
   close_hint()
   if next == @position { return }
+  close_check()
   if intent is not :undo | :redo { @history.record(@position) }
 
   (hive, marks, finishes) = (@id, next.game.marks_to_save(), next.game.is_finished())
@@ -231,6 +259,7 @@ fn position_after(intent: Intent) -> Position? {
     :end(ending) => attempt(:end(ending))
     :accept_hint if @trial_hint is not none => attempt(:take_step)
     :accept_hint => Position(@puzzle, try @current_hint?.marks(@game), none)
+    :clear_mistakes => attempt(:clear_mistakes)
     :start_over => Position(@puzzle, [], none)
     :undo | :redo => {
       var next = copy @position

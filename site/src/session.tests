@@ -1,7 +1,7 @@
 import test_tabs { BrowserTab, css, open_tab }
 import ./page_helpers {
-  agree, cell_of, cells, choose, enter, picked_out, queen_3, solve_first_hive, suppose, supposition,
-  untouched,
+  agree, cell_of, cells, check, check_message, choose, enter, picked_out, queen_3, solve_first_hive,
+  suppose, supposition, untouched,
 }
 
 with test_tabs
@@ -185,6 +185,41 @@ test "whatever a tab does, it goes as it would have if no other hive had been pl
   expect cells(shared) == cells(other)
 }
 
+test "Check in a frozen tab counts the newest marks" {
+  (sleeper, other) = (open_tab(queen_3), open_tab(queen_3, browser: "another"))
+  enter(other, "Bea", 1)
+  pass_on(other, sleeper, false)
+  expect check(sleeper) == "1 cell is wrong." and cell_of(sleeper, "Bea") == "1"
+}
+
+test "Check says nothing in a frozen tab whose hive another has finished" {
+  (sleeper, other) = (open_tab("/"), open_tab("/", browser: "another"))
+  solve_first_hive(other)
+  pass_on(other, sleeper, false)
+  expect check(sleeper) is none and sleeper.is_disabled("Check")
+}
+
+test "Clear mistakes in a frozen tab spares a cell that's been put right, and clears a new slip" {
+  (sleeper, other) = (open_tab(queen_3), open_tab(queen_3, browser: "another"))
+  enter(sleeper, "Bea", 1)
+  expect check(sleeper) == "1 cell is wrong."
+  enter(other, "Bea", 2)
+  enter(other, "Eve", 1)
+  pass_on(other, sleeper, false)
+  sleeper.click("Clear mistakes")
+  expect cell_of(sleeper, "Bea") == "2" and cell_of(sleeper, "Eve") == "0–2"
+}
+
+test "Check's message goes when another tab changes this hive, and not when it plays another" {
+  (first, second) = (open_tab(queen_3), open_tab("/?level=worker&hive=1"))
+  expect check(first) == "No mistakes so far."
+  enter(second, "Bea", 2)
+  expect check_message(first) == "No mistakes so far."
+  second.visit(queen_3)
+  enter(second, "Bea", 1)
+  expect check_message(first) is none
+}
+
 const missed_trial = "Another tab has started or ended a trial here, so that move wasn’t made."
 
 test "two tabs share a trial" {
@@ -220,6 +255,17 @@ test "a frozen tab's mark goes on top of another's in the same trial" {
   pass_on(other, sleeper, false)
   enter(sleeper, "Dot", 1)
   expect cells(sleeper) == "1 1 2 1 0–2 0–2 0–2" and not sleeper.is_visible(missed_trial)
+}
+
+test "a frozen tab neither checks nor clears once another has started a trial" {
+  (sleeper, other) = (open_tab(queen_3), open_tab(queen_3, browser: "another"))
+  for tab in [sleeper, other] { enter(tab, "Bea", 1) }
+  expect check(sleeper) == "1 cell is wrong."
+  suppose(other, "Eve", 1)
+  pass_on(other, sleeper, false)
+  sleeper.click(each("Check", "Clear mistakes"))
+  expect sleeper.is_visible(missed_trial) and check_message(sleeper) is none
+  expect supposition(sleeper) == "Eve is 1" and cell_of(sleeper, "Bea") == "1"
 }
 
 // Whether the sleeper is in a trial, and what the other tab clicks meanwhile.

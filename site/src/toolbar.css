@@ -1,4 +1,4 @@
-.toolbar { display: flex; align-items: center; gap: .25rem }
+.toolbar { display: flex; align-items: center }
 
 .meter p { margin: 0 0 .35rem; color: var(--faded); font-size: .875rem }
 .meter b { color: var(--cream) }
@@ -11,4 +11,11 @@
   .meter p { position: absolute; clip-path: inset(50%) }
 }
 
-.hint-button { margin-inline-start: auto; border-color: var(--honey); color: var(--honey) }
+.check-button { margin-inline: auto .25rem }
+.hint-button { border-color: var(--honey); color: var(--honey) }
+
+/* Where the panel is narrow, or the meter shares the row, there's only room for their words. */
+@media (max-width: 24rem), (52rem < width < 72rem), (max-height: 30rem) {
+  .check-button, .hint-button { padding-inline: .6rem }
+  .beside-word { display: none }
+}

@@ -17,13 +17,16 @@ pub view Toolbar() {
     />
     <Tool label="Erase" icon={icons.eraser} on.click={session.write(:erase)}/>
     <Tool label="Start over" icon={icons.rotate_ccw} on.click={session.start_over()}/>
+    <button class="check-button" disabled={session.is_finished} on.click={session.show_check()}>
+      <Icon class="beside-word" name={icons.check}/>"Check"
+    </button>
     <button
       class="hint-button"
       disabled={session.is_finished}
       aria-pressed={session.explanation is not none}
       on.click={toggle_hint()}
     >
-      <Icon name={icons.lightbulb}/>"Hint"
+      <Icon class="beside-word" name={icons.lightbulb}/>"Hint"
     </button>
   </div>
 }

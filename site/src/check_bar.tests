@@ -1,0 +1,133 @@
+import test_tabs { BrowserTab, css, open_tab }
+import ./page_helpers {
+  agree, cell_of, cells, check, check_message, choose, enter, picked_out, queen_3, rule_out,
+  suppose, supposition,
+}
+
+with test_tabs
+
+fn cells_of(tab: BrowserTab, names: Str) -> Text {
+  names.words().list().map(name => cell_of(tab, name)).join(" ")
+}
+
+fn red(tab: BrowserTab) -> List<Text> { tab.texts(css(".cell[data-verdict=broken] .name")) }
+
+test "with no mistake there's nothing to clear, and Check is no move" {
+  tab = open_tab(queen_3)
+  expect check(tab) == "No mistakes so far." and not tab.is_visible("Clear mistakes")
+  expect tab.is_disabled("Undo") and picked_out(tab, "untried").has("3")
+  enter(tab, "Bea", 2)
+  enter(tab, "Eve", 0)
+  expect check(tab) == "No mistakes so far."
+}
+
+// All that's drawn of each cell's state.
+fn looks(tab: BrowserTab) -> List<Text> {
+  names = ["class", "aria-label", "aria-pressed", "data-verdict", "data-standing"]
+  List.filled_by(19, cell => cell).flat_map(cell => {
+    names.map(name => tab.attribute(css("#cell-{cell}"), name) else "")
+  })
+}
+
+test "a slip is counted before anyone is red, and nothing points to it" {
+  tab = open_tab(queen_3)
+  enter(tab, "Bea", 1)
+  choose(tab, "Ola")
+  before = looks(tab)
+  expect red(tab).is_empty()
+  expect check(tab) == "1 cell is wrong."
+  expect tab.texts(css(".cell[aria-pressed=true] .name")) == ["Ola"] and looks(tab) == before
+  expect not tab.has_text(css(".panel"), "Bea")
+  tab.click("Clear mistakes")
+  expect cell_of(tab, "Bea") == "0–3" and picked_out(tab, "untried").has("3")
+}
+
+test "Clear mistakes opens each wrong cell again, as one move that's saved" {
+  tab = open_tab(queen_3)
+  enter(tab, "Eve", 0)
+  for (name, digit) in [("Fay", 2), ("Ada", 2), ("Ada", 4), ("Bea", 0)] {
+    rule_out(tab, name, digit)
+  }
+
+  enter(tab, "Bea", 1)
+  marked = tab.stored(:local, "hive-counts-itself")
+  expect check(tab) == "2 cells are wrong."
+  tab.click("Clear mistakes")
+  expect cells_of(tab, "Ada Bea Eve Fay") == "0–4 0–3 0 0–1" and check_message(tab) is none
+
+  tab.click("Undo")
+  expect cells_of(tab, "Ada Bea Eve Fay") == "0–1, 3 1 0 0–1"
+  expect tab.stored(:local, "hive-counts-itself") == marked
+  tab.click("Redo")
+  expect cells_of(tab, "Ada Bea Eve Fay") == "0–4 0–3 0 0–1"
+  tab.reload()
+  expect cells_of(tab, "Ada Bea Eve Fay") == "0–4 0–3 0 0–1"
+}
+
+test "a cell with honey can be wrong" {
+  tab = open_tab(queen_3)
+  enter(tab, "Bea", 3)
+  for name in ["Fay", "Jo", "Meg"] { enter(tab, name, 0) }
+  expect tab.texts(css(".cell[data-verdict=holds] .name")).has("Bea") and red(tab) == ["Meg"]
+  expect check(tab) == "2 cells are wrong."
+  tab.click("Clear mistakes")
+  expect cells_of(tab, "Bea Meg Fay Jo") == "0–3 0–3 0 0"
+}
+
+// Bea is chosen and wrong, and the message says so.
+fn open_checked() -> BrowserTab {
+  tab = open_tab(queen_3)
+  enter(tab, "Bea", 1)
+  expect check(tab) == "1 cell is wrong."
+  tab
+}
+
+test "the message goes with a change of board or hive, a choice of cell or a hint, for good" {
+  tab = open_checked()
+  match each(0..7) {
+    0 => tab.click("Undo")
+    1 => tab.click("Rule out 1")
+    2 => tab.click("Worker")
+    3 => choose(tab, "Bea")
+    4 => tab.press("right")
+    5 => tab.click("Hint")
+    else => {
+      tab.click("Start over")
+      agree(tab)
+    }
+  }
+
+  expect check_message(tab) is none
+  tab.click("Hint")
+  tab.click("Hint")
+  expect check_message(tab) is none
+}
+
+test "the message outlasts whatever changes nothing, and a second click doesn't clear" {
+  tab = open_checked()
+  for button in ["Check", "Enter 1", "Start over", "Cancel"] { tab.click(button) }
+  for key in ["4", "ctrl+shift+z", "d", "s"] { tab.press(key) }
+  expect check_message(tab) == "1 cell is wrong." and cell_of(tab, "Bea") == "1"
+}
+
+test "in a trial, Check says the same whatever is right, and works again afterward" {
+  tab = open_tab(queen_3)
+  (real, supposed) = (each(0, 1), each(2, 3))
+  enter(tab, "Eve", real)
+  expect check(tab) is not none
+  suppose(tab, "Bea", supposed)
+  tab.click("Hint")
+  save = tab.stored(:local, "hive-counts-itself")
+  expect check(tab) is none
+    and not tab.is_visible("Clear mistakes")
+    and tab.count(css(".hint")) == 0
+  expect tab.is_visible(
+    "A trial never peeks at the answer, so Check has to wait until this one ends."
+  )
+  expect tab.stored(:local, "hive-counts-itself") == save
+    and supposition(tab) == "Bea is {supposed}"
+
+  tab.click("Drop")
+  expect check_message(tab) is none
+  expect check(tab) == if real == 0 { "No mistakes so far." } else { "1 cell is wrong." }
+}
