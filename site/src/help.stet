@@ -37,6 +37,14 @@ pub view Help(on.close) {
       "In a queen’s hive that isn’t enough. Suppose that a cell is at one of its limits, and follow "
       "the reports around until one of them can’t be true."
     </p>
+    <h3>"See if you’re on track"</h3>
+    <p>
+      <b>"Check"</b>", or C, says how many cells are wrong, but not which. A cell is wrong if it "
+      "leaves out its right number, whether or not it’s red. "
+      <b>"Clear mistakes"</b>
+      ", or a second "
+      "C, puts those cells back as they opened. In a trial, Check has to wait."
+    </p>
     <h3>"Try it in a trial"</h3>
     <p>
       "Choose an open cell, and press a digit beside "<b>"Suppose"</b>". That starts a trial, at "

@@ -27,3 +27,11 @@ test "it explains a trial, its endings and its keys" {
   tab.click(css("summary"))
   expect tab.is_visible("Suppose the next digit") and tab.is_visible("Keep the trial")
 }
+
+test "it explains Check, and its key" {
+  tab = open_tab("/")
+  tab.click("How to play")
+  expect tab.has_text(css(".help"), "Check, or C, says how many cells are wrong")
+  tab.click(css("summary"))
+  expect tab.is_visible("Check, or clear mistakes")
+}

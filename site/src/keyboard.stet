@@ -12,7 +12,8 @@ pub type Action =
   | down
   | erase
   | hint
-  | close_hint
+  | check
+  | close
   | suppose
   | drop
   | keep
@@ -27,7 +28,8 @@ pub const commands: List<Command<Action>> = [
   Command { id: :down, label: "Row below", keys: "down" },
   Command { id: :erase, label: "Erase", keys: "backspace" },
   Command { id: :hint, label: "Show a hint, or mark it", keys: "h" },
-  Command { id: :close_hint, label: "Close the hint", keys: "escape" },
+  Command { id: :check, label: "Check, or clear mistakes", keys: "c" },
+  Command { id: :close, label: "Close the hint or the check", keys: "escape" },
   Command { id: :suppose, label: "Suppose the next digit", keys: "s" },
   Command { id: :drop, label: "Drop the trial", keys: "d" },
   Command { id: :keep, label: "Keep the trial", keys: "k" },
@@ -79,7 +81,15 @@ fn run(action: Action) {
     :down => change_row([:south_west, :south_east])
     :erase => session.write(:erase)
     :hint => if session.explanation is none { show_hint() } else { session.accept_hint() }
-    :close_hint | :suppose => session.close_hint()
+    :check => match session.wrong_cells {
+      none | some(0) => session.show_check()
+      else => session.clear_mistakes()
+    }
+    :close => {
+      session.close_hint()
+      session.close_check()
+    }
+    :suppose => session.close_hint()
     :drop => session.end_trial(:drop)
     :keep => session.end_trial(:keep)
     :rule_it_out => session.end_trial(:rule_it_out)

@@ -1,6 +1,8 @@
 import random
 import test_tabs { BrowserTab, css, open_tab }
-import ./page_helpers { cell_of, cells, choose, picked_out, queen_3, supposition, untouched }
+import ./page_helpers {
+  cell_of, cells, check, check_message, choose, enter, picked_out, queen_3, supposition, untouched,
+}
 
 with test_tabs
 
@@ -206,10 +208,11 @@ test "S waits for a digit, until the player does anything else" {
   tab = open_at_bea()
   tab.press("s")
   expect tab.is_visible("Press the digit to suppose for Bea, or Escape.")
-  match each(0, 1, 2, 3) {
+  match each(0, 1, 2, 3, 4) {
     0 => tab.press("escape")
     1 => choose(tab, "Cy")
     2 => tab.click("Erase")
+    3 => tab.click("Check")
     else => tab.click("Hint")
   }
 
@@ -232,4 +235,47 @@ test "R waits for someone to be red, H marks a trial's steps, and D drops it" {
   expect supposition(tab) is none and cell_of(tab, "Bea") == "0–2"
   press_all(tab, "ctrl+z d")
   expect supposition(tab) is none and cells(tab) == opening
+}
+
+test "C counts the wrong cells and not the red ones, and a second C clears them" {
+  tab = open_tab("/")
+  press_all(tab, "right right 1 right 2 right 1 right 1 right 0 right 1")
+  expect tab.texts(css(".cell[data-verdict=broken] .name")) == ["Ada", "Gia"]
+  tab.press("c")
+  expect check_message(tab) == "1 cell is wrong."
+  tab.press("c")
+  expect cells(tab) == "1 1 2 1 1 0 0–2"
+  press_all(tab, "c c")
+  expect check_message(tab) == "No mistakes so far."
+  tab.press("0")
+  expect tab.count(css(".finale")) == 1 and tab.is_disabled("Check")
+  tab.press("c")
+  expect check_message(tab) is none
+}
+
+test "Check closes a hint, and Escape or an entry closes Check" {
+  tab = open_tab(queen_3)
+  enter(tab, "Bea", 1)
+  tab.click("Hint")
+  expect tab.count(css(".hint")) == 1
+  expect check(tab) == "1 cell is wrong." and tab.count(css(".hint")) == 0
+  tab.press("escape")
+  expect check_message(tab) is none and cell_of(tab, "Bea") == "1"
+  expect check(tab) == "1 cell is wrong."
+  tab.click("Enter 2")
+  expect check_message(tab) is none and cell_of(tab, "Bea") == "2"
+  expect check(tab) == "No mistakes so far."
+}
+
+test "C only clears while the message offers that, and never in a trial" {
+  tab = open_tab(queen_3)
+  press_all(tab, "right 1 c {each("escape", "right left", "h", "right s 1 c c d")} c")
+  expect check_message(tab) == "1 cell is wrong." and cell_of(tab, "Bea") == "1"
+}
+
+test "holding C counts the mistakes, and doesn't clear them" {
+  tab = open_tab(queen_3)
+  press_all(tab, "right 1")
+  hold(tab, ["c"])
+  expect check_message(tab) == "1 cell is wrong." and cell_of(tab, "Bea") == "1"
 }

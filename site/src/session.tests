@@ -194,7 +194,7 @@ test "Check in a frozen tab counts the newest marks" {
 
 test "Check says nothing in a frozen tab whose hive another has finished" {
   (sleeper, other) = (open_tab("/"), open_tab("/", browser: "another"))
-  solve_first_hive(other)
+  for key in "0 left 0 left 1 left 1 left 2 left 1".words() { other.press(key) }
   pass_on(other, sleeper, false)
   expect check(sleeper) is none and sleeper.is_disabled("Check")
 }
