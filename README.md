@@ -167,6 +167,12 @@ These are proved, for every call that returns. That composing a hive ends is onl
   something out, leaves every cell a digit, and lists just its contributors. It only says that the
   trial has stalled, or is all true, when that's so. Its words, and that "Mark it" writes the step
   that was shown, are only tested.
+- **Check's count is exactly the number of wrong cells,** and it's 0 just when the board can still be
+  filled so that every report is true. There's a count just when there's no trial. That the page
+  shows that count, for the newest marks, is only tested.
+- **Clear mistakes leaves no wrong cell.** One that was right keeps its whole mark, even the notes
+  under an entry, and one that was wrong has no entry and nothing ruled out. It's refused just in a
+  trial. That the button and C make that move, and save it, is only tested.
 - **Keeping one hive's marks and trial changes no other hive's,** and they read back as they were
   kept. A trial makes its hive begun, unless it's solved. That the page keeps and shows them for the
   hive that's open is only tested.
@@ -201,6 +207,8 @@ These are only tested.
 - A damaged trial costs only itself, and a move is refused after another tab's unseen start or end.
 - At 390×800 and 844×390, the board, the keys and a trial's endings need no scrolling. A circle
   shows one report at a time there, with a button for each, and its trail keeps to the walls.
+- Check changes no mark and points to no cell, and its message goes just when it should. At those
+  two sizes, the message and its button need no scrolling.
 - Marks don't pass between a replaced hive and its replacement, but being solved carries forward.
 - A move starts from the newest saved marks, even in a tab that was frozen while another played.
   A new kind of move is a case of `Intent` in session.stet, which `play` works out from those marks.
@@ -236,7 +244,7 @@ It's all in site/src. The rules have no vars or views, and their longer lemmas a
 | deduction, circle, engine | The deduction engine: one report, a circle of them, and running until it stalls |
 | sketch, puzzle, levels | Inventing a hive, giving it starting numbers, and choosing a good one |
 | mark, game, progress, damage | What the player has written, what's saved, and reading a damaged save |
-| trial, position, trial_hint | A trial, the moves in and out of one, and its hints |
+| trial, position, trial_hint | A trial, the moves and Check in and out of one, and its hints |
 | hint, lead, explain, words, introduction | Choosing a hint, and all that the hive says |
 | session, keyboard | The page's state, and the keys that change it |
 | The rest | The views, most with a style sheet of their own |
@@ -245,5 +253,6 @@ The page uses Stet's look, icons, dialog, toasts, tooltips, shortcuts and undo. 
 
 - **tabs,** since the levels are links to addresses, and not panels.
 - **list_keys,** which walks a list, while the arrows here walk a comb.
+- **toasts, for Check's message,** which stays until she moves on, and mustn't cover the keys.
 - **zoomable,** which takes the arrows and 0 for itself. The largest comb fits a phone without it.
 - **shortcuts, for the digits alone,** since it can't name Shift with a digit on every keyboard.

@@ -82,9 +82,21 @@ pub fn Game.sees_wrong_mark(self, cell: Cell) -> Bool {
   @puzzle.hive.members[cell].line.any(seen => @is_wrong(seen))
 }
 
-pub fn Game.count_mistakes(self) -> Int { @puzzle.hive.cells().count(cell => @is_wrong(cell)) }
+pub fn Game.count_mistakes(self) -> Int {
+  claim (result == 0) == allow(@limits(), @puzzle.answer)
+
+  cells = @puzzle.hive.cells()
+  prove every cell in 0..@marks.size { cells[cell] == cell }
+  cells.count(cell => @is_wrong(cell))
+}
 
 pub fn Game.clear_mistakes(edit self) {
+  claim @puzzle == old @puzzle
+  claim every cell, mark in old @marks {
+    @marks[cell]
+      == if mark.digits().has(@puzzle.answer[cell]) { mark } else { Mark { notes: @widest(cell) } }
+  }
+
   for cell in 0..@marks.size {
     if @is_wrong(cell) { @marks[cell] = Mark { notes: @widest(cell) } }
   }

@@ -50,6 +50,21 @@ pub fn Position.is_untouched(self) -> Bool { @trial is none and @game.is_untouch
 
 // How many cells on the board are wrong. A trial never peeks at the answer, so it gets no count.
 pub fn Position.check(self) -> Int? {
+  spec puzzle = @game.puzzle
+  claim (result is none) == (@trial is not none)
+  claim if result is some(count) {
+    count == range_list(0, puzzle.hive.size())
+      .count(cell => not @limits()[cell].has(puzzle.answer[cell]))
+  }
+
+  // She's told that there's no mistake just when the board can still be filled so that it's solved.
+  claim if result is some(count) {
+    (count == 0) == any numbers: List<Digit> {
+      puzzle.hive.is_solved_by(numbers) and allow(@limits(), numbers)
+    }
+  }
+
+  prove puzzle.hive.is_solved_by(puzzle.answer)
   if @trial is none { @game.count_mistakes() } else { none }
 }
 
@@ -72,6 +87,22 @@ pub fn Position.after(self, move: Move) -> Position {
   // If her real marks are right, Rule it out leaves them so, whatever she wrote in the trial.
   claim if succeeds and move == :end(:rule_it_out) and allow(@game.limits(), @game.puzzle.answer) {
     allow(result.game.limits(), @game.puzzle.answer)
+  }
+
+  // Clear mistakes is refused just in a trial, and leaves no wrong cell. One that was right keeps
+  // its whole mark, and any other is as it opened.
+  claim if move == :clear_mistakes { succeeds == (@trial is none) }
+  claim if succeeds and move == :clear_mistakes {
+    spec answer = @game.puzzle.answer
+    result.trial is none
+      and allow(result.limits(), answer)
+      and every cell, mark in result.game.marks {
+        if @limits()[cell].has(answer[cell]) {
+          mark == @game.marks[cell]
+        } else {
+          mark.entry is none and mark.notes == tally.widest_limits(@game.puzzle.hive)[cell]
+        }
+      }
   }
 
   // A hive has one trial at a time, which lasts until it's ended.
