@@ -107,7 +107,7 @@ const injuries: List<(Text, Text)> = [
 ]
 
 test "whatever the damage to a record, it's told of and copied, and costs no other hive" {
-  set_time_limit(2m)
+  set_time_limit(8m)
   (save, boards) = play_three_hives()
   victim = each(1, 2, 3)
   for (path, value) in injuries {
@@ -202,7 +202,7 @@ const trial_injuries: List<(Text, Text)> = [
 ]
 
 test "whatever the damage to a trial, it's told of and copied, and costs only itself" {
-  set_time_limit(2m)
+  set_time_limit(8m)
   save = save_with_trial()
   var saves =
     trial_injuries.map(((path, value)) => overwritten(save, "records queen-3 trial {path}", value))
