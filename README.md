@@ -113,79 +113,90 @@ And Clear mistakes leaves no wrong cell, and never changes one that was right.
 
 ## The rules that it keeps
 
-These are proved, for every call that returns. That composing a hive ends is only tested.
+The rules under the next four headings are proved, with two gaps that they all share.
+
+- **The page around them is only tested.** That's what it draws and says, and that each button or key
+  makes the right move, in the right cell and hive, from the newest marks.
+- **A proof doesn't rule out a crash or a hang,** unless its rule says so. That composing a hive ends
+  is only tested.
+
+### Puzzles
 
 - **No cell counts itself, and its line runs all the way to the edge.** The cells fill a hexagon,
-  and a member's count takes in each cell that's ahead of her once, and no other. That her arrow is
-  drawn and named that way is only tested.
+  and a member's count takes in each cell that's ahead of her once, and no other.
 - **Every finished entry is the exact count that its question asks for.** Odd means 1, 3 or 5,
   larger means at least one more than her own, and a digit means just that digit. Each puzzle's
   answer is checked by counting as it's set, and so is the rule that every cell is on someone's
   line. A game is finished exactly when its entries are that answer.
 - **A puzzle has just one answer,** given its starting numbers, and a player can't change those.
-- **The engine takes just the two kinds of step.** It doesn't stall while one is left, and its single
-  reports never get past a stalled board, in any order. The claims take the steps from
-  site/src/stall.stet, which doesn't use the engine. It speaks of a line's lowest and highest
-  counts, and that this comes to the same as trying fillings is only tested.
+- **The engine takes just the two kinds of step.** It doesn't stall while one is left, and without a
+  circle it gets no further than they do. The proof goes by a line's lowest and highest counts, in
+  site/src/stall.stet. That this comes to the same as trying every filling is only tested.
 - **A starting number is only chosen when the engine has stalled,** and it fills a cell that steps
   can't fill from the earlier ones. Which circles were tried first is only tested.
 - **A queen's hive needs a circle, and no other does.** With all of its starting numbers showing,
   steps leave a cell open in a queen's hive, and in no other. That's checked each time a hive is
   composed, and the check is proved to mean this.
+- **A report is only judged true or false when no filling of the open cells could change that.**
+  It's false just when none of the speaker's digits fits. It's true as soon as her number is known
+  and every filling gives that count.
+
+### Hints and Check, outside a trial
+
 - **Each report in a hint lists just its definite and possible contributors,** once each. The
   definite ones count however the cells are filled, and the possible ones could go either way. In a
-  circle that's on the board as the earlier links leave it, and where a hint says "If she were 2",
-  it's with her at 2. That the page draws those lists is only tested.
+  circle, each report goes by what the earlier ones have ruled out. Where a hint says "If she were
+  2", it goes by her being 2.
 - **An unfinished hive always has a hint,** whatever the player has written, and a finished one has
-  none. Choosing it never panics, and always ends. With no limit on a circle's length, the engine
-  overlooks none.
-- **No hint rules out the right number,** and a mark is only called a mistake if it is one. Such a
-  hint changes just that cell. It rules out what the cell showed, and no other digit in its notes.
-  If the right one had been ruled out, all the digits that the cell didn't show come back, and
-  otherwise none does.
-- **Mistakes come first, the plainest first of all.** That's a red member with no wrong mark on her
-  line, or else any red one, or else any. Ties go by reading order.
+  none. Choosing it never crashes or hangs, and if a circle of any length is needed, one is found.
+- **No hint rules out the right number,** and a mark is only called a mistake if it is one.
+- **A mistake's hint changes just that cell.** It rules out what the cell showed, and nothing more.
+  If the right number had been ruled out, every digit that the cell didn't show comes back.
+  Otherwise none does.
+- **Mistakes come first, the plainest first of all.** That's a wrong cell that's red with no wrong
+  mark on its line, then any that's wrong and red, then any that's wrong. Ties go by reading order.
 - **Every other hint rules something out,** and lets nothing back in. It's only given when no mark
   is wrong, and only goes around a circle when no step is left.
-- **"Mark it" writes just the hint's new limits,** and changes no other cell. They're still there
-  when the game is made again from its marks. That the hint's words give those limits, and that the
-  button saves them, is only tested.
-- **A report is only judged true or false when no filling of the open cells could change that.**
-  Once the speaker's number is known, it's judged as soon as that's so. Open or not, it's false just
-  when none of her digits fits. That she's then drawn red is only tested, and so is her card's saying
-  that none fits, where her count alone would seem to allow one.
+- **"Mark it" writes just the hint's new limits,** and changes no other cell.
+- **Check's count is exactly the number of wrong cells.** It's 0 just when the board can still be
+  filled so that every report is true.
+- **Clear mistakes leaves no wrong cell.** One that was right keeps its whole mark, even the notes
+  under an entry. One that was wrong is left with no entry and nothing ruled out.
+
+### In a trial
+
 - **Nothing in a trial changes the real marks or finishes the hive,** but Keep and Rule it out. That
-  covers starting, marking, "Mark it" and Drop. That the page makes those moves, and what Undo and
-  Start over do, is only tested.
+  covers starting, marking, "Mark it" and Drop. What Undo and Start over do is only tested.
 - **A trial only narrows the real marks,** and always shows what it supposes. It starts just from a
-  digit of an open cell, when there's no other. It refuses a mark just for the three reasons above,
-  an entry shows as entered, and Erase gives back the real mark. Keep makes its board the real one.
+  digit of an open cell, when there's no other trial. Keep makes its board the real one.
+- **A mark is refused just for the three reasons under "Marking" above.** An entry shows as entered,
+  and Erase gives back the real mark.
 - **If the real marks are right, they still are after Rule it out,** whatever was written in the
   trial. It takes away the supposed digit and nothing else. It's accepted just when someone is red,
-  and steps from the real marks and the supposition can't stall without a false report.
+  and steps from the real marks and the supposition lead to a false report.
 - **A trial always has a hint,** and that's the first false report if there is one. A step rules
-  something out, leaves every cell a digit, and lists just its contributors. It only says that the
-  trial has stalled, or is all true, when that's so. Its words, and that "Mark it" writes the step
-  that was shown, are only tested.
-- **Check's count is exactly the number of wrong cells,** and it's 0 just when the board can still be
-  filled so that every report is true. There's a count just when there's no trial. That the page
-  shows that count, for the newest marks, is only tested.
-- **Clear mistakes leaves no wrong cell.** One that was right keeps its whole mark, even the notes
-  under an entry, and one that was wrong has no entry and nothing ruled out. It's refused just in a
-  trial. That the button and C make that move, and save it, is only tested.
-- **Keeping one hive's marks and trial changes no other hive's,** and they read back as they were
-  kept. A trial makes its hive begun, unless it's solved. That the page keeps and shows them for the
-  hive that's open is only tested.
-- **A hive becomes solved just when it's kept as finished, and stays solved.** That the page says
-  rightly when it's finished is only tested.
-- **A save with no damage is read whole.** In a damaged one, each record that can be read is kept as
-  it is, whatever has become of the others, unless an earlier one that can be read has its name.
-  Splitting the save into records, and handing those to the page, is only tested.
-- **Saving an opening board as no marks loses nothing:** any game is made again just as it was.
-- **Nothing but `play` saves,** apart from the copy of a damaged save. That's checked for every
-  handler, including any that's added later. That `play` reads the newest marks first is only tested.
+  something out, leaves every cell a digit, and lists just its contributors. A hint only says that
+  the trial has stalled, or is all true, when that's so. It takes the trial's marks on trust, so
+  after a wrong supposition it can rule out a right number there. That "Mark it" writes the step
+  that was shown is only tested.
+- **Check gives no count, and Clear mistakes is refused.** That's so only in a trial.
 
-These are only tested.
+### Saving
+
+These are about what goes into a save. That it reaches the browser's storage, and comes back the
+same after a reload, is only tested. REVIEWS.md has a case where it doesn't.
+
+- **Saving a hive records its marks and trial exactly, and changes no other hive's.** An opening
+  board is recorded as no marks, which loses nothing. A trial makes its hive begun, unless it's
+  solved.
+- **A hive becomes solved just when it's saved as finished,** and no later move takes that away.
+- **A save with no damage is read whole.** In a damaged one, each hive's record that can be read is
+  kept, whatever has become of the others. If two such have one name, the first is kept. Finding
+  the records in a damaged save, and reading each one, is only tested.
+- **Only a move saves,** apart from the copy of a damaged save. That holds for any button or key
+  that's added later, too.
+
+### Only tested
 
 - The engine stalls just where a plain solver does, with no circles and with circles of any length.
   That solver, site/src/model.tests, tries fillings, and shares no code with the engine. What's said
@@ -201,7 +212,7 @@ These are only tested.
   sketch.stet, levels.stet or the engine's strength can change people's hives. To replace one on
   purpose, raise its `edition` in levels.stet, and add a line for it to that file.
 - What entering, ruling out and erasing a digit do to a cell's limits, beyond what's said above. The
-  claims about hints and finishing take those limits as they find them.
+  claims about hints, Check and finishing take those limits as they find them.
 - A trial never peeks at the answer. trial.stet and trial_hint.stet are given only the questions and
   the marks, and the plain solver, given the same, agrees with their hints and with Rule it out.
 - A damaged trial costs only itself, and a move is refused after another tab's unseen start or end.
