@@ -1,4 +1,5 @@
 // Playing on while moves can't be saved, in one tab and in two.
+import random
 import test_tabs { BrowserTab, css, open_tab }
 import ./page_helpers { cell_of, check, enter, picked_out, queen_3 }
 
@@ -72,4 +73,93 @@ test "a dismissed warning comes back, once, for the next move that can't be save
   expect times_said(tab, not_saved) == 0
   tab.reload()
   expect cells_of(tab, "Eve Bea Fay Jo") == "0 2 0 0"
+}
+
+const levels: List<Text> = ["Hatchling", "Worker"]
+
+// One of two tabs, and what it ought to hold. A board is what Bea and Cy show, in the first hive of
+// a level. Each tab has its own browser, so that it can miss what the other saves.
+type Player {
+  tab: BrowserTab,
+  level: Int = 0,
+  is_full: Bool = false,
+  is_warned: Bool = false,
+  // For each level: its board, the saved one that this grew from, and how often moves were lost.
+  boards: List<Text>,
+  bases: List<Text>,
+  losses: List<Int> = [0, 0],
+}
+
+fn Player.hear(edit self, saved: [Text]) {
+  for level, board in saved {
+    if board == @bases[level] { continue }
+    if @boards[level] != @bases[level] and @boards[level] != board { @losses[level] += 1 }
+    @boards[level] = board
+    @bases[level] = board
+  }
+}
+
+fn Player.compare(self) {
+  expect cells_of(@tab, "Bea Cy") == @boards[@level]
+  expect times_said(@tab, not_saved) == if @is_warned { 1 } else { 0 }
+  for level, title in levels {
+    expect times_said(@tab, lost_in("{title} 1")) == @losses[level]
+  }
+}
+
+test "whatever two tabs do as storage fills and empties, each move is saved or said not to be" {
+  set_time_limit(4m)
+  var rng = random.new(each(0..6))
+  var saved: List<Text> = ["0–2 0–2", "0–3 0–4"]
+  var players: List<Player> = ["first", "second"].map(browser => {
+    Player { tab: open_tab("/", browser: browser), boards: saved, bases: saved }
+  })
+
+  for _ in 0..40 {
+    at = rng.below(2)
+    edit player = players[at]
+    match rng.below(8) {
+      0 | 1 => {
+        player.is_full = not player.is_full
+        player.tab.set_storage_full(player.is_full)
+      }
+      2 => {
+        player.level = 1 - player.level
+        player.tab.click(levels[player.level])
+      }
+      3 => {
+        if not player.is_warned or player.losses != [0, 0] { continue }
+        player.tab.click("Dismiss")
+        player.is_warned = false
+      }
+      else => {
+        player.hear(saved)
+        var shown: List<Text> = player.boards[player.level].words().list().map(it => it)
+        cell = rng.below(2)
+        digit = ((shown[cell].to_int() else rng.below(3)) + 1 + rng.below(2)) % 3
+        enter(player.tab, ["Bea", "Cy"][cell], digit)
+        shown[cell] = "{digit}"
+        player.boards[player.level] = shown.join(" ")
+        player.is_warned = player.is_full
+        player.compare()
+        if player.is_full { continue }
+
+        saved = copy player.boards
+        player.bases = copy saved
+        save = player.tab.stored(:local, "hive-counts-itself")
+        is_heard = rng.below(2) == 0
+        players[1 - at].tab.store(:local, "hive-counts-itself", save, is_heard: is_heard)
+        if is_heard { players[1 - at].hear(saved) }
+      }
+    }
+
+    for either in players { either.compare() }
+  }
+
+  for level, address in ["/?level=hatchling&hive=1", worker_1] {
+    for player in players {
+      player.tab.visit(address)
+      expect cells_of(player.tab, "Bea Cy") == saved[level]
+    }
+  }
 }
