@@ -111,6 +111,24 @@ right digit that's ruled out. Being red doesn't make it so.
 Two things must hold. When Check gives a count, or says that there's no mistake, that's exactly so.
 And Clear mistakes leaves no wrong cell, and never changes one that was right.
 
+## When a move can't be saved
+
+**Each move is saved, or the page says that it wasn't,** within the limits below.
+
+- **The warning shows for every move that can't be saved,** even if it was dismissed before. There's
+  one at a time, and it goes when a save succeeds.
+- **The tab plays on, and still follows the other tabs.** Once there's room, its next move saves all
+  that's unsaved, in every hive. One that's refused, or that changes nothing, does so too.
+- **If another tab changes a hive that has unsaved moves, its saved marks and trial win,** and the
+  page names the hive whose moves were lost. If that hive was finished, it stays solved.
+
+### Limits
+
+- **A browser that's killed can lose about the last minute of moves,** with no warning.
+- **Two saves within a few milliseconds can lose one,** since a browser has no lock on this storage.
+- **The keys are made for a US or UK layout.** On a Russian one, letters such as H and C do nothing.
+  On a French one, a digit takes Shift, so typing it rules it out, and the bare key enters it.
+
 ## The rules that it keeps
 
 The rules under the next four headings are proved, with two gaps that they all share.
@@ -184,7 +202,7 @@ The rules under the next four headings are proved, with two gaps that they all s
 ### Saving
 
 These are about what goes into a save. That it reaches the browser's storage, and comes back the
-same after a reload, is only tested. REVIEWS.md has a case where it doesn't.
+same after a reload, is only tested.
 
 - **Saving a hive records its marks and trial exactly, and changes no other hive's.** An opening
   board is recorded as no marks, which loses nothing. A trial makes its hive begun, unless it's
@@ -193,6 +211,12 @@ same after a reload, is only tested. REVIEWS.md has a case where it doesn't.
 - **A save with no damage is read whole.** In a damaged one, each hive's record that can be read is
   kept, whatever has become of the others. If two such have one name, the first is kept. Finding
   the records in a damaged save, and reading each one, is only tested.
+- **Taking in another tab's save keeps all that it changed.** Each hive's unsaved marks and trial are
+  kept too, or else that hive is listed as lost, which is only so if the other tab changed it. A
+  hive that's solved in that save, or was finished unsaved, stays solved. That the page announces
+  each listed hive is only tested.
+- **Each attempt to save is accepted by the browser, or raises the warning.** That every move makes
+  an attempt, and that the warning then shows, is only tested.
 - **Only a move saves,** apart from the copy of a damaged save. That holds for any button or key
   that's added later, too.
 
@@ -223,8 +247,9 @@ same after a reload, is only tested. REVIEWS.md has a case where it doesn't.
 - Marks don't pass between a replaced hive and its replacement, but being solved carries forward.
 - A move starts from the newest saved marks, even in a tab that was frozen while another played.
   A new kind of move is a case of `Intent` in session.stet, which `play` works out from those marks.
-  Undo ends when another tab changes the same hive, and not when it plays a different one. Two saves
-  within a few milliseconds can still lose one, since a browser has no lock on this storage.
+  Undo ends when another tab changes the same hive, and not when it plays a different one.
+- Two tabs agree with a plain model, in their boards, warnings and save, while storage fills and
+  empties at random.
 - A record that can't be read costs only its own hive, which opens afresh, as untried. Damage to
   which hive was played last costs no record. A save whose records can't be told apart, as when it
   isn't JSON, is set aside whole. If two records have one name, the first that can be read is taken.
@@ -254,7 +279,7 @@ It's all in site/src. The rules have no vars or views, and their longer lemmas a
 | stall | What it means to have stalled, for the claims alone |
 | deduction, circle, engine | The deduction engine: one report, a circle of them, and running until it stalls |
 | sketch, puzzle, levels | Inventing a hive, giving it starting numbers, and choosing a good one |
-| mark, game, progress, damage | What the player has written, what's saved, and reading a damaged save |
+| mark, game, progress, ledger, damage | What the player has written, what's saved and what isn't yet, and reading a damaged save |
 | trial, position, trial_hint | A trial, the moves and Check in and out of one, and its hints |
 | hint, lead, explain, words, introduction | Choosing a hint, and all that the hive says |
 | session, keyboard | The page's state, and the keys that change it |

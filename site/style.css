@@ -100,6 +100,9 @@ h2, h3 { font-family: var(--font-heading) }
   *, ::before, ::after { animation: none !important; transition: none !important }
 }
 
+/* A toast that has its own Dismiss needs no × as well. */
+.toast button + button { display: none }
+
 dialog { background: var(--panel); color: var(--cream) }
 
 .dialog-top { display: flex; flex-direction: row; align-items: center; justify-content: space-between }

@@ -1,7 +1,9 @@
 // Playing on while moves can't be saved, in one tab and in two.
 import random
 import test_tabs { BrowserTab, css, open_tab }
-import ./page_helpers { cell_of, check, enter, picked_out, queen_3 }
+import ./page_helpers {
+  cell_of, cells, check, enter, picked_out, queen_3, solve_first_hive, suppose, supposition,
+}
 
 with test_tabs
 
@@ -73,6 +75,57 @@ test "a dismissed warning comes back, once, for the next move that can't be save
   expect times_said(tab, not_saved) == 0
   tab.reload()
   expect cells_of(tab, "Eve Bea Fay Jo") == "0 2 0 0"
+}
+
+test "a hive that was finished unsaved stays solved, though another tab's marks win there" {
+  (tab, other) = (open_tab("/"), open_tab("/"))
+  tab.set_storage_full(true)
+  solve_first_hive(tab)
+  tab.set_storage_full(false)
+  enter(other, "Cy", 0)
+  expect times_said(tab, lost_in("Hatchling 1")) == 1 and cells(tab) == cells(other)
+
+  // Nothing more is lost by a second move there.
+  enter(other, "Dot", 0)
+  expect times_said(tab, lost_in("Hatchling 1")) == 1
+  enter(tab, "Gia", 0)
+  tab.reload()
+  expect cells(tab) == "1 0–2 0 0 0–2 0–2 0" and picked_out(tab, "solved") == ["1"]
+}
+
+test "once there's room, even a refused move saves a hive that was finished without any" {
+  tab = open_tab("/")
+  tab.set_storage_full(true)
+  solve_first_hive(tab)
+  tab.set_storage_full(false)
+  tab.press("1")
+  tab.reload()
+  expect tab.count(css(".finale")) == 1
+}
+
+test "making room by clearing the save costs no hive that has unsaved moves" {
+  tab = open_with_unsaved_move()
+  tab.set_storage_full(false)
+  tab.store(:local, "hive-counts-itself", none, is_heard: each(true, false))
+  enter(tab, "Jo", 0)
+  expect times_said(tab, lost_in("Queen 3")) == 0
+  tab.reload()
+  expect cells_of(tab, "Eve Bea Jo") == "0 2 0"
+}
+
+test "a mark that was meant for an unsaved trial lands on nothing that another tab has saved" {
+  (sleeper, other) = (open_tab("/"), open_tab("/", browser: "another"))
+  sleeper.set_storage_full(true)
+  suppose(sleeper, "Cy", 2)
+  sleeper.set_storage_full(false)
+  if each(false, true) { suppose(other, "Cy", each(1, 2)) }
+  enter(other, "Bea", 0)
+  save = other.stored(:local, "hive-counts-itself")
+  sleeper.store(:local, "hive-counts-itself", save, is_heard: false)
+  enter(sleeper, "Dot", 1)
+  expect cells(sleeper) == cells(other) and supposition(sleeper) == supposition(other)
+  expect times_said(sleeper, lost_in("Hatchling 1")) == 1
+  expect sleeper.stored(:local, "hive-counts-itself") == save
 }
 
 const levels: List<Text> = ["Hatchling", "Worker"]

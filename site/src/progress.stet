@@ -27,6 +27,17 @@ fn key(id: HiveId, edition: Int) -> Text {
   if edition == 1 { "{id.level.name}-{id.number}" } else { "{id.level.name}-{id.number}-{edition}" }
 }
 
+// The hive whose marks a release has saved under this name, if there is one.
+pub fn hive_named(name: Str) -> HiveId? {
+  [level, number, ..] = name.split('-').list() else return none
+  id = try HiveId.parse(level, number)
+  for edition in 1..=id.edition() {
+    if key(id, edition) == name { return id }
+  }
+
+  none
+}
+
 pub fn Progress.marks(self, id: HiveId) -> List<Mark> {
   @records.get(key(id, id.edition()))?.marks else []
 }

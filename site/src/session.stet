@@ -1,4 +1,5 @@
 // The state of the page: which hive is open, and what the player is doing in it.
+import json
 import router
 import storage
 import extra/undo
@@ -11,20 +12,23 @@ import ./game { Game }
 import ./hint { Hint, hint_for }
 import ./hive { Digit }
 import ./lead { find_lead }
+import ./ledger { Ledger }
 import ./levels { HiveId, Level, compose }
 import ./mark { Edit }
 import ./position { Ending, Position }
-import ./progress { Progress }
+import ./progress { Progress, hive_named }
 import ./trial { Refusal }
 import ./trial_hint { TrialHint, hint_in_trial }
 import ./words
 
 const save_key = "hive-counts-itself"
 
+// The slot only reads. If it failed to save, it would stop reading what other tabs have saved.
 live saved =
   storage.slot(save_key, Progress {}, from_text: salvage, on.outside_change: heed_other_tab())
 
-pub live progress = @saved.value
+var ledger = Ledger(@saved.value)
+pub live progress = @ledger.progress
 
 // The damaged save that the player was last warned of.
 var warned_of: Text? = none
@@ -110,6 +114,15 @@ fn opening_cell(opened: Game, level: Level) -> Cell {
 
 // Undo would erase another tab's work, so its history ends when that tab changes this hive.
 fn heed_other_tab() {
+  for hive in @ledger.catch_up(@saved.value).filter_map(name => hive_named(name)) {
+    title = hive.title()
+    toasts.show(
+      "Another tab has changed {title}, so your unsaved moves in {title} were lost.",
+      kind: :warning,
+      duration: 0s,
+    )
+  }
+
   if @position != @known { forget_moves() }
   heed_damage()
 }
@@ -221,8 +234,12 @@ fn catch_up() -> Bool {
   false
 }
 
-// Damage, or a tab from an earlier release, can take a trial away without counting a turn.
-fn trial_stamp() -> (u32, Bool) { (@progress.trial_turns(@id), @position.trial is none) }
+// The turns are the saved ones, which only another tab can have changed. A trial can also go
+// without a turn, by damage, by a tab from an earlier release, or with the moves that weren't
+// saved.
+fn trial_stamp() -> (u32, Cell?, Digit?) {
+  (@ledger.saved.trial_turns(@id), @position.trial?.cell, @position.trial?.digit)
+}
 
 // What a move is to do. It holds no marks, since those could be stale by the time it's played.
 type Intent =
@@ -238,17 +255,45 @@ type Intent =
 // This is the only way to save, so every move starts from the newest saved marks.
 fn play(intent: Intent) {
   @is_supposing = false
-  if not catch_up() { return }
-  next = position_after(intent) else return
+  has_moved = catch_up() and make_move(intent)
+  if has_moved or @ledger.has_unsaved() { save() }
+}
+
+// Returns whether that changed anything.
+fn make_move(intent: Intent) -> Bool {
+  next = position_after(intent) else return false
   close_hint()
-  if next == @position { return }
+  if next == @position { return false }
   close_check()
   if intent is not :undo | :redo { @history.record(@position) }
 
-  (hive, marks, finishes) = (@id, next.game.marks_to_save(), next.game.is_finished())
   @known = next
+  @ledger.keep(@id, next.game.marks_to_save(), next.trial, next.game.is_finished())
+  true
+}
+
+fn save() {
+  // Either the browser has taken the save, or the player is warned.
+  claim warn_of_unsaved called or Storage.set(key: save_key) returned true
+
   heed_damage()
-  @saved.change(it => it.keep(hive, marks, next.trial, finishes))
+  if not Storage.set(:local, save_key, json.encode(@progress)) { return warn_of_unsaved() }
+
+  warn_of_unsaved.stop()
+  @ledger = Ledger(@progress)
+  @saved.read_again()
+}
+
+// A toast with a button goes when its action stops, so there's never more than one of these.
+action warn_of_unsaved() {
+  skip if running
+
+  _ = await toasts.show_with_button(
+    "Your changes couldn't be saved on this device.",
+    "Dismiss",
+    kind: :warning,
+    duration: 0s,
+  )
 }
 
 // Returns none if the move can't be made. Undo and Redo take their step in the history here.
