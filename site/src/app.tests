@@ -1,4 +1,5 @@
-import test_tabs { BrowserTab, css, open_blank_tab, open_tab }
+import test_tabs { css, open_blank_tab, open_tab }
+import ./page_helpers { are_in_sight }
 
 with test_tabs
 
@@ -37,14 +38,6 @@ test "the largest comb and its keypad fit a phone" {
   expect not tab.overflows_horizontally(css("html"))
   keypad = tab.bounding_box(css(".keypad"))
   expect keypad.y + keypad.height <= 740.0
-}
-
-// Whether each of these is wholly in the window, which has been scrolled nowhere.
-fn are_in_sight(tab: BrowserTab, selector: Str, width: Int, height: Int) -> Bool {
-  boxes = tab.bounding_boxes(css(selector))
-  not boxes.is_empty() and tab.bounding_box(css(".masthead")).y == 0.0 and boxes.all(box => {
-    box.x >= 0.0 and box.x + box.width <= F64(width) and box.y + box.height <= F64(height)
-  })
 }
 
 test "on a phone, either way up, the board, the keys and a trial's endings need no scrolling" {

@@ -1,7 +1,7 @@
-import test_tabs { BrowserTab, css, open_tab }
+import test_tabs { BoundingBox, BrowserTab, css, open_tab, wait }
 import ./page_helpers {
-  agree, cell_of, cells, check, check_message, choose, enter, picked_out, queen_3, rule_out,
-  suppose, supposition,
+  agree, cell_of, cells, check, check_message, choose, enter, open_on_screen, picked_out, queen_3,
+  rule_out, suppose, supposition,
 }
 
 with test_tabs
@@ -130,4 +130,38 @@ test "in a trial, Check says the same whatever is right, and works again afterwa
   tab.click("Drop")
   expect check_message(tab) is none
   expect check(tab) == if real == 0 { "No mistakes so far." } else { "1 cell is wrong." }
+}
+
+// Presses whatever is now in the middle of each box, as a finger that knows its way would.
+fn press_spots(tab: BrowserTab, boxes: [BoundingBox], has_touch: Bool) {
+  for box in boxes {
+    (x, y) = (box.x + box.width / 2.0, box.y + box.height / 2.0)
+    if has_touch {
+      tab.finger_down(css("body"), x, y)
+      tab.finger_up()
+    } else {
+      tab.point_at(css("body"), x, y)
+      tab.pointer_down()
+      tab.pointer_up()
+    }
+
+    wait(600ms)
+  }
+}
+
+test "a second press lands on the key that was there, after the first has closed the message" {
+  set_time_limit(2m)
+  (width, height) = each((1280, 800), (390, 800), (844, 390))
+  has_touch = each(false, true)
+  tab = open_on_screen(queen_3, width, height, has_touch)
+  choose(tab, "Bea")
+  expect check(tab) == "No mistakes so far."
+  press_spots(tab, [0, 1].map(digit => tab.bounding_box("Rule out {digit}")), has_touch)
+  expect supposition(tab) is none and cell_of(tab, "Bea") == "2–3"
+
+  for _ in 0..2 { tab.click("Undo") }
+  enter(tab, "Bea", 1)
+  expect check(tab) == "1 cell is wrong."
+  press_spots(tab, [2, 2].map(digit => tab.bounding_box("Enter {digit}")), has_touch)
+  expect cell_of(tab, "Bea") == "2"
 }

@@ -1,4 +1,4 @@
-import test_tabs { BrowserTab, css }
+import test_tabs { BrowserTab, css, open_blank_tab }
 
 pub fn choose(tab: BrowserTab, name: Str) { tab.click(css(".cell .name", text: name)) }
 
@@ -57,3 +57,21 @@ pub fn check(tab: BrowserTab) -> Text? {
   tab.click("Check")
   check_message(tab)
 }
+
+// Whether each of these is wholly in the window, which has been scrolled nowhere.
+pub fn are_in_sight(tab: BrowserTab, selector: Str, width: Int, height: Int) -> Bool {
+  boxes = tab.bounding_boxes(css(selector))
+  not boxes.is_empty() and tab.bounding_box(css(".masthead")).y == 0.0 and boxes.all(box => {
+    box.x >= 0.0 and box.x + box.width <= F64(width) and box.y + box.height <= F64(height)
+  })
+}
+
+pub fn open_on_screen(address: Str, width: Int, height: Int, has_touch: Bool) -> BrowserTab {
+  tab = open_blank_tab()
+  if has_touch { tab.add_touch_screen() }
+  tab.resize(width, height)
+  tab.visit(address)
+  tab
+}
+
+pub const digit_keys = ".key, .strike, .suppose"
