@@ -1,7 +1,7 @@
 import test_tabs { BoundingBox, BrowserTab, css, open_tab, wait }
 import ./page_helpers {
-  agree, cell_of, cells, check, check_message, choose, enter, open_on_screen, picked_out, queen_3,
-  rule_out, suppose, supposition,
+  agree, are_in_sight, cell_of, cells, check, check_message, choose, digit_keys, enter,
+  open_on_screen, picked_out, queen_3, rule_out, suppose, supposition,
 }
 
 with test_tabs
@@ -164,4 +164,27 @@ test "a second press lands on the key that was there, after the first has closed
   expect check(tab) == "1 cell is wrong."
   press_spots(tab, [2, 2].map(digit => tab.bounding_box("Enter {digit}")), has_touch)
   expect cell_of(tab, "Bea") == "2"
+}
+
+test "however the message comes or goes, it's in sight, and moves and covers no digit key" {
+  set_time_limit(4m)
+  (width, height) = each((1280, 800), (390, 800), (844, 390), (360, 640))
+  tab = open_on_screen("/", width, height, each(false, true))
+  for level in ["hatchling", "worker", "forager", "queen"] {
+    tab.visit("/?level={level}&hive=1")
+    keys = tab.bounding_boxes(css(digit_keys))
+    var messages = Set<Text>()
+
+    // One of 0 and 1 is wrong, and a second C clears it.
+    for key in "c escape c 0 c c escape c 1 c c escape c shift+2 c ctrl+z c backspace".words() {
+      tab.press(key)
+      expect tab.bounding_boxes(css(digit_keys)) == keys
+      messages.add(check_message(tab) else continue)
+      message = tab.bounding_box(css(".check-bar"))
+      expect not keys.any(box => box.overlaps(message))
+      expect are_in_sight(tab, ".check-bar, .check-bar button", width, height)
+    }
+
+    expect messages.size == 2
+  }
 }
