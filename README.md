@@ -99,6 +99,8 @@ right digit that's ruled out. Being red doesn't make it so.
   Undo, and closes an open hint. It's off on a finished hive.
 - **Its message stays** until the marks or the hive change, or she chooses a cell, asks for a hint
   or presses Escape. A move that's refused, or that changes nothing, leaves it there.
+- **The message lies over the chosen member's speech,** so it never moves or covers a digit key.
+  Starting a trial does move them, to make room for the trial's endings.
 - **Clear mistakes** is offered while the message counts any, and C then does it. It puts each wrong
   cell back to its opening limits, with no entry and nothing ruled out, in one move. The Check
   button itself never clears.
@@ -243,7 +245,7 @@ same after a reload, is only tested.
 - At 390×800 and 844×390, the board, the keys and a trial's endings need no scrolling. A circle
   shows one report at a time there, with a button for each, and its trail keeps to the walls.
 - Check changes no mark and points to no cell, and its message goes just when it should. At those
-  two sizes, the message and its button need no scrolling.
+  two sizes, the message and its button need no scrolling, and no digit key moves or is covered.
 - Marks don't pass between a replaced hive and its replacement, but being solved carries forward.
 - A move starts from the newest saved marks, even in a tab that was frozen while another played.
   A new kind of move is a case of `Intent` in session.stet, which `play` works out from those marks.

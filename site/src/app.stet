@@ -3,7 +3,6 @@ import widgets/dialog
 import widgets/toasts
 import widgets/tooltips
 import ./board { Board }
-import ./check_bar { CheckBar }
 import ./finale { Finale }
 import ./hint_card { HintCard }
 import ./keyboard
@@ -32,7 +31,6 @@ view Page() {
         <Meter/>
         <Toolbar/>
         if session.position.trial is some(open) { <TrialBar open={open}/> }
-        if session.wrong_cells is some(count) { <CheckBar count={count}/> }
         if session.explanation is some(explanation) {
           <HintCard explanation={explanation}/>
         } else if session.is_finished {

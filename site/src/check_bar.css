@@ -1,8 +1,11 @@
+/* It lies over the member's speech and takes no room, so the keys under that stay put. */
 .check-bar {
+  position: absolute;
+  inset: -.5rem -.4rem -.15rem;
   display: flex;
   align-items: center;
   gap: .3rem;
-  padding: .35rem .4rem .35rem .75rem;
+  padding-inline: .75rem .3rem;
   border: 1.5px solid;
   border-radius: 14px;
   background: var(--wall);
@@ -11,5 +14,5 @@
 
 .has-mistakes { color: var(--alarm) }
 
-p { flex: 1; margin: .3rem 0; font-weight: 700 }
+p { flex: 1; margin: 0; font-weight: 700 }
 button { flex: none }

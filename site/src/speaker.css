@@ -1,3 +1,5 @@
+.top { position: relative }
+
 .speech { min-height: 2.6em; font: 1.3rem/1.3 var(--font-heading) }
 .speech strong { color: var(--tint) }
 

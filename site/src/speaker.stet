@@ -1,4 +1,5 @@
 // The selected member: what she says, how her count stands, and the keys that fill her cell.
+import ./check_bar { CheckBar }
 import ./contributors { Contributors }
 import ./explain { none_fits }
 import ./game { Verdict }
@@ -20,11 +21,14 @@ pub view Speaker() {
     class.in-trial={is_trying}
     aria-label="Selected member"
   >
-    <p class="speech">
-      "“I’m {words.name(cell)}. I count the "
-      <strong>{words.subject(member.question, "mine")}</strong>
-      " to my {member.direction.label}.”"
-    </p>
+    <div class="top">
+      <p class="speech">
+        "“I’m {words.name(cell)}. I count the "
+        <strong>{words.subject(member.question, "mine")}</strong>
+        " to my {member.direction.label}.”"
+      </p>
+      if session.wrong_cells is some(count) { <CheckBar count={count}/> }
+    </div>
     if session.game.is_starter(cell) {
       <p class="given">"Her starting number is " <b>{session.puzzle.answer[cell]}</b></p>
     } else {
