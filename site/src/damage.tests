@@ -248,6 +248,56 @@ test "a hive stays solved when its trial is damaged" {
   expect tab.is_visible(trial_lost) and picked_out(tab, "solved") == ["1"]
 }
 
+// Hatchling 1 is solved. In Queen 3, Eve is really 0, and Bea is supposed to be 3.
+fn save_with_every_part() -> Text {
+  tab = open_tab("/", browser: "before")
+  solve_first_hive(tab)
+  tab.visit(queen_3)
+  enter(tab, "Eve", 0)
+  suppose(tab, "Bea", 3)
+  save_of(tab)
+}
+
+// Changes the first `from` that follows `start`.
+fn respelled(save: Str, start: Str, from: Str, to: Str) -> Text {
+  (head, some(rest)) = save.cut_text(start) else panic("there's no {start}")
+  (between, some(tail)) = rest.cut_text(from) else panic("there's no {from}")
+  concat([head, start, between, to, tail]).utf8_lossy()
+}
+
+test "a misspelled name or a null part is told of and copied, and costs no more than its place" {
+  set_time_limit(4m)
+  save = save_with_every_part()
+
+  // The damaged save, its warning, Eve's cell, and whether the trial and Hatchling 1 are left.
+  (damaged, warning, eve, has_trial, is_solved): (Text, Text, Text, Bool, Bool) = match each(0..8) {
+    0 => (save.replace("records", "recorda"), all_lost, "0–2", false, false)
+    1 => (overwritten(save, "records", "null"), all_lost, "0–2", false, false)
+    2 => (respelled(save, "queen-3", "marks", "markz"), some_lost, "0–2", false, true)
+    3 => (overwritten(save, "records queen-3 marks", "null"), some_lost, "0–2", false, true)
+    4 => (respelled(save, "queen-3", "entry", "entrz"), some_lost, "0–2", false, true)
+    5 => (save.replace("queen-3", "queez-3"), some_lost, "0–2", false, true)
+    6 => (respelled(save, "hatchling-1", "is_solved", "is_solvez"), some_lost, "0", true, false)
+    else => (save.replace(`"trial"`, `"triaz"`), trial_lost, "0", false, true)
+  }
+
+  tab = open_with(damaged, queen_3)
+  expect tab.is_visible(warning) and kept_copy(tab) == damaged
+  expect cell_of(tab, "Eve") == eve and (supposition(tab) == "Bea is 3") == has_trial
+  tab.press("0")
+  tab.reload()
+  expect warnings(tab) == 0 and kept_copy(tab) == damaged
+  tab.visit("/?level=hatchling&hive=1")
+  expect picked_out(tab, "solved").has("1") == is_solved
+}
+
+test "a misspelled name for the hive that was played last costs nothing" {
+  tab = open_with(save_with_every_part().replace(`"last"`, `"lasz"`), queen_3)
+  expect cell_of(tab, "Eve") == "0" and supposition(tab) == "Bea is 3" and warnings(tab) == 0
+  tab.visit("/?level=hatchling&hive=1")
+  expect picked_out(tab, "solved") == ["1"]
+}
+
 // The last release without trials wrote this, with Eve at 0 in Queen 3.
 const before_trials: [u8] = embed "old_saves/queen_3_before_trials.json"
 
