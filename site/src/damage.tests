@@ -1,5 +1,7 @@
 import json
 import test_tabs { BrowserTab, css, open_tab }
+import ./game { Game }
+import ./levels { compose }
 import ./page_helpers {
   cell_of, cells, enter, picked_out, queen_3, solve_first_hive, suppose, supposition, untouched,
 }
@@ -296,6 +298,91 @@ test "a misspelled name for the hive that was played last costs nothing" {
   expect cell_of(tab, "Eve") == "0" and supposition(tab) == "Bea is 3" and warnings(tab) == 0
   tab.visit("/?level=hatchling&hive=1")
   expect picked_out(tab, "solved") == ["1"]
+}
+
+const hatchling_2 = HiveId { level: :hatchling, number: 2 }
+
+// The path to each named part of a value, such as "records queen-3 marks 0 notes".
+fn named_parts(value: json.Node, path: Str) -> List<Text> {
+  var paths = List<Text>()
+  for at, item in (value.as_list() else json.no_items).list() {
+    paths.append(named_parts(item, "{path} {at}"))
+  }
+
+  for member in value.as_object() else json.no_members {
+    paths.push("{path} {member.name}")
+    paths.append(named_parts(member.value, "{path} {member.name}"))
+  }
+
+  paths
+}
+
+type Injury = misspelled | nulled | removed | repeated | given_a_stranger
+
+fn injured(save: Str, path: Str, injury: Injury) -> Text {
+  steps = path.words().list()
+  name = steps[steps.size - 1]
+  var tree = json.parse(save).tree()
+  value = tree.remove_at(steps) else panic("there's no {path}")
+  written = value.json()
+
+  // The part's place is held by a marker, since a tree can't repeat a name.
+  expect tree.put_at(steps[..steps.size - 1] + ["?"], :null)
+  members: Text = match injury {
+    :misspelled => "{json.quote("{name}z")}:{written}"
+    :nulled => "{json.quote(name)}:null"
+    :removed => return without(save, steps)
+    :repeated => "{json.quote(name)}:{written},{json.quote(name)}:{written}"
+    :given_a_stranger => "{json.quote(name)}:{written},{json.quote("stranger")}:{written}"
+  }
+
+  tree.json().replace(`"?":null`, members)
+}
+
+fn without(save: Str, steps: [Str]) -> Text {
+  var tree = json.parse(save).tree()
+  _ = tree.remove_at(steps)
+  tree.json()
+}
+
+test "whatever befalls any named part of a save, it's noticed, and costs only what the page says" {
+  set_time_limit(4m)
+  puzzle = compose(hatchling_2)
+  var game = Game(puzzle, []), sound = Progress {}
+  game.write(game.first_open(), :enter(0))
+  sound.keep(HiveId { level: :queen, number: 12 }, game.marks, none, true)
+  sound.keep(hatchling_2, game.marks, Trial.start(game.marks, game.first_open(), 1), false)
+  save = json.encode(sound)
+  expect loss_in(save, hatchling_2, puzzle) is none
+
+  injury = Injury.all[each(0..Injury.all.size)]
+  for path in named_parts(json.parse(save).root(), "") {
+    steps = path.words().list()
+
+    // The page could have written a save without one of these.
+    is_optional = steps is ["records", _] or steps.last() is some("entry" | "trial" | "trial_turns")
+    if injury == :removed and is_optional { continue }
+
+    damaged = injured(save, path, injury)
+    loss = loss_in(damaged, hatchling_2, puzzle) else panic("{path} was {injury.name} unnoticed")
+    left = salvage(damaged) else Progress {}
+    is_in_trial = steps is ["records", _, "trial", ..]
+    for name, record in sound.records {
+      kept = left.records.get(name) else Record {}
+      if (kept.marks, kept.is_solved) != (record.marks, record.is_solved) {
+        expect loss == if steps == ["records"] { :all_marks } else { :some_marks }
+        expect steps == ["records"] or (steps[1] == name and not is_in_trial)
+      } else if kept.trial != record.trial {
+        expect loss == :a_trial and steps[1] == name
+      }
+    }
+
+    // Only which hive was played last, and the count of trials, can be spoiled with no warning.
+    expect loss != :no_marks or steps[0] == "last" or steps.last() == "trial_turns"
+
+    // The next save is sound again.
+    expect loss_in(json.encode(left), hatchling_2, puzzle) is none
+  }
 }
 
 // The last release without trials wrote this, with Eve at 0 in Queen 3.
