@@ -128,6 +128,8 @@ And Clear mistakes leaves no wrong cell, and never changes one that was right.
 
 - **A browser that's killed can lose about the last minute of moves,** with no warning.
 - **Two saves within a few milliseconds can lose one,** since a browser has no lock on this storage.
+- **Damage can't be noticed if it leaves a save that the page could have written,** as when one digit
+  becomes another, or a whole entry, trial or record is gone.
 - **The keys are made for a US or UK layout.** On a Russian one, letters such as H and C do nothing.
   On a French one, a digit takes Shift, so typing it rules it out, and the bare key enters it.
 
@@ -210,9 +212,10 @@ same after a reload, is only tested.
   board is recorded as no marks, which loses nothing. A trial makes its hive begun, unless it's
   solved.
 - **A hive becomes solved just when it's saved as finished,** and no later move takes that away.
-- **A save with no damage is read whole.** In a damaged one, each hive's record that can be read is
-  kept, whatever has become of the others. If two such have one name, the first is kept. Finding
-  the records in a damaged save, and reading each one, is only tested.
+- **A save that's just as this release would write it is read whole.** In any other, each hive's
+  record that can be read is kept, whatever has become of the others. If two such have one name, the
+  first is kept. Finding those records, reading each one, and knowing the hives' names is only
+  tested. So is opening an earlier release's save, whole and with no warning.
 - **Taking in another tab's save keeps all that it changed.** Each hive's unsaved marks and trial are
   kept too, or else that hive is listed as lost, which is only so if the other tab changed it. A
   hive that's solved in that save, or was finished unsaved, stays solved. That the page announces
@@ -255,6 +258,10 @@ same after a reload, is only tested.
 - A record that can't be read costs only its own hive, which opens afresh, as untried. Damage to
   which hive was played last costs no record. A save whose records can't be told apart, as when it
   isn't JSON, is set aside whole. If two records have one name, the first that can be read is taken.
+- A name that no release has written is damage, and so is a repeated name, a null, or the lack of a
+  part that every release writes. In a hive's name, its real marks or whether it's solved, that makes
+  its record unreadable. In a trial or its name, it costs the trial. An unknown part that stands
+  beside those costs nothing else, but is warned of, since it may have held marks.
 - Whenever marks couldn't be read, the page says so until that's dismissed, and the latest damaged
   save is kept under `hive-counts-itself.unread`. Marks that are well formed but don't fit their
   hive are only noticed when it's opened. It stays solved, or shows as begun until it's next played.

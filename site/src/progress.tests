@@ -68,6 +68,22 @@ fn letter(question: Question) -> Text {
   }
 }
 
+test "every released name, and no other, is known as its hive's" {
+  for level in Level.all {
+    for id in hives_of(level) {
+      for edition in 1..=3 {
+        name = key(id, edition)
+        is_released = released.utf8_lossy().lines().any(line => line.starts_with("{name} "))
+        expect hive_named(name) == if is_released { id } else { none }
+      }
+    }
+  }
+
+  for name in ["", "queen", "queen-03", "queen-3-1", "queen-38", "queen-12-2-2", "Queen-3"] {
+    expect hive_named(name) is none
+  }
+}
+
 test "the name that marks are saved under means the same hive in every release" {
   set_time_limit(5m)
   id = hives_of(Level.all[each(0..4)])[each(0..last_number)]

@@ -142,10 +142,11 @@ fn heed_damage() {
 }
 
 table warning(loss: Loss) -> Str? {
-  :no_marks   => none
-  :a_trial    => "Some of your saved marks couldn’t be read, so a trial is lost. Your real marks are kept."
-  :some_marks => "Some of your saved marks couldn’t be read, so their hives start afresh."
-  :all_marks  => "Your saved marks couldn’t be read, so every hive starts afresh."
+  :no_marks        => none
+  :an_unknown_part => "Some of your saved marks couldn’t be read, but the rest are kept."
+  :a_trial         => "Some of your saved marks couldn’t be read, so a trial is lost. Your real marks are kept."
+  :some_marks      => "Some of your saved marks couldn’t be read, so their hives start afresh."
+  :all_marks       => "Your saved marks couldn’t be read, so every hive starts afresh."
 }
 
 fn forget_moves() {
