@@ -3,7 +3,8 @@ import test_tabs { BrowserTab, css, open_tab }
 import ./game { Game }
 import ./levels { compose }
 import ./page_helpers {
-  cell_of, cells, enter, picked_out, queen_3, solve_first_hive, suppose, supposition, untouched,
+  cell_of, cells, enter, not_saved, picked_out, queen_3, solve_first_hive, suppose, supposition,
+  untouched,
 }
 
 with test_tabs
@@ -177,6 +178,26 @@ test "a damaged save that there was no room to copy is copied before it's replac
   tab.set_storage_full(false)
   tab.press("ctrl+z")
   expect warnings(tab) == 1 and kept_copy(tab) == damaged and save_of(tab) != damaged
+}
+
+// How many characters Chromium lets a site store.
+const quota = 5 * 1024 * 1024
+
+test "a damaged save isn't replaced while there's room for a move, but not for its copy" {
+  damaged = play_three_hives().0.replace("hatchling-2", "hatchlinz-2")
+  tab = open_tab("/?level=hatchling&hive=3")
+  tab.store(:local, "hive-counts-itself", damaged, is_heard: false)
+  tab.store(:local, "filler", "x".repeat(quota - damaged.size - 100))
+  tab.reload()
+  for key in ["h", "h"] { tab.press(key) }
+  expect kept_copy(tab) is none and save_of(tab) == damaged
+  expect tab.is_visible(some_lost) and tab.is_visible(not_saved)
+
+  tab.store(:local, "filler", none)
+  for key in ["h", "h"] { tab.press(key) }
+  played = cells(tab)
+  tab.reload()
+  expect cells(tab) == played and warnings(tab) == 0 and kept_copy(tab) == damaged
 }
 
 // In Queen 3, Eve is really 0, and Bea is supposed to be 3.

@@ -2,12 +2,11 @@
 import random
 import test_tabs { BrowserTab, css, open_tab }
 import ./page_helpers {
-  cell_of, cells, check, enter, picked_out, queen_3, solve_first_hive, suppose, supposition,
+  cell_of, cells, check, enter, not_saved, picked_out, queen_3, solve_first_hive, suppose,
+  supposition,
 }
 
 with test_tabs
-
-const not_saved = "Your changes couldn't be saved on this device."
 
 const worker_1 = "/?level=worker&hive=1"
 

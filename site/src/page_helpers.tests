@@ -75,3 +75,5 @@ pub fn open_on_screen(address: Str, width: Int, height: Int, has_touch: Bool) ->
 }
 
 pub const digit_keys = ".key, .strike, .suppose"
+
+pub const not_saved = "Your changes couldn't be saved on this device."
