@@ -22,6 +22,7 @@ import ./trial_hint { TrialHint, hint_in_trial }
 import ./words
 
 const save_key = "hive-counts-itself"
+const copy_key = "{save_key}.unread"
 
 // The slot only reads. If it failed to save, it would stop reading what other tabs have saved.
 live saved =
@@ -134,7 +135,7 @@ fn heed_damage() {
   loss = loss_in(text, @id, @puzzle) else return
 
   // If there's no room for the copy, it's tried again before each save.
-  _ = Storage.set(:local, "{save_key}.unread", text)
+  _ = Storage.set(:local, copy_key, text)
   if warning(loss) is some(sentence) and @warned_of != text {
     toasts.show(sentence, kind: :warning, duration: 0s)
     @warned_of = text
@@ -277,12 +278,23 @@ fn save() {
   // Either the browser has taken the save, or the player is warned.
   claim warn_of_unsaved called or Storage.set(key: save_key) returned true
 
-  heed_damage()
-  if not Storage.set(:local, save_key, json.encode(@progress)) { return warn_of_unsaved() }
+  if not replace_save() { return warn_of_unsaved() }
 
   warn_of_unsaved.stop()
   @ledger = Ledger(@progress)
   @saved.read_again()
+}
+
+fn replace_save() -> Bool {
+  // A save whose marks couldn't all be read is only replaced once it's been copied.
+  claim before Storage.set(_, key, _) {
+    key != save_key or every loss_in(text, _, _) returned loss {
+      loss is none | some(:no_marks) or Storage.set(key: copy_key, value: text) returned true
+    }
+  }
+
+  heed_damage()
+  Storage.set(:local, save_key, json.encode(@progress))
 }
 
 // A toast with a button goes when its action stops, so there's never more than one of these.
