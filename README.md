@@ -222,6 +222,8 @@ same after a reload, is only tested.
   each listed hive is only tested.
 - **Each attempt to save is accepted by the browser, or raises the warning.** That every move makes
   an attempt, and that the warning then shows, is only tested.
+- **A save that's found to have lost marks is only replaced once it's been copied.** So with no room
+  for the copy, moves can't be saved. Finding the damage is only tested.
 - **Only a move saves,** apart from the copy of a damaged save. That holds for any button or key
   that's added later, too.
 

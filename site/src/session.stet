@@ -128,18 +128,19 @@ fn heed_other_tab() {
   heed_damage()
 }
 
-// If the save is damaged, this copies it to where the slot puts one that it can't read at all, and
-// says what's been lost.
-fn heed_damage() {
-  text = Storage.get(:local, save_key) else return
-  loss = loss_in(text, @id, @puzzle) else return
-
-  // If there's no room for the copy, it's tried again before each save.
-  _ = Storage.set(:local, copy_key, text)
-  if warning(loss) is some(sentence) and @warned_of != text {
+// If the save is damaged, this copies it and says what's been lost. It returns false if marks were
+// lost and there's no room for the copy, which is tried again before each save.
+fn heed_damage() -> ignorable Bool {
+  text = Storage.get(:local, save_key) else return true
+  loss = loss_in(text, @id, @puzzle) else return true
+  is_copied = Storage.set(:local, copy_key, text)
+  sentence = warning(loss) else return true
+  if @warned_of != text {
     toasts.show(sentence, kind: :warning, duration: 0s)
     @warned_of = text
   }
+
+  is_copied
 }
 
 table warning(loss: Loss) -> Str? {
@@ -293,8 +294,7 @@ fn replace_save() -> Bool {
     }
   }
 
-  heed_damage()
-  Storage.set(:local, save_key, json.encode(@progress))
+  heed_damage() and Storage.set(:local, save_key, json.encode(@progress))
 }
 
 // A toast with a button goes when its action stops, so there's never more than one of these.
