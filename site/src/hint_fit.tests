@@ -1,0 +1,36 @@
+// How a hint fits a phone.
+import test_tabs { BoundingBox, BrowserTab, css, wait }
+import ./page_helpers { are_in_sight, open_on_screen }
+
+with test_tabs
+
+const phones: List<(Int, Int)> = [(390, 800), (844, 390)]
+
+fn bottom(box: BoundingBox) -> F64 { box.y + box.height }
+
+// The board, the conclusion and its buttons show as the page stands, and still do once the hint has
+// been scrolled to the end of its reason.
+fn expect_fit(tab: BrowserTab, width: Int, height: Int) {
+  always_shown = ".board, .conclusion, .hint footer button, .trial-bar button"
+  expect are_in_sight(tab, always_shown, width, height)
+  expect tab.bounding_box(css(".hint h2")).y >= tab.bounding_box(css(".hint")).y
+  if tab.count(css(".report.shown")) == 0 { return }
+
+  footer = tab.bounding_box(css(".hint footer"))
+  if bottom(tab.bounding_box(css(".report.shown"))) <= footer.y { return }
+  tab.scroll_by(css(".hint h2"), 0.0, 1000.0)
+  wait(1s)
+  expect bottom(tab.bounding_box(css(".report.shown"))) <= footer.y
+  expect are_in_sight(tab, always_shown, width, height)
+}
+
+test "on a touch phone, a circle shows its conclusion and “Mark it”, whichever report is chosen" {
+  set_time_limit(2m)
+  (width, height) = phones[each(0, 1)]
+  tab = open_on_screen("/?level=queen&hive=6", width, height, true)
+  tab.tap("Hint")
+  for _ in 0..8 { tab.press("h") }
+  tab.tap(each("1. Ada", "2. Ola"))
+  expect tab.texts(css(".conclusion")) == ["So Ada can’t be 4. She’s between 0 and 3."]
+  expect_fit(tab, width, height)
+}
