@@ -34,3 +34,33 @@ test "on a touch phone, a circle shows its conclusion and “Mark it”, whichev
   expect tab.texts(css(".conclusion")) == ["So Ada can’t be 4. She’s between 0 and 3."]
   expect_fit(tab, width, height)
 }
+
+// An address, and the keys that come before the first hint. They make mistakes, or start a trial.
+const openings: List<(Text, Text)> = [
+  ("/?level=hatchling&hive=1", "2 right right 0 right 0"),
+  ("/?level=hatchling&hive=1", "s 1"),
+  ("/?level=forager&hive=1", "s 1"),
+  ("/?level=queen&hive=3", "right s 1"),
+  ("/?level=queen&hive=6", "0 right 0"),
+]
+
+test "on a touch phone, every hint fits, and all of each report can be read" {
+  set_time_limit(8m)
+  (width, height) = phones[each(0, 1)]
+  (address, keys) = openings[each(0..openings.size)]
+  tab = open_on_screen(address, width, height, true)
+  for key in keys.words() { tab.press(key) }
+  tab.tap("Hint")
+  while tab.count(css(".hint")) == 1 {
+    expect_fit(tab, width, height)
+    for report in tab.texts(css(".pager [aria-pressed=false]")) {
+      tab.scroll_by(css(".report.shown .reason"), 0.0, -1000.0)
+      wait(1s)
+      tab.tap(report)
+      expect_fit(tab, width, height)
+    }
+
+    if not tab.is_visible("Mark it") { break }
+    tab.tap("Mark it and hint again")
+  }
+}
