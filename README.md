@@ -249,6 +249,8 @@ same after a reload, is only tested.
 - A damaged trial costs only itself, and a move is refused after another tab's unseen start or end.
 - At 390×800 and 844×390, the board, the keys and a trial's endings need no scrolling. A circle
   shows one report at a time there, with a button for each, and its trail keeps to the walls.
+- At those sizes, even by touch, the board and every hint's conclusion and "Mark it" need no
+  scrolling. Reasoning that's too long scrolls inside the hint's card.
 - Check changes no mark and points to no cell, and its message goes just when it should. At those
   two sizes, the message and its button need no scrolling, and no digit key moves or is covered.
 - Marks don't pass between a replaced hive and its replacement, but being solved carries forward.

@@ -96,6 +96,13 @@ h2, h3 { font-family: var(--font-heading) }
   .sheet { gap: .4rem; padding: .55rem .8rem }
 }
 
+/* On a phone, a hint has just the room that's left. On a short one, the comb gives some up. */
+@media (max-width: 52rem), (max-height: 30rem) {
+  .page:has(.hint) { height: 100dvh; --board-room: max(100dvh - 26rem, 12rem) }
+  .page:has(.hint) .play { min-height: 0; padding-bottom: .25rem }
+  .page:has(.hint) .panel { min-height: 0 }
+}
+
 @media (prefers-reduced-motion: reduce) {
   *, ::before, ::after { animation: none !important; transition: none !important }
 }

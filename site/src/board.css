@@ -28,7 +28,7 @@
 }
 
 @media (max-width: 52rem) {
-  .board { max-height: max(52dvh, 16rem) }
+  .board { max-height: min(max(52dvh, 16rem), var(--board-room, 100dvh)) }
   .rings-1 { max-height: max(36dvh, 14rem) }
 }
 

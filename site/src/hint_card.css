@@ -1,6 +1,8 @@
 .hint { gap: .65rem; border-color: var(--wax-edge) }
 .hint h2 { color: var(--honey); font-size: 1.3rem }
 
+.reasoning { display: grid; gap: inherit }
+
 .premise { color: var(--supposed); font-style: italic }
 
 .report {
@@ -38,11 +40,32 @@ footer {
 .pager button { padding: .25rem .75rem; border: 1px solid var(--supposed); border-radius: 1rem; color: var(--supposed) }
 .pager [aria-pressed=true] { background: var(--supposed); color: var(--ink) }
 
-/* A phone has room for one report, so a circle has a button for each, and nothing is covered. */
+/* A phone has room for one report, so a circle has a button for each. If that's still too long, the
+   reasoning scrolls, and its conclusion stays in sight. */
 @media (max-width: 52rem), (max-height: 30rem) {
-  .hint { gap: .35rem; padding-block: .55rem; font-size: .875rem }
+  .hint {
+    grid-template-rows: minmax(0, 1fr) auto;
+    align-self: stretch;
+    min-height: 10rem;
+    gap: .35rem;
+    padding-block: .55rem;
+    font-size: .875rem;
+  }
+
   .hint h2, .conclusion { font-size: 1.05rem }
   .pager { display: flex }
+
+  /* A glow at the bottom shows that there's more. The first layer scrolls, and covers it at the end. */
+  .reasoning {
+    margin-inline: -.4rem;
+    padding-inline: .4rem;
+    overflow-y: auto;
+    scrollbar-width: thin;
+    background:
+      linear-gradient(transparent, var(--panel) 50%) bottom / 100% 3rem no-repeat local,
+      radial-gradient(farthest-side at bottom, #f7b73380, transparent) bottom / 100% 1.25rem no-repeat;
+  }
+
   .report { gap: .2rem }
   .report:not(.shown) { display: none }
   footer { position: static; gap: .35rem; margin: 0; padding-block: .35rem 0 }

@@ -7,26 +7,29 @@ import ./words
 
 pub view HintCard(explanation: Explanation) {
   <section class="sheet hint" aria-label="Hint" aria-live="polite">
-    <h2>{explanation.title}</h2>
-    if explanation.premise is some(premise) {
-      <p class="premise">{premise}</p>
-      <div class="pager" role="group" aria-label="Reports">
+    // The key has the next hint start from the top, however far this one was scrolled.
+    <div class="reasoning" key={explanation.conclusion}>
+      <h2>{explanation.title}</h2>
+      if explanation.premise is some(premise) {
+        <p class="premise">{premise}</p>
+        <div class="pager" role="group" aria-label="Reports">
+          for at, scene in explanation.scenes key at {
+            <button class="plain" aria-pressed={at == session.link} on.click={session.show_link(at)}>
+              "{at + 1}. {words.name(scene.speaker)}"
+            </button>
+          }
+        </div>
         for at, scene in explanation.scenes key at {
-          <button class="plain" aria-pressed={at == session.link} on.click={session.show_link(at)}>
-            "{at + 1}. {words.name(scene.speaker)}"
-          </button>
+          <Report scene={scene} is_shown={at == session.link}>
+            <button class="plain" aria-pressed={at == session.link} on.click={session.show_link(at)}>
+              "{at + 1}. {heading(scene)}"
+            </button>
+          </Report>
         }
-      </div>
-      for at, scene in explanation.scenes key at {
-        <Report scene={scene} is_shown={at == session.link}>
-          <button class="plain" aria-pressed={at == session.link} on.click={session.show_link(at)}>
-            "{at + 1}. {heading(scene)}"
-          </button>
-        </Report>
+      } else if not explanation.scenes.is_empty() {
+        <Report scene={session.scene} is_shown={true}>{heading(session.scene)}</Report>
       }
-    } else if not explanation.scenes.is_empty() {
-      <Report scene={session.scene} is_shown={true}>{heading(session.scene)}</Report>
-    }
+    </div>
     <footer>
       <p class="conclusion">{explanation.conclusion}</p>
       if session.can_mark_hint {
