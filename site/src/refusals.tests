@@ -1,6 +1,6 @@
 // Where and when the page says that it has refused a move.
 import test_tabs { BrowserTab, css, wait }
-import ./page_helpers { digit_keys, open_on_screen, queen_3, suppose }
+import ./page_helpers { are_in_sight, digit_keys, not_saved, open_on_screen, queen_3, suppose }
 
 with test_tabs
 
@@ -24,4 +24,38 @@ test "on a touch phone, only the latest refusal shows, clear of the keys" {
   expect_toasts(tab, [is_supposed])
   wait(6s)
   expect tab.count(css(".toast")) == 0
+}
+
+// From Ada in Queen 3: the keys that lead to each refusal in turn, and what it says.
+const refusals: List<(Text, Text)> = [
+  ("d", "There’s no trial to end."),
+  ("right 5", "Bea sees only 3 cells, so she can’t be 5."),
+  ("s 3 1", is_supposed),
+  ("r", "Nobody is red, so there’s nothing to rule out yet."),
+  ("c", would_peek),
+  ("right s 1", "A hive has one trial at a time. End this one first."),
+  ("left left 2", "Ada is really filled, so a trial can’t change her."),
+]
+
+test "whatever is refused, just that shows beside the warnings, and no key is moved or covered" {
+  set_time_limit(4m)
+  (width, height) = each((1280, 800), (390, 800), (844, 390), (360, 640))
+  tab = open_on_screen(queen_3, width, height, each(false, true))
+  var warnings = List<Str>()
+  if each(false, true) {
+    tab.store(:local, "hive-counts-itself", "damaged")
+    tab.set_storage_full(true)
+    warnings = ["Your saved marks couldn’t be read, so every hive starts afresh.", not_saved]
+  }
+
+  tab.press("0")
+  for (keys, sentence) in refusals {
+    presses = keys.words().list()
+    for key in presses[..presses.size - 1] { tab.press(key) }
+    boxes = tab.bounding_boxes(css(digit_keys))
+    tab.press(presses[presses.size - 1])
+    expect_toasts(tab, warnings + [sentence])
+    expect are_in_sight(tab, ".toast", width, height)
+    expect tab.bounding_boxes(css(digit_keys)) == boxes
+  }
 }
