@@ -113,6 +113,12 @@ right digit that's ruled out. Being red doesn't make it so.
 Two things must hold. When Check gives a count, or says that there's no mistake, that's exactly so.
 And Clear mistakes leaves no wrong cell, and never changes one that was right.
 
+## Refusals
+
+When a move is refused, the page says why for a few seconds. **Only the latest refusal shows,** and
+it never takes the place of a warning about saving or damage. Both show at the top left, clear of the
+digit keys and a trial's endings.
+
 ## When a move can't be saved
 
 **Each move is saved, or the page says that it wasn't,** within the limits below.
@@ -253,6 +259,8 @@ same after a reload, is only tested.
   scrolling. Reasoning that's too long scrolls inside the hint's card.
 - Check changes no mark and points to no cell, and its message goes just when it should. At those
   two sizes, the message and its button need no scrolling, and no digit key moves or is covered.
+- Only the latest refusal shows, beside any warnings. At those sizes and at 1280×800, it covers and
+  moves no digit key, and none of a trial's endings.
 - Marks don't pass between a replaced hive and its replacement, but being solved carries forward.
 - A move starts from the newest saved marks, even in a tab that was frozen while another played.
   A new kind of move is a case of `Intent` in session.stet, which `play` works out from those marks.

@@ -72,7 +72,15 @@ h2, h3 { font-family: var(--font-heading) }
 
 .sheet :is(p, h2) { margin: 0 }
 
+/* Toasts start over the title, and keep to the comb's part of the window, away from the keys. */
+.toasts { --toasts-inset: 0 auto auto .5rem; max-height: calc(100dvh - 1rem); overflow-y: auto }
+.toast { flex: none; font-size: .875rem }
+
+/* A toast that has its own Dismiss needs no × as well, nor a reminder of the key for it. */
+.toast button ~ :is(button, kbd) { display: none }
+
 @media (max-width: 52rem) {
+  .toasts { width: min(100vw - 1rem, 32rem); max-height: 50dvh }
   .play { grid-template: "lede" "board" "panel" 1fr / minmax(0, 1fr); gap: .25rem; padding-inline: .5rem }
   .lede { margin: .25rem .5rem 0; font-size: .95rem; text-align: center }
   .lede:not(.for-newcomer) { display: none }
@@ -92,7 +100,7 @@ h2, h3 { font-family: var(--font-heading) }
   .lede:not(.for-newcomer) { display: none }
   .panel { grid-template-columns: 1fr auto; align-items: center; gap: .3rem .5rem }
   .panel > section { grid-column: 1 / -1 }
-  .toasts { --toasts-inset: auto auto .5rem .5rem }
+  .toasts { max-width: calc(46vw - 1.5rem); max-height: calc(100dvh - 1rem) }
   .sheet { gap: .4rem; padding: .55rem .8rem }
 }
 
@@ -106,9 +114,6 @@ h2, h3 { font-family: var(--font-heading) }
 @media (prefers-reduced-motion: reduce) {
   *, ::before, ::after { animation: none !important; transition: none !important }
 }
-
-/* A toast that has its own Dismiss needs no × as well. */
-.toast button + button { display: none }
 
 dialog { background: var(--panel); color: var(--cream) }
 

@@ -191,9 +191,11 @@ test "a digit that can't be supposed is refused with the reason, and isn't enter
   tab = open_tab(queen_3)
   press_all(tab, "right right right right 0 right shift+2")
   real = cells(tab)
-  press_all(tab, "s 2 s 3 left s 1")
+  press_all(tab, "s 2")
   expect tab.is_visible("2 is really ruled out for Fay, so a trial can’t bring it back.")
+  press_all(tab, "s 3")
   expect tab.is_visible("Fay sees only 2 cells, so she can’t be 3.")
+  press_all(tab, "left s 1")
   expect tab.is_visible("Eve is really filled, so a trial can’t change her.")
   expect cells(tab) == real and supposition(tab) is none
 

@@ -188,7 +188,7 @@ pub fn show_check() {
   @is_supposing = false
   if not catch_up() or @is_finished { return }
   close_hint()
-  if @position.trial is none { @wants_check = true } else { toasts.show(reason_for(:would_peek)) }
+  if @position.trial is none { @wants_check = true } else { refuse(reason_for(:would_peek)) }
 }
 
 pub fn close_check() { @wants_check = false }
@@ -233,7 +233,7 @@ fn catch_up() -> Bool {
   @saved.read_again()
   if trial_stamp() == seen { return true }
 
-  toasts.show("Another tab has started or ended a trial here, so that move wasn’t made.")
+  refuse("Another tab has started or ended a trial here, so that move wasn’t made.")
   false
 }
 
@@ -330,14 +330,21 @@ fn position_after(intent: Intent) -> Position? {
 // If the move is refused, this says why.
 fn attempt(move: position.Move) -> Position? {
   if refusal(move) is some(why) {
-    toasts.show(why, duration: 3s)
+    refuse(why, duration: 3s)
     return none
   }
 
   @position.after(move) catch why {
-    toasts.show(reason_for(why))
+    refuse(reason_for(why))
     none
   }
+}
+
+// Each refusal takes the last one's place, since that toast goes when its action is stopped.
+action refuse(why: Text, duration: Duration = 5s) {
+  restart if running
+
+  _ = await toasts.show_with_button(why, "Dismiss", duration: duration)
 }
 
 // Why the selected cell can't take this move, in a trial or out of one, if it can't.
