@@ -222,10 +222,10 @@ same after a reload, is only tested.
   record that can be read is kept, whatever has become of the others. If two such have one name, the
   first is kept. Finding those records, reading each one, and knowing the hives' names is only
   tested. So is opening an earlier release's save, whole and with no warning.
-- **Taking in another tab's save keeps all that it changed.** Each hive's unsaved marks and trial are
-  kept too, or else that hive is listed as lost, which is only so if the other tab changed it. A
-  hive that's solved in that save, or was finished unsaved, stays solved. That the page announces
-  each listed hive is only tested.
+- **Taking in another tab's save keeps the marks and trials that it changed,** and every hive that
+  this tab hasn't touched. Each hive's unsaved marks and trial are kept too, or else that hive is
+  listed as lost, which is only so if the other tab changed it. A hive that's solved in that save,
+  or was finished unsaved, stays solved. That the page announces each listed hive is only tested.
 - **Each attempt to save is accepted by the browser, or raises the warning.** That every move makes
   an attempt, and that the warning then shows, is only tested.
 - **A save that's found to have lost marks is only replaced once it's been copied.** So with no room

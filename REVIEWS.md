@@ -1,5 +1,7 @@
 # Reviews
 
+Each describes the page at the commit that it names. Both bugs below have since been fixed.
+
 ## 2027-01-09, at 2f19148
 
 **One bug was found,** in saving. None was found in the puzzles, the hints, trials or Check.

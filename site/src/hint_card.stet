@@ -14,14 +14,22 @@ pub view HintCard(explanation: Explanation) {
         <p class="premise">{premise}</p>
         <div class="pager" role="group" aria-label="Reports">
           for at, scene in explanation.scenes key at {
-            <button class="plain" aria-pressed={at == session.link} on.click={session.show_link(at)}>
+            <button
+              class="plain"
+              aria-pressed={at == session.link}
+              on.click={session.show_link(at)}
+            >
               "{at + 1}. {words.name(scene.speaker)}"
             </button>
           }
         </div>
         for at, scene in explanation.scenes key at {
           <Report scene={scene} is_shown={at == session.link}>
-            <button class="plain" aria-pressed={at == session.link} on.click={session.show_link(at)}>
+            <button
+              class="plain"
+              aria-pressed={at == session.link}
+              on.click={session.show_link(at)}
+            >
               "{at + 1}. {heading(scene)}"
             </button>
           </Report>

@@ -16,29 +16,37 @@ pub fn Ledger.keep(edit self, id: HiveId, marks: [Mark], open: Trial?, is_finish
   @progress.keep(id, marks, open, is_finished)
 }
 
+// Whether they show the same marks and trial in the hive of this name.
+spec fn agree(one: Progress, other: Progress, name: Str) -> Bool {
+  (one.records.get(name)?.marks else []) == (other.records.get(name)?.marks else [])
+    and one.records.get(name)?.trial == other.records.get(name)?.trial
+}
+
 // Takes in the newest save, and returns the names of the hives whose unsaved moves that has cost.
 pub fn Ledger.catch_up(edit self, newest: Progress) -> List<Text> {
   spec before = old self
   claim @saved == newest
 
-  // Whatever another tab has saved is kept.
-  claim every name, theirs in newest.records {
-    if not has_play_of(before.saved.records.get(name), theirs) {
-      has_play_of(@progress.records.get(name), theirs)
+  // Whatever another tab has changed is kept, and so is each hive that this one hasn't touched.
+  claim every name, _ in newest.records {
+    agree(before.saved, newest, name) or agree(@progress, newest, name)
+  }
+
+  claim every name: Text {
+    if before.progress.records.get(name) == before.saved.records.get(name) {
+      @progress.records.get(name) == newest.records.get(name)
     }
   }
 
   // Each hive's unsaved moves are kept, or else it's named. That's only so if another tab has
   // changed it.
-  claim every name, own in before.progress.records {
-    if not has_play_of(before.saved.records.get(name), own) {
-      has_play_of(@progress.records.get(name), own) != result.has(name)
-    }
+  claim every name, _ in before.progress.records {
+    agree(before.progress, before.saved, name)
+      or agree(@progress, before.progress, name) != result.has(name)
   }
 
   claim every name in result {
-    newest.records.get(name) is some(theirs)
-      and not has_play_of(before.saved.records.get(name), theirs)
+    newest.records.has(name) and not agree(before.saved, newest, name)
   }
 
   // A hive that was finished stays solved, whichever tab finished it.

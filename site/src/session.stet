@@ -237,9 +237,8 @@ fn catch_up() -> Bool {
   false
 }
 
-// The turns are the saved ones, which only another tab can have changed. A trial can also go
-// without a turn, by damage, by a tab from an earlier release, or with the moves that weren't
-// saved.
+// The turns are the saved ones, so that this tab's unsaved turns can't hide another's. A trial can
+// also go without a turn: by damage, by a tab from an earlier release, or with unsaved moves.
 fn trial_stamp() -> (u32, Cell?, Digit?) {
   (@ledger.saved.trial_turns(@id), @position.trial?.cell, @position.trial?.digit)
 }
