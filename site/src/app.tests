@@ -1,5 +1,5 @@
 import test_tabs { css, open_blank_tab, open_tab }
-import ./page_helpers { are_in_sight }
+import ./page_helpers { are_in_sight, press_all }
 
 with test_tabs
 
@@ -47,10 +47,8 @@ test "on a phone, either way up, the board, the keys and a trial's endings need 
   tab.resize(width, height)
   expect are_in_sight(tab, ".board, .key, .strike, .suppose", width, height)
 
-  for key in ["s", "1"] { tab.press(key) }
-  while not tab.is_visible("Rule it out") {
-    for key in ["right", "0"] { tab.press(key) }
-  }
+  press_all(tab, "s 1")
+  while not tab.is_visible("Rule it out") { press_all(tab, "right 0") }
 
   expect tab.count(css(".strike")) > 0 and tab.count(css(".trial-bar button")) == 3
   expect are_in_sight(tab, ".board, .key, .strike, .trial-bar button", width, height)
@@ -64,7 +62,7 @@ test "on a phone, either way up, Check's message and its button need no scrollin
   tab.resize(width, height)
   for level in ["hatchling", "worker", "forager", "queen"] {
     tab.visit("/?level={level}&hive=1")
-    for key in ["1", "right", "0", "right", "0"] { tab.press(key) }
+    press_all(tab, "1 right 0 right 0")
     tab.click("Check")
     expect tab.is_visible("Clear mistakes")
     expect are_in_sight(tab, ".board, .toolbar button, .check-bar, .key, .strike", width, height)
@@ -86,7 +84,7 @@ test "on a phone, each of a circle's reports has a button, and the conclusion co
   (width, height) = each((390, 800), (844, 390))
   tab = open_tab("/?level=queen&hive=3")
   tab.resize(width, height)
-  for _ in 0..17 { tab.press("h") }
+  press_all(tab, "h ".repeat(17))
   expect tab.texts(css(".pager button")) == ["1. Lee", "2. Mae"]
   for (button, name) in [("2. Mae", "Mae"), ("1. Lee", "Lee")] {
     tab.click(button)

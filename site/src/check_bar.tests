@@ -1,16 +1,10 @@
 import test_tabs { BoundingBox, BrowserTab, css, open_tab, wait }
 import ./page_helpers {
-  agree, are_in_sight, cell_of, cells, check, check_message, choose, digit_keys, enter,
-  open_on_screen, picked_out, queen_3, rule_out, suppose, supposition,
+  agree, are_in_sight, cell_of, cells_of, check, check_message, choose, digit_keys, enter,
+  open_on_screen, picked_out, press_all, queen_3, red, rule_out, save_of, suppose, supposition,
 }
 
 with test_tabs
-
-fn cells_of(tab: BrowserTab, names: Str) -> Text {
-  names.words().list().map(name => cell_of(tab, name)).join(" ")
-}
-
-fn red(tab: BrowserTab) -> List<Text> { tab.texts(css(".cell[data-verdict=broken] .name")) }
 
 test "with no mistake there's nothing to clear, and Check is no move" {
   tab = open_tab(queen_3)
@@ -50,14 +44,14 @@ test "Clear mistakes opens each wrong cell again, as one move that's saved" {
   }
 
   enter(tab, "Bea", 1)
-  marked = tab.stored(:local, "hive-counts-itself")
+  marked = save_of(tab)
   expect check(tab) == "2 cells are wrong."
   tab.click("Clear mistakes")
   expect cells_of(tab, "Ada Bea Eve Fay") == "0–4 0–3 0 0–1" and check_message(tab) is none
 
   tab.click("Undo")
   expect cells_of(tab, "Ada Bea Eve Fay") == "0–1, 3 1 0 0–1"
-  expect tab.stored(:local, "hive-counts-itself") == marked
+  expect save_of(tab) == marked
   tab.click("Redo")
   expect cells_of(tab, "Ada Bea Eve Fay") == "0–4 0–3 0 0–1"
   tab.reload()
@@ -106,7 +100,7 @@ test "the message goes with a change of board or hive, a choice of cell or a hin
 test "the message outlasts whatever changes nothing, and a second click doesn't clear" {
   tab = open_checked()
   for button in ["Check", "Enter 1", "Start over", "Cancel"] { tab.click(button) }
-  for key in ["4", "ctrl+shift+z", "d", "s"] { tab.press(key) }
+  press_all(tab, "4 ctrl+shift+z d s")
   expect check_message(tab) == "1 cell is wrong." and cell_of(tab, "Bea") == "1"
 }
 
@@ -117,15 +111,14 @@ test "in a trial, Check says the same whatever is right, and works again afterwa
   expect check(tab) is not none
   suppose(tab, "Bea", supposed)
   tab.click("Hint")
-  save = tab.stored(:local, "hive-counts-itself")
+  save = save_of(tab)
   expect check(tab) is none
     and not tab.is_visible("Clear mistakes")
     and tab.count(css(".hint")) == 0
   expect tab.is_visible(
     "A trial never peeks at the answer, so Check has to wait until this one ends."
   )
-  expect tab.stored(:local, "hive-counts-itself") == save
-    and supposition(tab) == "Bea is {supposed}"
+  expect save_of(tab) == save and supposition(tab) == "Bea is {supposed}"
 
   tab.click("Drop")
   expect check_message(tab) is none

@@ -1,10 +1,10 @@
 import json
-import test_tabs { BrowserTab, css, open_tab }
+import test_tabs { css, open_tab }
 import ./game { Game }
 import ./levels { compose }
 import ./page_helpers {
-  cell_of, cells, enter, not_saved, picked_out, queen_3, solve_first_hive, suppose, supposition,
-  untouched,
+  all_lost, cell_of, cells, enter, kept_copy, not_saved, open_with, picked_out, press_all, queen_3,
+  save_of, solve_first_hive, store_save, suppose, supposition, times_said, untouched,
 }
 
 with test_tabs
@@ -14,15 +14,8 @@ const some_lost = "Some of your saved marks couldn’t be read, so their hives s
 const trial_lost =
   "Some of your saved marks couldn’t be read, so a trial is lost. Your real marks are kept."
 
-const all_lost = "Your saved marks couldn’t be read, so every hive starts afresh."
-
-fn save_of(tab: BrowserTab) -> Text {
-  tab.stored(:local, "hive-counts-itself") else panic("nothing is saved")
-}
-
-fn kept_copy(tab: BrowserTab) -> Text? { tab.stored(:local, "hive-counts-itself.unread") }
-
-fn warnings(tab: BrowserTab) -> Int { tab.screen().split_text("couldn’t be read").list().size - 1 }
+// Every warning of damage has these words.
+const unread = "couldn’t be read"
 
 test "a damaged record costs only its own hive, and the page says so" {
   tab = open_tab("/")
@@ -37,14 +30,14 @@ test "a damaged record costs only its own hive, and the page says so" {
   start = `"worker-2":{"marks":[{"entry":0,"notes":`
   (before, some(notes)) = save.cut_text(start) else panic("Worker 2 isn't saved")
   damaged = before + start + `"x"` + (notes.cut('}').1 else panic("the notes don't end"))
-  tab.store(:local, "hive-counts-itself", damaged, is_heard: false)
+  store_save(tab, damaged, is_heard: false)
   tab.reload()
   expect cells(tab) == opening
   is_told = tab.is_visible(some_lost)
 
   enter(tab, "Ada", 0)
   tab.reload()
-  expect cells(tab).starts_with("0 ") and warnings(tab) == 0 and kept_copy(tab) == damaged
+  expect cells(tab).starts_with("0 ") and times_said(tab, unread) == 0 and kept_copy(tab) == damaged
   tab.visit("/?level=hatchling&hive=1")
   expect tab.count(css(".finale")) == 1 and picked_out(tab, "solved") == ["1"]
   tab.visit("/?level=forager&hive=1")
@@ -56,14 +49,14 @@ test "a save that can't be read at all is set aside whole, and the page says so"
   tab = open_tab("/")
   solve_first_hive(tab)
   damaged = each(`{`, "", "[]", `{"records":7}`)
-  tab.store(:local, "hive-counts-itself", damaged, is_heard: false)
+  store_save(tab, damaged, is_heard: false)
   tab.reload()
   expect cells(tab) == untouched and picked_out(tab, "untried").size == 37
   expect tab.is_visible(all_lost)
 
   enter(tab, "Gia", 0)
   tab.reload()
-  expect cells(tab).ends_with(" 0") and warnings(tab) == 0 and kept_copy(tab) == damaged
+  expect cells(tab).ends_with(" 0") and times_said(tab, unread) == 0 and kept_copy(tab) == damaged
 }
 
 // Hatchling 1 is solved, and 2 and 3 are begun. Returns the save, and what each of them shows.
@@ -72,7 +65,7 @@ fn play_three_hives() -> (Text, List<Text>) {
   var boards = List<Text>()
   for (number, hints) in [(1, 7), (2, 2), (3, 1)] {
     tab.visit("/?level=hatchling&hive={number}")
-    for _ in 0..2 * hints { tab.press("h") }
+    press_all(tab, "h ".repeat(2 * hints))
     boards.push(cells(tab))
   }
 
@@ -83,13 +76,6 @@ fn overwritten(save: Str, path: Str, value: Str) -> Text {
   var tree = json.parse(save).tree()
   expect tree.put_at(path.words().list(), json.parse(value).tree())
   tree.json()
-}
-
-fn open_with(save: Str, address: Str) -> BrowserTab {
-  tab = open_tab("/")
-  tab.store(:local, "hive-counts-itself", save, is_heard: false)
-  tab.visit(address)
-  tab
 }
 
 // A part of a record, and what it becomes. The last three are well formed, but don't fit the hive.
@@ -117,14 +103,14 @@ test "whatever the damage to a record, it's told of and copied, and costs no oth
     damaged = overwritten(save, "records hatchling-{victim} {path}", value)
     tab = open_with(damaged, "/?level=hatchling&hive={victim}")
     expect tab.is_visible(some_lost)
-    for key in ["h", "h"] { tab.press(key) }
-    expect warnings(tab) == 1
+    press_all(tab, "h h")
+    expect times_said(tab, unread) == 1
 
     played = cells(tab)
     for number in 1..=3 {
       tab.visit("/?level=hatchling&hive={number}")
       expect cells(tab) == if number == victim { played } else { boards[number - 1] }
-      expect warnings(tab) == 0
+      expect times_said(tab, unread) == 0
     }
 
     expect kept_copy(tab) == damaged
@@ -138,9 +124,9 @@ test "damage to which hive was played last costs no record" {
   (path, value) = each(("last", "null"), ("last level", `"drone"`), ("last number", "38"))
   damaged = overwritten(save, path, value)
   tab = open_with(damaged, "/")
-  expect cells(tab) == boards[0] and warnings(tab) == 0
+  expect cells(tab) == boards[0] and times_said(tab, unread) == 0
   tab.visit("/?level=hatchling&hive=4")
-  for key in ["h", "h"] { tab.press(key) }
+  press_all(tab, "h h")
   expect kept_copy(tab) == damaged
   for number in 1..=3 {
     tab.visit("/?level=hatchling&hive={number}")
@@ -162,22 +148,22 @@ test "a tab that's open tells of damage to another hive, once, even if it slept 
   tab = open_with(save, "/?level=hatchling&hive=3")
   damaged = overwritten(save, "records hatchling-2 marks", "7")
   is_heard = each(true, false)
-  tab.store(:local, "hive-counts-itself", damaged, is_heard: is_heard)
+  store_save(tab, damaged, is_heard: is_heard)
   expect tab.is_visible(some_lost) == is_heard and cells(tab) == boards[2]
-  for key in ["h", "h", "ctrl+z"] { tab.press(key) }
-  expect warnings(tab) == 1 and cells(tab) == boards[2] and kept_copy(tab) == damaged
+  press_all(tab, "h h ctrl+z")
+  expect times_said(tab, unread) == 1 and cells(tab) == boards[2] and kept_copy(tab) == damaged
 }
 
 test "a damaged save that there was no room to copy is copied before it's replaced" {
   damaged = overwritten(play_three_hives().0, "records hatchling-2 marks", "7")
   tab = open_tab("/?level=hatchling&hive=3")
-  tab.store(:local, "hive-counts-itself", damaged, is_heard: false)
+  store_save(tab, damaged, is_heard: false)
   tab.set_storage_full(true)
   tab.reload()
-  for key in ["h", "h"] { tab.press(key) }
+  press_all(tab, "h h")
   tab.set_storage_full(false)
   tab.press("ctrl+z")
-  expect warnings(tab) == 1 and kept_copy(tab) == damaged and save_of(tab) != damaged
+  expect times_said(tab, unread) == 1 and kept_copy(tab) == damaged and save_of(tab) != damaged
 }
 
 // How many characters Chromium lets a site store.
@@ -186,18 +172,18 @@ const quota = 5 * 1024 * 1024
 test "a damaged save isn't replaced while there's room for a move, but not for its copy" {
   damaged = play_three_hives().0.replace("hatchling-2", "hatchlinz-2")
   tab = open_tab("/?level=hatchling&hive=3")
-  tab.store(:local, "hive-counts-itself", damaged, is_heard: false)
+  store_save(tab, damaged, is_heard: false)
   tab.store(:local, "filler", "x".repeat(quota - damaged.size - 100))
   tab.reload()
-  for key in ["h", "h"] { tab.press(key) }
+  press_all(tab, "h h")
   expect kept_copy(tab) is none and save_of(tab) == damaged
   expect tab.is_visible(some_lost) and tab.is_visible(not_saved)
 
   tab.store(:local, "filler", none)
-  for key in ["h", "h"] { tab.press(key) }
+  press_all(tab, "h h")
   played = cells(tab)
   tab.reload()
-  expect cells(tab) == played and warnings(tab) == 0 and kept_copy(tab) == damaged
+  expect cells(tab) == played and times_said(tab, unread) == 0 and kept_copy(tab) == damaged
 }
 
 // In Queen 3, Eve is really 0, and Bea is supposed to be 3.
@@ -240,7 +226,7 @@ test "whatever the damage to a trial, it's told of and copied, and costs only it
 
     tab.press("0")
     tab.reload()
-    expect cell_of(tab, "Eve") == "0" and warnings(tab) == 0 and kept_copy(tab) == damaged
+    expect cell_of(tab, "Eve") == "0" and times_said(tab, unread) == 0 and kept_copy(tab) == damaged
     tab.close()
   }
 }
@@ -263,7 +249,7 @@ test "damage to the count of trials costs nothing" {
   damaged = overwritten(save_with_trial(), "records queen-3 trial_turns", "-1")
   tab = open_with(damaged, queen_3)
   expect supposition(tab) == "Bea is 3" and cell_of(tab, "Eve") == "0"
-  expect warnings(tab) == 0 and kept_copy(tab) == damaged
+  expect times_said(tab, unread) == 0 and kept_copy(tab) == damaged
 }
 
 test "a hive stays solved when its trial is damaged" {
@@ -309,14 +295,16 @@ test "a misspelled name or a null part is told of and copied, and costs no more 
   expect cell_of(tab, "Eve") == eve and (supposition(tab) == "Bea is 3") == has_trial
   tab.press("0")
   tab.reload()
-  expect warnings(tab) == 0 and kept_copy(tab) == damaged
+  expect times_said(tab, unread) == 0 and kept_copy(tab) == damaged
   tab.visit("/?level=hatchling&hive=1")
   expect picked_out(tab, "solved").has("1") == is_solved
 }
 
 test "a misspelled name for the hive that was played last costs nothing" {
   tab = open_with(save_with_every_part().replace(`"last"`, `"lasz"`), queen_3)
-  expect cell_of(tab, "Eve") == "0" and supposition(tab) == "Bea is 3" and warnings(tab) == 0
+  expect cell_of(tab, "Eve") == "0"
+    and supposition(tab) == "Bea is 3"
+    and times_said(tab, unread) == 0
   tab.visit("/?level=hatchling&hive=1")
   expect picked_out(tab, "solved") == ["1"]
 }
@@ -412,5 +400,5 @@ const before_trials: [u8] = embed "old_saves/queen_3_before_trials.json"
 test "a save from before trials opens with no trial and no warning" {
   tab = open_with(before_trials.utf8_lossy(), queen_3)
   expect cell_of(tab, "Eve") == "0" and supposition(tab) is none
-  expect warnings(tab) == 0 and kept_copy(tab) is none
+  expect times_said(tab, unread) == 0 and kept_copy(tab) is none
 }

@@ -2,30 +2,18 @@
 import random
 import test_tabs { BrowserTab, css, open_tab }
 import ./page_helpers {
-  cell_of, cells, check, enter, not_saved, picked_out, queen_3, solve_first_hive, suppose,
-  supposition,
+  cell_of, cells, cells_of, check, enter, not_saved, pass_on, picked_out, press_all, queen_3,
+  save_of, solve_first_hive, store_save, suppose, supposition, times_said, worker_1,
 }
 
 with test_tabs
-
-const worker_1 = "/?level=worker&hive=1"
 
 fn lost_in(hive: Str) -> Text {
   "Another tab has changed {hive}, so your unsaved moves in {hive} were lost."
 }
 
-fn times_said(tab: BrowserTab, sentence: Str) -> Int {
-  tab.screen().split_text(sentence).list().size - 1
-}
-
-fn cells_of(tab: BrowserTab, names: Str) -> Text {
-  names.words().list().map(name => cell_of(tab, name)).join(" ")
-}
-
 fn finish(tab: BrowserTab) {
-  while tab.is_enabled("Hint") {
-    for key in ["h", "h"] { tab.press(key) }
-  }
+  while tab.is_enabled("Hint") { press_all(tab, "h h") }
 }
 
 // In Queen 3, Eve's 0 is saved and Bea's 2 isn't. The storage is still full.
@@ -105,7 +93,7 @@ test "once there's room, even a refused move saves a hive that was finished with
 test "making room by clearing the save costs no hive that has unsaved moves" {
   tab = open_with_unsaved_move()
   tab.set_storage_full(false)
-  tab.store(:local, "hive-counts-itself", none, is_heard: each(true, false))
+  store_save(tab, none, is_heard: each(true, false))
   enter(tab, "Jo", 0)
   expect times_said(tab, lost_in("Queen 3")) == 0
   tab.reload()
@@ -119,12 +107,12 @@ test "a mark that was meant for an unsaved trial lands on nothing that another t
   sleeper.set_storage_full(false)
   if each(false, true) { suppose(other, "Cy", each(1, 2)) }
   enter(other, "Bea", 0)
-  save = other.stored(:local, "hive-counts-itself")
-  sleeper.store(:local, "hive-counts-itself", save, is_heard: false)
+  save = save_of(other)
+  pass_on(other, sleeper, is_heard: false)
   enter(sleeper, "Dot", 1)
   expect cells(sleeper) == cells(other) and supposition(sleeper) == supposition(other)
   expect times_said(sleeper, lost_in("Hatchling 1")) == 1
-  expect sleeper.stored(:local, "hive-counts-itself") == save
+  expect save_of(sleeper) == save
 }
 
 const levels: List<Text> = ["Hatchling", "Worker"]
@@ -198,9 +186,8 @@ test "whatever two tabs do as storage fills and empties, each move is saved or s
 
         saved = copy player.boards
         player.bases = copy saved
-        save = player.tab.stored(:local, "hive-counts-itself")
         is_heard = rng.below(2) == 0
-        players[1 - at].tab.store(:local, "hive-counts-itself", save, is_heard: is_heard)
+        pass_on(players[at].tab, players[1 - at].tab, is_heard: is_heard)
         if is_heard { players[1 - at].hear(saved) }
       }
     }

@@ -2,7 +2,7 @@ import random
 import test_tabs { BrowserTab, css, open_tab }
 import ./levels { HiveId, Level, compose }
 import ./model { Board }
-import ./page_helpers { cells, choose, enter }
+import ./page_helpers { cells, choose, enter, red }
 
 with test_tabs
 
@@ -67,8 +67,7 @@ test "a mistake's hint doesn't argue from another mistake" {
 test "of two red mistakes, the one with no wrong mark on her line comes first" {
   tab = open_tab("/")
   for (name, digit) in [("Bea", 2), ("Fay", 1), ("Gia", 1)] { enter(tab, name, digit) }
-  red = tab.texts(css(".cell[data-verdict=broken] .name"))
-  expect red.has("Bea") and red.has("Gia")
+  expect red(tab).has("Bea") and red(tab).has("Gia")
   tab.click("Hint")
   expect tab.texts(css(".hint :is(h2, .reason, .conclusion)"))
     == ["Look again at Gia", "As things stand, her count is 0.", "Gia isn’t 1. She’s 0 or 2."]

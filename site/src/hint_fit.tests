@@ -1,6 +1,6 @@
 // How a hint fits a phone.
 import test_tabs { BoundingBox, BrowserTab, css, wait }
-import ./page_helpers { are_in_sight, open_on_screen }
+import ./page_helpers { are_in_sight, open_on_screen, press_all }
 
 with test_tabs
 
@@ -29,7 +29,7 @@ test "on a touch phone, a circle shows its conclusion and “Mark it”, whichev
   (width, height) = phones[each(0, 1)]
   tab = open_on_screen("/?level=queen&hive=6", width, height, true)
   tab.tap("Hint")
-  for _ in 0..8 { tab.press("h") }
+  press_all(tab, "h ".repeat(8))
   tab.tap(each("1. Ada", "2. Ola"))
   expect tab.texts(css(".conclusion")) == ["So Ada can’t be 4. She’s between 0 and 3."]
   expect_fit(tab, width, height)
@@ -49,7 +49,7 @@ test "on a touch phone, every hint fits, and all of each report can be read" {
   (width, height) = phones[each(0, 1)]
   (address, keys) = openings[each(0..openings.size)]
   tab = open_on_screen(address, width, height, true)
-  for key in keys.words() { tab.press(key) }
+  press_all(tab, keys)
   tab.tap("Hint")
   while tab.count(css(".hint")) == 1 {
     expect_fit(tab, width, height)

@@ -1,7 +1,8 @@
 import random
 import test_tabs { BrowserTab, css, open_tab }
 import ./page_helpers {
-  cell_of, cells, check, check_message, choose, enter, picked_out, queen_3, supposition, untouched,
+  cell_of, cells, check, check_message, choose, enter, picked_out, press_all, queen_3, red,
+  supposition, untouched,
 }
 
 with test_tabs
@@ -13,7 +14,7 @@ fn open_at_bea() -> BrowserTab {
 }
 
 fn speaker_after(tab: BrowserTab, keys: Str) -> Text {
-  for key in keys.words() { tab.press(key) }
+  press_all(tab, keys)
   tab.texts(css(".speaking .name")).join("")
 }
 
@@ -65,7 +66,7 @@ test "holding H shows one hint, and doesn't play the whole hive" {
 
 test "holding Backspace erases the entry, and leaves the notes under it" {
   tab = open_at_bea()
-  for key in ["shift+2", "1"] { tab.press(key) }
+  press_all(tab, "shift+2 1")
   tab.key_down("backspace")
   tab.key_repeat("backspace")
   expect cells(tab).starts_with("1 0–1 ")
@@ -75,7 +76,7 @@ test "holding Backspace erases the entry, and leaves the notes under it" {
 fn open_in_play(browser: Str) -> BrowserTab {
   tab = open_tab("/", browser: browser)
   choose(tab, "Bea")
-  for key in ["shift+2", "1"] { tab.press(key) }
+  press_all(tab, "shift+2 1")
   tab
 }
 
@@ -124,7 +125,7 @@ test "H shows a hint and then marks it, or the player can type it in" {
   tab.press("h")
   tab.press("escape")
   expect tab.count(css(".hint")) == 0
-  for key in ["h", "h", "h", "1"] { tab.press(key) }
+  press_all(tab, "h h h 1")
   expect cells(tab) == "1 0–2 0–2 1 0–2 0–2 0" and tab.count(css(".hint")) == 0
 }
 
@@ -137,7 +138,7 @@ test "the first key that a beginner presses can be the right one" {
 
 test "after H, a digit goes in the cell that has the focus" {
   tab = open_at_bea()
-  for key in ["h", "escape", "0"] { tab.press(key) }
+  press_all(tab, "h escape 0")
   expect tab.texts(css(".cell:focus .number")) == ["0"]
 }
 
@@ -161,10 +162,6 @@ test "a cell that has the focus is always the selected one" {
     // Enter may have opened one.
     if tab.count(css("dialog")) > 0 { tab.press("escape") }
   }
-}
-
-fn press_all(tab: BrowserTab, keys: Str) {
-  for key in keys.words() { tab.press(key) }
 }
 
 test "by keys alone, a trial that has the answer only finishes the hive once it's kept" {
@@ -242,7 +239,7 @@ test "R waits for someone to be red, H marks a trial's steps, and D drops it" {
 test "C counts the wrong cells and not the red ones, and a second C clears them" {
   tab = open_tab("/")
   press_all(tab, "right right 1 right 2 right 1 right 1 right 0 right 1")
-  expect tab.texts(css(".cell[data-verdict=broken] .name")) == ["Ada", "Gia"]
+  expect red(tab) == ["Ada", "Gia"]
   tab.press("c")
   expect check_message(tab) == "1 cell is wrong."
   tab.press("c")

@@ -1,4 +1,9 @@
-import test_tabs { BrowserTab, css, open_blank_tab }
+import test_tabs { BrowserTab, css, open_blank_tab, open_tab }
+
+// Presses each key in turn, as in "right s 1".
+pub fn press_all(tab: BrowserTab, keys: Str) {
+  for key in keys.words() { tab.press(key) }
+}
 
 pub fn choose(tab: BrowserTab, name: Str) { tab.click(css(".cell .name", text: name)) }
 
@@ -35,6 +40,7 @@ pub fn picked_out(tab: BrowserTab, status: Str) -> List<Text> {
 pub fn agree(tab: BrowserTab) { tab.click(css("dialog button", text: "Start over")) }
 
 pub const queen_3 = "/?level=queen&hive=3"
+pub const worker_1 = "/?level=worker&hive=1"
 
 pub fn suppose(tab: BrowserTab, name: Str, digit: Int) {
   choose(tab, name)
@@ -48,6 +54,18 @@ pub fn supposition(tab: BrowserTab) -> Text? { tab.texts(css(".trial-bar b")).fi
 pub fn cell_of(tab: BrowserTab, name: Str) -> Text {
   at = tab.texts(css(".cell .name")).find(name) else panic("there's no {name}")
   tab.texts(css(".cell :is(.number, .limits)"))[at]
+}
+
+// What some members' cells show, as in `cells_of(tab, "Bea Cy")`.
+pub fn cells_of(tab: BrowserTab, names: Str) -> Text {
+  names.words().list().map(name => cell_of(tab, name)).join(" ")
+}
+
+// The members whose reports are false.
+pub fn red(tab: BrowserTab) -> List<Text> { tab.texts(css(".cell[data-verdict=broken] .name")) }
+
+pub fn times_said(tab: BrowserTab, sentence: Str) -> Int {
+  tab.screen().split_text(sentence).list().size - 1
 }
 
 // What Check's message says, if it shows.
@@ -77,3 +95,33 @@ pub fn open_on_screen(address: Str, width: Int, height: Int, has_touch: Bool) ->
 pub const digit_keys = ".key, .strike, .suppose"
 
 pub const not_saved = "Your changes couldn't be saved on this device."
+
+pub const all_lost = "Your saved marks couldn’t be read, so every hive starts afresh."
+
+// This isn't taken from the page's code, since a change of key would lose everyone's marks.
+const save_key = "hive-counts-itself"
+
+pub fn save_of(tab: BrowserTab) -> Text {
+  tab.stored(:local, save_key) else panic("nothing is saved")
+}
+
+// The copy that the page has kept of a damaged save.
+pub fn kept_copy(tab: BrowserTab) -> Text? { tab.stored(:local, "{save_key}.unread") }
+
+// Writes the save as another tab would. A tab that's frozen, or left for another site and come back
+// to, doesn't hear of that.
+pub fn store_save(tab: BrowserTab, save: Str?, is_heard: Bool = true) {
+  tab.store(:local, save_key, save, is_heard: is_heard)
+}
+
+// Gives one tab's save to a tab in another browser, as if they shared their storage.
+pub fn pass_on(from: BrowserTab, to: BrowserTab, is_heard: Bool) {
+  store_save(to, save_of(from), is_heard: is_heard)
+}
+
+pub fn open_with(save: Str, address: Str) -> BrowserTab {
+  tab = open_tab("/")
+  store_save(tab, save, is_heard: false)
+  tab.visit(address)
+  tab
+}

@@ -1,6 +1,9 @@
 // Where and when the page says that it has refused a move.
 import test_tabs { BrowserTab, css, wait }
-import ./page_helpers { are_in_sight, digit_keys, not_saved, open_on_screen, queen_3, suppose }
+import ./page_helpers {
+  all_lost, are_in_sight, digit_keys, not_saved, open_on_screen, press_all, queen_3, store_save,
+  suppose,
+}
 
 with test_tabs
 
@@ -43,15 +46,15 @@ test "whatever is refused, just that shows beside the warnings, and no key is mo
   tab = open_on_screen(queen_3, width, height, each(false, true))
   var warnings = List<Str>()
   if each(false, true) {
-    tab.store(:local, "hive-counts-itself", "damaged")
+    store_save(tab, "damaged")
     tab.set_storage_full(true)
-    warnings = ["Your saved marks couldn’t be read, so every hive starts afresh.", not_saved]
+    warnings = [all_lost, not_saved]
   }
 
   tab.press("0")
   for (keys, sentence) in refusals {
     presses = keys.words().list()
-    for key in presses[..presses.size - 1] { tab.press(key) }
+    press_all(tab, presses[..presses.size - 1].join(" "))
     boxes = tab.bounding_boxes(css(digit_keys))
     tab.press(presses[presses.size - 1])
     expect_toasts(tab, warnings + [sentence])

@@ -1,7 +1,8 @@
 import test_tabs { BrowserTab, css, open_tab }
 import ./page_helpers {
-  agree, cell_of, cells, check, check_message, choose, enter, picked_out, queen_3, solve_first_hive,
-  suppose, supposition, untouched,
+  agree, cell_of, cells, check, check_message, choose, enter, open_with, pass_on, picked_out,
+  press_all, queen_3, save_of, solve_first_hive, store_save, suppose, supposition, untouched,
+  worker_1,
 }
 
 with test_tabs
@@ -36,9 +37,7 @@ test "an address that names no hive becomes the last one's, so a reload doesn't 
 test "whatever the address, it comes to name the hive that shows, in one step of the history" {
   tab = open_tab("/?level=hatchling&hive=5")
   last = each(1, 5)
-  if last == 5 {
-    for key in ["h", "h"] { tab.press(key) }
-  }
+  if last == 5 { press_all(tab, "h h") }
 
   tab.visit("/?level=hatchling&hive=9")
   tab.visit(
@@ -48,13 +47,13 @@ test "whatever the address, it comes to name the hive that shows, in one step of
   expect tab.address() == named and tab.title().starts_with("Hatchling {last} ")
   tab.back()
   expect tab.address() == "/?level=hatchling&hive=9" and tab.is_visible("Hive 9")
-  for key in ["h", "h"] { tab.press(key) }
+  press_all(tab, "h h")
   tab.forward()
   expect tab.address() == named and tab.title().starts_with("Hatchling {last} ")
 }
 
 test "marks outlast a reload, and the page comes back to the hive that was played last" {
-  tab = open_tab("/?level=worker&hive=1")
+  tab = open_tab(worker_1)
   enter(tab, "Bea", 2)
   choose(tab, "Cy")
   tab.click("Rule out 1")
@@ -85,7 +84,7 @@ test "two tabs share their marks, and neither can undo the other's" {
 }
 
 test "starting over can still be undone after another tab has played a different hive" {
-  (first, second) = (open_tab("/"), open_tab("/?level=worker&hive=1"))
+  (first, second) = (open_tab("/"), open_tab(worker_1))
   enter(first, "Bea", 1)
   first.click("Start over")
   agree(first)
@@ -94,22 +93,11 @@ test "starting over can still be undone after another tab has played a different
   expect cells(first) == "1 1 0–2 0–1 0–2 0–2 0–2"
 }
 
-// A tab that's frozen, or left for another site and come back to, doesn't hear what's saved
-// meanwhile.
-fn pass_on(from: BrowserTab, to: BrowserTab, is_heard: Bool) {
-  to.store(
-    :local,
-    "hive-counts-itself",
-    from.stored(:local, "hive-counts-itself"),
-    is_heard: is_heard,
-  )
-}
-
 test "a move in a tab that slept through another's keeps the other's marks" {
   (sleeper, other) = (open_tab("/"), open_tab("/", browser: "another"))
   enter(other, "Bea", 1)
   enter(other, "Dot", 1)
-  pass_on(other, sleeper, false)
+  pass_on(other, sleeper, is_heard: false)
   enter(sleeper, "Cy", 2)
   sleeper.reload()
   expect cells(sleeper) == "1 1 2 1 0–2 0–2 0–2"
@@ -118,7 +106,7 @@ test "a move in a tab that slept through another's keeps the other's marks" {
 test "a frozen tab's first move goes on top of the first that was ever saved" {
   (sleeper, other) = (open_tab("/"), open_tab("/", browser: "another"))
   enter(other, "Gia", 0)
-  pass_on(other, sleeper, false)
+  pass_on(other, sleeper, is_heard: false)
   enter(sleeper, "Dot", 1)
   sleeper.reload()
   expect cells(sleeper) == "1 0–2 0–2 1 0–2 0–2 0"
@@ -146,24 +134,24 @@ fn make(tab: BrowserTab, move: Move) {
 // It has a move to undo and one to redo, and Gia is selected.
 fn tab_in_play(browser: Str) -> BrowserTab {
   tab = open_tab("/", browser: browser)
-  for key in ["left", "0", "right", "1", "ctrl+z"] { tab.press(key) }
+  press_all(tab, "left 0 right 1 ctrl+z")
   tab
 }
 
 test "whatever a tab does, it saves the same as if it had heard of another's moves" {
   set_time_limit(2m)
   (asleep, awake, other) = (tab_in_play("asleep"), tab_in_play("awake"), tab_in_play("other"))
-  for key in ["right", "right", "1"] { other.press(key) }
+  press_all(other, "right right 1")
   expect cells(other) == "1 1 0–2 0–1 0–2 0 0–2"
   if each(false, true) {
     for tab in [asleep, awake] { tab.click("Hint") }
   }
 
-  pass_on(other, asleep, false)
-  pass_on(other, awake, true)
+  pass_on(other, asleep, is_heard: false)
+  pass_on(other, awake, is_heard: true)
   for move in [Move.all[each(0..Move.all.size)], :undo] {
     for tab in [asleep, awake] { make(tab, move) }
-    expect asleep.stored(:local, "hive-counts-itself") == awake.stored(:local, "hive-counts-itself")
+    expect save_of(asleep) == save_of(awake)
   }
 }
 
@@ -173,9 +161,9 @@ test "whatever a tab does, it goes as it would have if no other hive had been pl
   for tab in [shared, alone] { tab.click("Hint") }
   other = tab_in_play("other")
   other.visit("/?level=hatchling&hive=2")
-  for key in ["h", "h"] { other.press(key) }
+  press_all(other, "h h")
   expect other.is_enabled("Undo")
-  pass_on(other, shared, each(true, false))
+  pass_on(other, shared, is_heard: each(true, false))
   for move in [Move.all[each(0..Move.all.size)], :undo] {
     for tab in [shared, alone] { make(tab, move) }
     expect shared.screen() == alone.screen()
@@ -188,14 +176,14 @@ test "whatever a tab does, it goes as it would have if no other hive had been pl
 test "Check in a frozen tab counts the newest marks" {
   (sleeper, other) = (open_tab(queen_3), open_tab(queen_3, browser: "another"))
   enter(other, "Bea", 1)
-  pass_on(other, sleeper, false)
+  pass_on(other, sleeper, is_heard: false)
   expect check(sleeper) == "1 cell is wrong." and cell_of(sleeper, "Bea") == "1"
 }
 
 test "Check says nothing in a frozen tab whose hive another has finished" {
   (sleeper, other) = (open_tab("/"), open_tab("/", browser: "another"))
-  for key in "0 left 0 left 1 left 1 left 2 left 1".words() { other.press(key) }
-  pass_on(other, sleeper, false)
+  press_all(other, "0 left 0 left 1 left 1 left 2 left 1")
+  pass_on(other, sleeper, is_heard: false)
   expect check(sleeper) is none and sleeper.is_disabled("Check")
 }
 
@@ -205,13 +193,13 @@ test "Clear mistakes in a frozen tab spares a cell that's been put right, and cl
   expect check(sleeper) == "1 cell is wrong."
   enter(other, "Bea", 2)
   enter(other, "Eve", 1)
-  pass_on(other, sleeper, false)
+  pass_on(other, sleeper, is_heard: false)
   sleeper.click("Clear mistakes")
   expect cell_of(sleeper, "Bea") == "2" and cell_of(sleeper, "Eve") == "0–2"
 }
 
 test "Check's message goes when another tab changes this hive, and not when it plays another" {
-  (first, second) = (open_tab(queen_3), open_tab("/?level=worker&hive=1"))
+  (first, second) = (open_tab(queen_3), open_tab(worker_1))
   expect check(first) == "No mistakes so far."
   enter(second, "Bea", 2)
   expect check_message(first) == "No mistakes so far."
@@ -236,10 +224,10 @@ test "two tabs share a trial" {
 test "a mark that was meant for a trial isn't made real when another tab has dropped that" {
   (first, second) = (open_tab(queen_3), open_tab(queen_3, browser: "another"))
   suppose(second, "Bea", 3)
-  pass_on(second, first, true)
+  pass_on(second, first, is_heard: true)
   expect supposition(first) == "Bea is 3"
   second.click("Drop")
-  pass_on(second, first, false)
+  pass_on(second, first, is_heard: false)
   enter(first, "Fay", 0)
   expect first.is_visible(missed_trial) and supposition(first) is none
   expect cell_of(first, "Fay") == "0–2"
@@ -250,9 +238,9 @@ test "a mark that was meant for a trial isn't made real when another tab has dro
 test "a frozen tab's mark goes on top of another's in the same trial" {
   (sleeper, other) = (open_tab("/"), open_tab("/", browser: "another"))
   suppose(other, "Cy", 2)
-  pass_on(other, sleeper, true)
+  pass_on(other, sleeper, is_heard: true)
   enter(other, "Bea", 1)
-  pass_on(other, sleeper, false)
+  pass_on(other, sleeper, is_heard: false)
   enter(sleeper, "Dot", 1)
   expect cells(sleeper) == "1 1 2 1 0–2 0–2 0–2" and not sleeper.is_visible(missed_trial)
 }
@@ -262,7 +250,7 @@ test "a frozen tab neither checks nor clears once another has started a trial" {
   for tab in [sleeper, other] { enter(tab, "Bea", 1) }
   expect check(sleeper) == "1 cell is wrong."
   suppose(other, "Eve", 1)
-  pass_on(other, sleeper, false)
+  pass_on(other, sleeper, is_heard: false)
   sleeper.click(each("Check", "Clear mistakes"))
   expect sleeper.is_visible(missed_trial) and check_message(sleeper) is none
   expect supposition(sleeper) == "Eve is 1" and cell_of(sleeper, "Bea") == "1"
@@ -283,14 +271,14 @@ test "whatever the move, it's refused once if a trial has started or ended unsee
   (is_trying, clicks) = unseen[each(0..unseen.size)]
   other = open_tab("/", browser: "other")
   if is_trying { other.click("Suppose 1") }
-  before = other.stored(:local, "hive-counts-itself")
+  before: Text? = if is_trying { save_of(other) } else { none }
   for button in clicks { other.click(button) }
-  after = other.stored(:local, "hive-counts-itself")
+  after = save_of(other)
 
   own_moves: List<Text> = if is_trying { ["Drop", "Keep", "Rule it out"] } else { ["Suppose 0"] }
   for button in own_moves + ["Enter 0", "Rule out 0", "Erase", "Mark it", "Start over", "Undo"] {
     sleeper = open_tab("/", browser: button)
-    sleeper.store(:local, "hive-counts-itself", before)
+    store_save(sleeper, before)
     if button == "Undo" {
       enter(sleeper, "Bea", 0)
     } else if button == "Mark it" {
@@ -302,10 +290,10 @@ test "whatever the move, it's refused once if a trial has started or ended unsee
       choose(sleeper, "Bea")
     }
 
-    sleeper.store(:local, "hive-counts-itself", after, is_heard: false)
+    store_save(sleeper, after, is_heard: false)
     sleeper.click(button)
     expect sleeper.is_visible(missed_trial) and sleeper.count(css("dialog")) == 0
-    expect sleeper.stored(:local, "hive-counts-itself") == after
+    expect save_of(sleeper) == after
     expect cells(sleeper) == cells(other) and supposition(sleeper) == supposition(other)
     enter(sleeper, "Cy", 2)
     expect cell_of(sleeper, "Cy") == "2"
@@ -325,7 +313,7 @@ test "moves that couldn't be saved aren't lost to an older save, and are saved o
   tab = open_tab("/")
   tab.press("0")
   tab.set_storage_full(true)
-  for key in ["left", "0", "left", "1", "left", "1", "ctrl+z"] { tab.press(key) }
+  press_all(tab, "left 0 left 1 left 1 ctrl+z")
   expect cells(tab) == "1 0–2 0–2 0–1 1 0 0"
   tab.set_storage_full(false)
   tab.press("ctrl+shift+z")
@@ -335,11 +323,7 @@ test "moves that couldn't be saved aren't lost to an older save, and are saved o
 
 test "a damaged save is set aside" {
   tab = open_tab("/")
-  tab.store(
-    :local,
-    "hive-counts-itself",
-    `{"records":{"hatchling-1":{"marks":[{"notes":{"bits":0}}]}}}`,
-  )
+  store_save(tab, `{"records":{"hatchling-1":{"marks":[{"notes":{"bits":0}}]}}}`)
   tab.reload()
   expect cells(tab) == untouched
 }
@@ -391,17 +375,10 @@ test "a level's link leads to its first unsolved hive" {
 const queen_12_solved: [u8] = embed "old_saves/queen_12_solved.json"
 const queen_16_begun: [u8] = embed "old_saves/queen_16_begun.json"
 
-fn open_with(save: [u8], address: Str) -> BrowserTab {
-  tab = open_tab("/")
-  tab.store(:local, "hive-counts-itself", save.utf8_lossy())
-  tab.visit(address)
-  tab
-}
-
 fn opening_board(address: Str) -> Text { cells(open_tab(address, browser: "another")) }
 
 test "a solved hive's replacement opens untouched and stays solved, and other marks are kept" {
-  tab = open_with(queen_12_solved, "/?level=queen&hive=12")
+  tab = open_with(queen_12_solved.utf8_lossy(), "/?level=queen&hive=12")
   expect cells(tab) == opening_board("/?level=queen&hive=12")
   enter(tab, "Ada", 1)
   tab.click("Hive 12")
@@ -412,7 +389,7 @@ test "a solved hive's replacement opens untouched and stays solved, and other ma
 }
 
 test "a begun hive's replacement is untried, until marks are made in it" {
-  tab = open_with(queen_16_begun, "/?level=queen&hive=16")
+  tab = open_with(queen_16_begun.utf8_lossy(), "/?level=queen&hive=16")
   expect cells(tab) == opening_board("/?level=queen&hive=16")
   tab.click("Hive 16")
   tab.click("Hive 16, untried")

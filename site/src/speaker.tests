@@ -1,5 +1,5 @@
 import test_tabs { css, open_tab }
-import ./page_helpers { agree, cells, choose, enter, untouched }
+import ./page_helpers { agree, cells, choose, enter, red, untouched }
 
 with test_tabs
 
@@ -25,7 +25,7 @@ test "a true report fills with honey, and a false one is marked" {
 
   // Ada is 1, but now has no odd number to count.
   enter(tab, "Dot", 0)
-  expect tab.texts(css(".cell[data-verdict=broken] .name")) == ["Ada"]
+  expect red(tab) == ["Ada"]
   expect tab.texts(css(".cell:has(.cross) .name")) == ["Ada"]
   choose(tab, "Ada")
   expect tab.texts(css(".so-far")) == ["Her count is 0, so her report is false."]
@@ -38,7 +38,7 @@ test "one who counts larger numbers is red as soon as none of her digits fits" {
   expect cells(tab) == "1 0–2 1 0–1 0–2 0–2 0–2"
 
   // Eve sees Dot and Cy, and none of hers fits either.
-  expect tab.texts(css(".cell[data-verdict=broken] .name")) == ["Dot", "Eve"]
+  expect red(tab) == ["Dot", "Eve"]
   expect tab.texts(css(".so-far"))
     == ["None of her digits fits. Whichever she is, her count is something else."]
   tab.click("Hint")

@@ -1,6 +1,8 @@
 import test_tabs { BrowserTab, css, open_tab }
 import ./keyboard
-import ./page_helpers { agree, cells, enter, picked_out, solve_first_hive, untouched }
+import ./page_helpers {
+  agree, cells, enter, pass_on, picked_out, press_all, save_of, solve_first_hive, untouched,
+}
 
 with test_tabs
 
@@ -21,7 +23,7 @@ test "Start over asks, Escape declines, and agreeing can be undone" {
   enter(tab, "Gia", 0)
   tab.click("Start over")
   expect is_asking(tab) and tab.is_visible("Start Hatchling 1 over?")
-  for key in ["2", "escape"] { tab.press(key) }
+  press_all(tab, "2 escape")
   expect not is_asking(tab) and cells(tab) == with_gia
   tab.reload()
   expect cells(tab) == with_gia
@@ -51,9 +53,9 @@ test "a finished hive starts over without asking, and an untouched one is left a
   tab.click("Start over")
   expect not is_asking(tab) and cells(tab) == untouched and picked_out(tab, "solved") == ["1"]
 
-  save = tab.stored(:local, "hive-counts-itself")
+  save = save_of(tab)
   tab.click("Start over")
-  expect not is_asking(tab) and tab.stored(:local, "hive-counts-itself") == save
+  expect not is_asking(tab) and save_of(tab) == save
   tab.click("Undo")
   expect cells(tab) == "1 1 2 1 1 0 0"
 }
@@ -64,21 +66,20 @@ type Work = entry | note | hint | full_but_wrong | replay | unheard | unheard_re
 fn tab_with(work: Work) -> BrowserTab {
   tab = open_tab("/")
   if work is :replay | :unheard_replay {
-    for _ in 0..14 { tab.press("h") }
+    press_all(tab, "h ".repeat(14))
     expect tab.count(css(".finale")) == 1
   }
 
   match work {
     :entry => tab.press("0")
     :note => tab.press("shift+2")
-    :hint => for key in ["h", "h"] { tab.press(key) }
-    :full_but_wrong => for key in "1 left ".repeat(6).words() { tab.press(key) }
+    :hint => press_all(tab, "h h")
+    :full_but_wrong => press_all(tab, "1 left ".repeat(6))
     :replay => tab.press("ctrl+z")
     :unheard | :unheard_replay => {
       other = open_tab("/", browser: "another")
       other.press("0")
-      save = other.stored(:local, "hive-counts-itself")
-      tab.store(:local, "hive-counts-itself", save, is_heard: false)
+      pass_on(other, tab, is_heard: false)
     }
   }
 
@@ -87,19 +88,19 @@ fn tab_with(work: Work) -> BrowserTab {
 
 test "no unfinished work is erased until the player agrees" {
   tab = tab_with(Work.all[each(0..Work.all.size)])
-  save = tab.stored(:local, "hive-counts-itself")
+  save = save_of(tab)
   tab.click("Start over")
-  expect is_asking(tab) and tab.stored(:local, "hive-counts-itself") == save
+  expect is_asking(tab) and save_of(tab) == save
   agree(tab)
   expect cells(tab) == untouched
   tab.click("Undo")
-  expect tab.stored(:local, "hive-counts-itself") == save
+  expect save_of(tab) == save
 }
 
 test "no key plays while it's asking, and declining leaves the hint, Undo and Redo as they were" {
   tab = open_tab("/")
-  for key in ["shift+2", "0", "ctrl+z", "h"] { tab.press(key) }
-  (screen, save) = (tab.screen(), tab.stored(:local, "hive-counts-itself"))
+  press_all(tab, "shift+2 0 ctrl+z h")
+  (screen, save) = (tab.screen(), save_of(tab))
   tab.click("Start over")
 
   // A click outside the question could take the focus from it.
@@ -114,11 +115,11 @@ test "no key plays while it's asking, and declining leaves the hint, Undo and Re
     asking = tab.screen()
     tab.press(key)
     expect is_asking(tab) and tab.screen() == asking
-    expect tab.stored(:local, "hive-counts-itself") == save
+    expect save_of(tab) == save
   }
 
   if each(false, true) { tab.click("Cancel") } else { tab.press("escape") }
-  expect tab.screen() == screen and tab.stored(:local, "hive-counts-itself") == save
+  expect tab.screen() == screen and save_of(tab) == save
 }
 
 test "a second Enter on Start over declines" {
@@ -142,7 +143,7 @@ test "Undo brings back what another tab marked while it was asking" {
 test "the question doesn't follow the player to another hive" {
   tab = tab_with(:entry)
   tab.click("Worker")
-  for key in ["h", "h"] { tab.press(key) }
+  press_all(tab, "h h")
   played = cells(tab)
   tab.click("Start over")
   tab.back()

@@ -1,6 +1,6 @@
-import test_tabs { BrowserTab, css, open_tab, wait }
+import test_tabs { css, open_tab, wait }
 import ./page_helpers {
-  agree, cell_of, cells, choose, enter, picked_out, queen_3, suppose, supposition,
+  agree, cell_of, cells, choose, enter, picked_out, queen_3, red, suppose, supposition,
 }
 
 with test_tabs
@@ -10,8 +10,6 @@ const bea_ruled_out = "0–4 0–2 0–2 0–3 0–2 0–2 0–3 0–2 0–3 0�
 
 const not_shown =
   "The supposition hasn’t been shown to fail. Steps from it alone reach no false report."
-
-fn red(tab: BrowserTab) -> List<Text> { tab.texts(css(".cell[data-verdict=broken] .name")) }
 
 test "a trial is followed to a false report and ruled out, which is one move" {
   tab = open_tab(queen_3)
