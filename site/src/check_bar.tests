@@ -181,3 +181,16 @@ test "however the message comes or goes, it's in sight, and moves and covers no 
     expect messages.size == 2
   }
 }
+
+test "on a phone, either way up, Check's message and its button need no scrolling" {
+  set_time_limit(2m)
+  (width, height) = each((390, 800), (844, 390))
+  tab = open_on_screen("/", width, height, each(false, true))
+  for level in ["hatchling", "worker", "forager", "queen"] {
+    tab.visit("/?level={level}&hive=1")
+    press_all(tab, "1 right 0 right 0")
+    tab.click("Check")
+    expect tab.is_visible("Clear mistakes")
+    expect are_in_sight(tab, ".board, .toolbar button, .check-bar, .key, .strike", width, height)
+  }
+}

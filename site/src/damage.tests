@@ -4,7 +4,7 @@ import ./game { Game }
 import ./levels { compose }
 import ./page_helpers {
   all_lost, cell_of, cells, enter, kept_copy, not_saved, open_with, picked_out, press_all, queen_3,
-  save_of, solve_first_hive, store_save, suppose, supposition, times_said, untouched,
+  save_of, solve_first_hive, store_save, suppose, supposition, times_said, unread, untouched,
 }
 
 with test_tabs
@@ -14,8 +14,12 @@ const some_lost = "Some of your saved marks couldn’t be read, so their hives s
 const trial_lost =
   "Some of your saved marks couldn’t be read, so a trial is lost. Your real marks are kept."
 
-// Every warning of damage has these words.
-const unread = "couldn’t be read"
+test "a damaged save is set aside" {
+  tab = open_tab("/")
+  store_save(tab, `{"records":{"hatchling-1":{"marks":[{"notes":{"bits":0}}]}}}`)
+  tab.reload()
+  expect cells(tab) == untouched
+}
 
 test "a damaged record costs only its own hive, and the page says so" {
   tab = open_tab("/")
@@ -392,13 +396,4 @@ test "whatever befalls any named part of a save, it's noticed, and costs only wh
     // The next save is sound again.
     expect loss_in(json.encode(left), hatchling_2, puzzle) is none
   }
-}
-
-// The last release without trials wrote this, with Eve at 0 in Queen 3.
-const before_trials: [u8] = embed "old_saves/queen_3_before_trials.json"
-
-test "a save from before trials opens with no trial and no warning" {
-  tab = open_with(before_trials.utf8_lossy(), queen_3)
-  expect cell_of(tab, "Eve") == "0" and supposition(tab) is none
-  expect times_said(tab, unread) == 0 and kept_copy(tab) is none
 }

@@ -1,5 +1,5 @@
 // How a hint fits a phone.
-import test_tabs { BoundingBox, BrowserTab, css, wait }
+import test_tabs { BoundingBox, BrowserTab, css, open_tab, wait }
 import ./page_helpers { are_in_sight, open_on_screen, press_all }
 
 with test_tabs
@@ -22,6 +22,22 @@ fn expect_fit(tab: BrowserTab, width: Int, height: Int) {
   wait(1s)
   expect bottom(tab.bounding_box(css(".report.shown"))) <= footer.y
   expect are_in_sight(tab, always_shown, width, height)
+}
+
+test "on a phone, each of a circle's reports has a button, and the conclusion covers none" {
+  (width, height) = phones[each(0, 1)]
+  tab = open_tab("/?level=queen&hive=3")
+  tab.resize(width, height)
+  press_all(tab, "h ".repeat(17))
+  expect tab.texts(css(".pager button")) == ["1. Lee", "2. Mae"]
+  for (button, name) in [("2. Mae", "Mae"), ("1. Lee", "Lee")] {
+    tab.click(button)
+    expect tab.texts(css(".speaking .name")) == [name]
+      and tab.has_text(css(".report.shown"), button)
+    expect are_in_sight(tab, ".board, .pager, .report.shown, .hint footer", width, height)
+    expect not tab.bounding_box(css(".report.shown"))
+      .overlaps(tab.bounding_box(css(".hint footer")))
+  }
 }
 
 test "on a touch phone, a circle shows its conclusion and “Mark it”, whichever report is chosen" {

@@ -96,6 +96,9 @@ pub const digit_keys = ".key, .strike, .suppose"
 
 pub const not_saved = "Your changes couldn't be saved on this device."
 
+// Every warning of damage has these words.
+pub const unread = "couldn’t be read"
+
 pub const all_lost = "Your saved marks couldn’t be read, so every hive starts afresh."
 
 // This isn't taken from the page's code, since a change of key would lose everyone's marks.

@@ -1,5 +1,5 @@
 import test_tabs { css, open_tab }
-import ./page_helpers { agree, cells, choose, enter, red, untouched }
+import ./page_helpers { cells, choose, enter, red, untouched }
 
 with test_tabs
 
@@ -75,18 +75,4 @@ test "a starting number has no keys, and can't be erased" {
   tab.click("Erase")
   expect tab.is_visible("Ada has a starting number, which can’t be changed.")
   expect cells(tab) == untouched
-}
-
-test "a move made twice is undone once, and starting over can be undone too" {
-  tab = open_tab("/")
-  enter(tab, "Bea", 1)
-  tab.click("Enter 1")
-  tab.click("Undo")
-  expect cells(tab) == untouched and tab.is_disabled("Undo")
-  tab.click("Redo")
-  tab.click("Start over")
-  agree(tab)
-  expect cells(tab) == untouched
-  tab.click("Undo")
-  expect cells(tab) == "1 1 0–2 0–1 0–2 0–2 0–2"
 }

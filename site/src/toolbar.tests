@@ -151,3 +151,17 @@ test "the question doesn't follow the player to another hive" {
   tab.forward()
   expect cells(tab) == played
 }
+
+test "a move made twice is undone once, and starting over can be undone too" {
+  tab = open_tab("/")
+  enter(tab, "Bea", 1)
+  tab.click("Enter 1")
+  tab.click("Undo")
+  expect cells(tab) == untouched and tab.is_disabled("Undo")
+  tab.click("Redo")
+  tab.click("Start over")
+  agree(tab)
+  expect cells(tab) == untouched
+  tab.click("Undo")
+  expect cells(tab) == "1 1 0–2 0–1 0–2 0–2 0–2"
+}

@@ -1,12 +1,44 @@
-// Playing on while moves can't be saved, in one tab and in two.
+// Keeping marks past a reload, and playing on while they can't be saved, in one tab and in two.
 import random
 import test_tabs { BrowserTab, css, open_tab }
 import ./page_helpers {
-  cell_of, cells, cells_of, check, enter, not_saved, pass_on, picked_out, press_all, queen_3,
-  save_of, solve_first_hive, store_save, suppose, supposition, times_said, worker_1,
+  cell_of, cells, cells_of, check, choose, enter, not_saved, pass_on, picked_out, press_all,
+  queen_3, save_of, solve_first_hive, store_save, suppose, supposition, times_said, worker_1,
 }
 
 with test_tabs
+
+test "marks outlast a reload, and the page comes back to the hive that was played last" {
+  tab = open_tab(worker_1)
+  enter(tab, "Bea", 2)
+  choose(tab, "Cy")
+  tab.click("Rule out 1")
+  played = cells(tab)
+  expect played.starts_with("1 2 0, 2–4")
+  tab.reload()
+  expect cells(tab) == played
+  expect cells(open_tab("/")) == played
+}
+
+test "the game goes on when nothing can be saved" {
+  tab = open_tab("/")
+  tab.set_storage_full(true)
+  enter(tab, "Bea", 1)
+  enter(tab, "Cy", 2)
+  expect cells(tab) == "1 1 2 0–1 0–2 0–2 0–2"
+}
+
+test "moves that couldn't be saved aren't lost to an older save, and are saved once there's room" {
+  tab = open_tab("/")
+  tab.press("0")
+  tab.set_storage_full(true)
+  press_all(tab, "left 0 left 1 left 1 ctrl+z")
+  expect cells(tab) == "1 0–2 0–2 0–1 1 0 0"
+  tab.set_storage_full(false)
+  tab.press("ctrl+shift+z")
+  tab.reload()
+  expect cells(tab) == "1 0–2 0–2 1 1 0 0"
+}
 
 fn lost_in(hive: Str) -> Text {
   "Another tab has changed {hive}, so your unsaved moves in {hive} were lost."
