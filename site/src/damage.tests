@@ -3,8 +3,9 @@ import test_tabs { css, open_tab }
 import ./game { Game }
 import ./levels { compose }
 import ./page_helpers {
-  all_lost, cell_of, cells, enter, kept_copy, not_saved, open_with, picked_out, press_all, queen_3,
-  save_of, solve_first_hive, store_save, suppose, supposition, times_said, unread, untouched,
+  all_lost, cell_of, cells, enter, kept_copy, not_saved, open_with, opening_board, picked_out,
+  press_all, queen_3, save_of, solve_first_hive, store_save, suppose, supposition, times_said,
+  unread, untouched,
 }
 
 with test_tabs
@@ -13,13 +14,6 @@ const some_lost = "Some of your saved marks couldn’t be read, so their hives s
 
 const trial_lost =
   "Some of your saved marks couldn’t be read, so a trial is lost. Your real marks are kept."
-
-test "a damaged save is set aside" {
-  tab = open_tab("/")
-  store_save(tab, `{"records":{"hatchling-1":{"marks":[{"notes":{"bits":0}}]}}}`)
-  tab.reload()
-  expect cells(tab) == untouched
-}
 
 test "a damaged record costs only its own hive, and the page says so" {
   tab = open_tab("/")
@@ -86,6 +80,7 @@ fn overwritten(save: Str, path: Str, value: Str) -> Text {
 const injuries: List<(Text, Text)> = [
   ("", "null"),
   ("", "[]"),
+  ("", `{"marks":[{"notes":{"bits":0}}]}`),
   ("is_solved", `"yes"`),
   ("marks", "7"),
   ("marks 1", `{}`),
@@ -103,10 +98,11 @@ test "whatever the damage to a record, it's told of and copied, and costs no oth
   set_time_limit(8m)
   (save, boards) = play_three_hives()
   victim = each(1, 2, 3)
+  opening = opening_board("/?level=hatchling&hive={victim}")
   for (path, value) in injuries {
     damaged = overwritten(save, "records hatchling-{victim} {path}", value)
     tab = open_with(damaged, "/?level=hatchling&hive={victim}")
-    expect tab.is_visible(some_lost)
+    expect tab.is_visible(some_lost) and cells(tab) == opening
     press_all(tab, "h h")
     expect times_said(tab, unread) == 1
 

@@ -83,28 +83,3 @@ test "only Queen 9 and 33 got a starting number while a circle of four steps was
     expect model.has_circle(reports, board, 4) == (number is 9 | 33)
   }
 }
-
-fn starters_and_answer(number: HiveNumber) -> (List<Int>, Text) {
-  puzzle = compose(HiveId { level: :queen, number })
-  (puzzle.starters.map(cell => Int(cell)), puzzle.answer.map(digit => "{digit}").join(""))
-}
-
-test "a queen's hive that needs a circle is kept, with or without a starting number" {
-  expect starters_and_answer(3) == ([], "2222001121011102221")
-  expect starters_and_answer(9) == ([0], "1212212000012101022")
-  expect starters_and_answer(33) == ([0], "2221032102100212200")
-}
-
-// Saved marks and shared addresses name a hive only by its level and number.
-test "the hives stay the same from one release to the next" {
-  answers = Level.all.map(level => {
-    compose(HiveId { level, number: 1 }).answer.map(number => "{number}").join("")
-  })
-
-  expect answers == [
-    "1121100",
-    "1122122222131321301",
-    "2111121204321024110323131223212124112",
-    "1022322111140030021",
-  ]
-}

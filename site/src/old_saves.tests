@@ -1,7 +1,8 @@
 // Saves that earlier releases wrote.
-import test_tabs { css, open_tab }
+import test_tabs { css }
 import ./page_helpers {
-  cell_of, cells, enter, kept_copy, open_with, queen_3, supposition, times_said, unread,
+  cell_of, cells, enter, kept_copy, open_with, opening_board, queen_3, supposition, times_said,
+  unread,
 }
 
 with test_tabs
@@ -10,8 +11,6 @@ with test_tabs
 // in Queen 16 in the second.
 const queen_12_solved: [u8] = embed "old_saves/queen_12_solved.json"
 const queen_16_begun: [u8] = embed "old_saves/queen_16_begun.json"
-
-fn opening_board(address: Str) -> Text { cells(open_tab(address, browser: "another")) }
 
 test "a solved hive's replacement opens untouched and stays solved, and other marks are kept" {
   tab = open_with(queen_12_solved.utf8_lossy(), "/?level=queen&hive=12")

@@ -20,6 +20,9 @@ pub fn rule_out(tab: BrowserTab, name: Str, digit: Int) {
 // What each cell shows, in reading order.
 pub fn cells(tab: BrowserTab) -> Text { tab.texts(css(".cell :is(.number, .limits)")).join(" ") }
 
+// What a hive shows in a browser that has nothing saved.
+pub fn opening_board(address: Str) -> Text { cells(open_tab(address, browser: "another")) }
+
 pub const untouched = "1 0–2 0–2 0–1 0–2 0–2 0–2"
 
 pub fn solve_first_hive(tab: BrowserTab) {

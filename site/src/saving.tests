@@ -20,14 +20,6 @@ test "marks outlast a reload, and the page comes back to the hive that was playe
   expect cells(open_tab("/")) == played
 }
 
-test "the game goes on when nothing can be saved" {
-  tab = open_tab("/")
-  tab.set_storage_full(true)
-  enter(tab, "Bea", 1)
-  enter(tab, "Cy", 2)
-  expect cells(tab) == "1 1 2 0–1 0–2 0–2 0–2"
-}
-
 test "moves that couldn't be saved aren't lost to an older save, and are saved once there's room" {
   tab = open_tab("/")
   tab.press("0")
@@ -116,6 +108,7 @@ test "once there's room, even a refused move saves a hive that was finished with
   tab = open_tab("/")
   tab.set_storage_full(true)
   solve_first_hive(tab)
+  expect cells(tab) == "1 1 2 1 1 0 0"
   tab.set_storage_full(false)
   tab.press("1")
   tab.reload()
