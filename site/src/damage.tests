@@ -301,12 +301,28 @@ test "a misspelled name or a null part is told of and copied, and costs no more 
 }
 
 test "a misspelled name for the hive that was played last costs nothing" {
-  tab = open_with(save_with_every_part().replace(`"last"`, `"lasz"`), queen_3)
+  damaged = save_with_every_part().replace(`"last"`, `"lasz"`)
+  tab = open_with(damaged, each(queen_3, "/"))
+  expect tab.address() == queen_3 and kept_copy(tab) == damaged
   expect cell_of(tab, "Eve") == "0"
     and supposition(tab) == "Bea is 3"
     and times_said(tab, unread) == 0
   tab.visit("/?level=hatchling&hive=1")
   expect picked_out(tab, "solved") == ["1"]
+}
+
+test "an unknown part is told of and copied, costs nothing, and is gone from the next save" {
+  damaged = overwritten(save_with_every_part(), each("records queen-3 extra", "extra"), "1")
+  tab = open_with(damaged, queen_3)
+  expect tab.is_visible("Some of your saved marks couldn’t be read, but the rest are kept.")
+  expect cell_of(tab, "Eve") == "0" and supposition(tab) == "Bea is 3" and kept_copy(tab) == damaged
+  tab.visit("/?level=hatchling&hive=1")
+  expect picked_out(tab, "solved") == ["1"]
+
+  tab.visit(queen_3)
+  enter(tab, "Fay", 0)
+  tab.reload()
+  expect times_said(tab, unread) == 0 and not save_of(tab).contains("extra")
 }
 
 const hatchling_2 = HiveId { level: :hatchling, number: 2 }

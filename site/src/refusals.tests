@@ -1,8 +1,8 @@
 // Where and when the page says that it has refused a move.
-import test_tabs { BrowserTab, css, wait }
+import test_tabs { BrowserTab, css, open_tab, wait }
 import ./page_helpers {
-  all_lost, are_in_sight, digit_keys, not_saved, open_on_screen, press_all, queen_3, store_save,
-  suppose,
+  all_lost, are_in_sight, cell_of, choose, digit_keys, not_saved, open_on_screen, press_all,
+  queen_3, solve_first_hive, store_save, suppose,
 }
 
 with test_tabs
@@ -27,6 +27,59 @@ test "on a touch phone, only the latest refusal shows, clear of the keys" {
   expect_toasts(tab, [is_supposed])
   wait(6s)
   expect tab.count(css(".toast")) == 0
+}
+
+fn toasts(tab: BrowserTab) -> List<Text> {
+  tab.texts(css(".toast")).map(text => text.cut_text("Dismiss").0.trim())
+}
+
+test "a finished hive refuses every move, but has nothing to say to H or C" {
+  tab = open_tab("/")
+  solve_first_hive(tab)
+  choose(tab, "Gia")
+  for keys in ["2", "backspace", "s 1", "d", "k", "r"] {
+    press_all(tab, keys)
+    expect toasts(tab) == ["This hive is finished. Start over to play it again."]
+    wait(3s)
+    expect toasts(tab).is_empty() and cell_of(tab, "Gia") == "0"
+  }
+
+  press_all(tab, "h c")
+  expect toasts(tab).is_empty() and tab.count(css(".hint, .check-bar")) == 0
+  expect cell_of(tab, "Gia") == "0"
+}
+
+const dot_sees_one = "Dot sees only 1 cell, so she can’t be 2."
+const ada_is_given = "Ada has a starting number, which can’t be changed."
+
+test "a slip is told of for three seconds, and a rule of trials for five" {
+  tab = open_tab("/")
+  for (name, key, sentence, time) in [
+    ("Dot", "2", dot_sees_one, 3s),
+    ("Dot", "d", "There’s no trial to end.", 5s),
+    ("Ada", "0", ada_is_given, 3s),
+  ] {
+    choose(tab, name)
+    tab.press(key)
+    wait(time - 100ms)
+    expect toasts(tab) == [sentence]
+    wait(100ms)
+    expect toasts(tab).is_empty()
+  }
+}
+
+test "a move that's both a slip and against a trial's rules is refused as a slip" {
+  tab = open_tab("/")
+  suppose(tab, "Cy", 2)
+  for (name, keys, sentence) in [
+    ("Ada", "0", ada_is_given),
+    ("Cy", "3", "Cy sees only 2 cells, so she can’t be 3."),
+    ("Dot", "s 2", dot_sees_one),
+  ] {
+    choose(tab, name)
+    press_all(tab, keys)
+    expect toasts(tab) == [sentence]
+  }
 }
 
 // From Ada in Queen 3: the keys that lead to each refusal in turn, and what it says.

@@ -1,6 +1,6 @@
 // Keeping marks past a reload, and playing on while they can't be saved, in one tab and in two.
 import random
-import test_tabs { BrowserTab, css, open_tab }
+import test_tabs { BrowserTab, css, open_tab, wait }
 import ./page_helpers {
   cell_of, cells, cells_of, check, choose, enter, not_saved, pass_on, picked_out, press_all,
   queen_3, save_of, solve_first_hive, store_save, suppose, supposition, times_said, worker_1,
@@ -73,6 +73,26 @@ test "another tab's saved marks win over unsaved ones in the same hive, and the 
   enter(tab, "Fay", 0)
   tab.reload()
   expect cells_of(tab, "Eve Fay Jo Bea") == "0 0 1 0–3"
+}
+
+test "each hive whose unsaved moves were lost has its own warning, which outlasts a save" {
+  set_time_limit(2m)
+  (tab, other) = (open_tab(queen_3), open_tab(queen_3))
+  tab.set_storage_full(true)
+  enter(tab, "Bea", 2)
+  tab.click("Worker")
+  enter(tab, "Bea", 1)
+  tab.set_storage_full(false)
+  wait(2s)
+  enter(other, "Jo", 1)
+  other.visit(worker_1)
+  enter(other, "Cy", 2)
+
+  warnings = [lost_in("Queen 3"), lost_in("Worker 1"), not_saved]
+  expect cells_of(tab, "Bea Cy") == "0–3 2" and tab.count(css(".toast")) == 3
+  expect warnings.map(warning => times_said(tab, warning)) == [1, 1, 1]
+  enter(tab, "Bea", 0)
+  expect warnings.map(warning => times_said(tab, warning)) == [1, 1, 0]
 }
 
 test "a dismissed warning comes back, once, for the next move that can't be saved" {

@@ -1,7 +1,6 @@
-// How the board, the keys and the toolbar fit a screen. Hints are in hint_fit.tests, and each
-// message is with its own subject.
+// How the page fits a screen. Hints, Check's message and refusals each have a file of their own.
 import test_tabs { css, open_tab }
-import ./page_helpers { are_in_sight, open_on_screen, press_all }
+import ./page_helpers { are_in_sight, open_on_screen, press_all, times_said, worker_1 }
 
 with test_tabs
 
@@ -34,4 +33,13 @@ test "the toolbar fits a touch screen, whose buttons are larger, at any width" {
     expect not tab.overflows_horizontally(css(".panel"))
       and are_in_sight(tab, ".toolbar", width, 800)
   }
+}
+
+test "the opening words show on a wide screen, and on a phone just at the first level" {
+  (width, height) = each((1280, 800), (390, 800), (844, 390))
+  tab = open_on_screen("/", width, height, false)
+  expect times_said(tab, "A hive mind is trying to introduce itself") == 1
+  expect are_in_sight(tab, ".lede", width, height)
+  tab.visit(worker_1)
+  expect tab.is_visible(css(".lede")) == (width == 1280)
 }

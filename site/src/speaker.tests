@@ -71,7 +71,7 @@ test "ruling out digits tightens a cell's limits, until one is left" {
 test "a starting number has no keys, and can't be erased" {
   tab = open_tab("/")
   choose(tab, "Ada")
-  expect tab.count(css(".key")) == 0
+  expect tab.texts(css(".given")) == ["Her starting number is 1"] and tab.count(css(".key")) == 0
   tab.click("Erase")
   expect tab.is_visible("Ada has a starting number, which can’t be changed.")
   expect cells(tab) == untouched

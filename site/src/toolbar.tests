@@ -23,6 +23,7 @@ test "Start over asks, Escape declines, and agreeing can be undone" {
   enter(tab, "Gia", 0)
   tab.click("Start over")
   expect is_asking(tab) and tab.is_visible("Start Hatchling 1 over?")
+  expect tab.is_visible("This erases all of your marks in it.")
   press_all(tab, "2 escape")
   expect not is_asking(tab) and cells(tab) == with_gia
   tab.reload()
