@@ -345,18 +345,18 @@ fn named_parts(value: json.Node, path: Str) -> List<Text> {
 type Injury = misspelled | nulled | removed | repeated | given_a_stranger
 
 fn injured(save: Str, path: Str, injury: Injury) -> Text {
-  steps = path.words().list()
-  name = steps[steps.size - 1]
+  route = path.words().list()
+  name = route[route.size - 1]
   var tree = json.parse(save).tree()
-  value = tree.remove_at(steps) else panic("there's no {path}")
+  value = tree.remove_at(route) else panic("there's no {path}")
   written = value.json()
 
   // The part's place is held by a marker, since a tree can't repeat a name.
-  expect tree.put_at(steps[..steps.size - 1] + ["?"], :null)
+  expect tree.put_at(route[..route.size - 1] + ["?"], :null)
   members: Text = match injury {
     :misspelled => "{json.quote("{name}z")}:{written}"
     :nulled => "{json.quote(name)}:null"
-    :removed => return without(save, steps)
+    :removed => return without(save, route)
     :repeated => "{json.quote(name)}:{written},{json.quote(name)}:{written}"
     :given_a_stranger => "{json.quote(name)}:{written},{json.quote("stranger")}:{written}"
   }
@@ -364,9 +364,9 @@ fn injured(save: Str, path: Str, injury: Injury) -> Text {
   tree.json().replace(`"?":null`, members)
 }
 
-fn without(save: Str, steps: [Str]) -> Text {
+fn without(save: Str, route: [Str]) -> Text {
   var tree = json.parse(save).tree()
-  _ = tree.remove_at(steps)
+  _ = tree.remove_at(route)
   tree.json()
 }
 
@@ -382,28 +382,28 @@ test "whatever befalls any named part of a save, it's noticed, and costs only wh
 
   injury = Injury.all[each(0..Injury.all.size)]
   for path in named_parts(json.parse(save).root(), "") {
-    steps = path.words().list()
+    route = path.words().list()
 
     // The page could have written a save without one of these.
-    is_optional = steps is ["records", _] or steps.last() is some("entry" | "trial" | "trial_turns")
+    is_optional = route is ["records", _] or route.last() is some("entry" | "trial" | "trial_turns")
     if injury == :removed and is_optional { continue }
 
     damaged = injured(save, path, injury)
     loss = loss_in(damaged, hatchling_2, puzzle) else panic("{path} was {injury.name} unnoticed")
     left = salvage(damaged) else Progress {}
-    is_in_trial = steps is ["records", _, "trial", ..]
+    is_in_trial = route is ["records", _, "trial", ..]
     for name, record in sound.records {
       kept = left.records.get(name) else Record {}
       if (kept.marks, kept.is_solved) != (record.marks, record.is_solved) {
-        expect loss == if steps == ["records"] { :all_marks } else { :some_marks }
-        expect steps == ["records"] or (steps[1] == name and not is_in_trial)
+        expect loss == if route == ["records"] { :all_marks } else { :some_marks }
+        expect route == ["records"] or (route[1] == name and not is_in_trial)
       } else if kept.trial != record.trial {
-        expect loss == :a_trial and steps[1] == name
+        expect loss == :a_trial and route[1] == name
       }
     }
 
     // Only which hive was played last, and the count of trials, can be spoiled with no warning.
-    expect loss != :no_marks or steps[0] == "last" or steps.last() == "trial_turns"
+    expect loss != :no_marks or route[0] == "last" or route.last() == "trial_turns"
 
     // The next save is sound again.
     expect loss_in(json.encode(left), hatchling_2, puzzle) is none

@@ -1,6 +1,6 @@
 import random
 import ./comb { Radius }
-import ./helpers { answers_by_trial, knowing, random_position, small_answers, small_hive }
+import ./helpers { answers_by_brute_force, knowing, random_position, small_answers, small_hive }
 import ./hive { Clue }
 import ./model
 import ./tally { widest_limits }
@@ -22,7 +22,7 @@ test "the engine never loses an answer that trying everything finds" (clues: [Cl
   hive = Hive(1, clues)
   var limits = widest_limits(hive)
   run(hive, edit limits, 99)
-  for answer in answers_by_trial(hive) {
+  for answer in answers_by_brute_force(hive) {
     for cell, number in answer { expect limits[cell].has(number) }
   }
 }

@@ -3,7 +3,7 @@ import ./comb { Cell }
 import ./deduction { Change, are_apart, tally_is_exact }
 import ./digits { Digits }
 import ./hive { Digit, Hive }
-import ./mark { Edit, Mark }
+import ./mark { Edit, Mark, limits_of }
 import ./puzzle { Puzzle }
 import ./stall { fewest, most, none_empty }
 import ./tally { Tally, allow, tally_holds }
@@ -60,7 +60,7 @@ pub fn Game.widest(self, cell: Cell) -> Digits {
   Digits.between(0, @puzzle.hive.members[cell].line.size)
 }
 
-pub fn Game.limits(self) -> List<Digits> { @marks.map(mark => mark.digits()) }
+pub fn Game.limits(self) -> List<Digits> { limits_of(@marks) }
 
 // Whether this is the opening board, with no mark of the player's.
 pub fn Game.is_untouched(self) -> Bool { @marks == Game(@puzzle, []).marks }

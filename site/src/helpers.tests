@@ -33,7 +33,7 @@ pub const small_answers: List<List<Digit>> = [
 ]
 
 // Finds every answer of a seven-cell hive by trying each filling of it with 0s, 1s and 2s.
-pub fn answers_by_trial(hive: Hive) -> List<List<Digit>> {
+pub fn answers_by_brute_force(hive: Hive) -> List<List<Digit>> {
   fillings = List.filled_by(3.pow(7), code => List.filled_by(7, at => Digit(code / 3.pow(at) % 3)))
   fillings.filter(numbers => hive.is_solved_by(numbers))
 }

@@ -1,4 +1,4 @@
-import ./helpers { answers_by_trial, small_answers, small_hive }
+import ./helpers { answers_by_brute_force, small_answers, small_hive }
 
 expect Question.odd.counts(0, 3) and not Question.odd.counts(1, 0)
 expect Question.larger.counts(1, 2) and not Question.larger.counts(2, 2)
@@ -11,7 +11,7 @@ test "each cell counts along its own line" {
 }
 
 test "only the numbers that make every report true solve a hive" {
-  expect answers_by_trial(small_hive()).sorted() == small_answers.sorted()
+  expect answers_by_brute_force(small_hive()).sorted() == small_answers.sorted()
   expect not small_hive().is_solved_by([])
 }
 

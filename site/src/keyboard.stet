@@ -93,8 +93,8 @@ fn run(action: Action) {
     :drop => session.end_trial(:drop)
     :keep => session.end_trial(:keep)
     :rule_it_out => session.end_trial(:rule_it_out)
-    :undo => session.step_back()
-    :redo => session.step_forward()
+    :undo => session.undo()
+    :redo => session.redo()
   }
 }
 

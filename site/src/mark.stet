@@ -19,6 +19,8 @@ pub fn Mark.digits(self) -> Digits {
 
 pub fn Mark.is_filled(self) -> Bool { @digits().single() is not none }
 
+pub fn limits_of(marks: [Mark]) -> List<Digits> { marks.map(mark => mark.digits()) }
+
 // `widest` has every digit that fits the cell's line, and any other is refused.
 pub fn Mark.edited(self, change: Edit, widest: Digits) -> Mark {
   // Ruling out one of an open cell's digits leaves just the others.

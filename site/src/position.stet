@@ -3,11 +3,11 @@ import ./comb { Cell }
 import ./digits { Digits }
 import ./game { Game, Verdict, are_fitting, do_marks_fit, verdict, verdicts }
 import ./hive { Digit }
-import ./mark { Edit, Mark }
+import ./mark { Edit, Mark, limits_of }
 import ./puzzle { Puzzle }
 import ./stall { survives }
 import ./tally { allow }
-import ./trial { Refusal, Trial, first_red, leads_to_false_report, limits_of }
+import ./trial { Refusal, Trial, first_red, leads_to_false_report }
 import ./trial_hint { hint_in_trial }
 
 pub type Position { pub readonly game: Game, pub readonly trial: Trial? = none }

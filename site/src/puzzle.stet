@@ -146,8 +146,8 @@ fn choose_starter(hive: Hive, limits: [Digits], answer: [Digit], max_links: Int)
 }
 
 fn doubt_after(hive: Hive, limits: [Digits], cell: Cell, number: Digit) -> Int {
-  var trial = limits.list()
-  trial[cell] = Digits.only(number)
-  engine.run(hive, edit trial, 0)
-  trial.sum(digits => digits.size())
+  var known = limits.list()
+  known[cell] = Digits.only(number)
+  engine.run(hive, edit known, 0)
+  known.sum(digits => digits.size())
 }

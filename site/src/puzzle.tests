@@ -1,4 +1,4 @@
-import ./helpers { answers_by_trial, small_answers, small_hive }
+import ./helpers { answers_by_brute_force, small_answers, small_hive }
 import ./hive { Clue }
 
 test "a hive with three answers gets a starting number that leaves one" {
@@ -15,5 +15,5 @@ test "numbers that make a report false are no puzzle" {
 
 test "nor is a hive in which someone goes uncounted" {
   hive = Hive(1, List.filled(7, Clue { direction: :east, question: :odd }))
-  expect Puzzle.set(hive, answers_by_trial(hive)[0], 0) is none
+  expect Puzzle.set(hive, answers_by_brute_force(hive)[0], 0) is none
 }

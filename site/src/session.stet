@@ -203,9 +203,9 @@ pub fn end_trial(ending: Ending) { play(:end(ending)) }
 
 pub fn accept_hint() { play(:accept_hint) }
 
-pub fn step_back() { play(:undo) }
+pub fn undo() { play(:undo) }
 
-pub fn step_forward() { play(:redo) }
+pub fn redo() { play(:redo) }
 
 // Undo ends at a reload, so this asks before it erases unfinished work, even another tab's.
 pub action start_over() {
@@ -308,7 +308,7 @@ action warn_of_unsaved() {
   )
 }
 
-// Returns none if the move can't be made. Undo and Redo take their step in the history here.
+// Returns none if the move can't be made. Undo and Redo move through the history here.
 fn position_after(intent: Intent) -> Position? {
   match intent {
     :write(change) => attempt(:write(@selected, change))

@@ -7,13 +7,13 @@ pub view Toolbar() {
       label="Undo"
       icon={icons.undo_2}
       disabled={not session.history.can_undo()}
-      on.click={session.step_back()}
+      on.click={session.undo()}
     />
     <Tool
       label="Redo"
       icon={icons.redo_2}
       disabled={not session.history.can_redo()}
-      on.click={session.step_forward()}
+      on.click={session.redo()}
     />
     <Tool label="Erase" icon={icons.eraser} on.click={session.write(:erase)}/>
     <Tool label="Start over" icon={icons.rotate_ccw} on.click={session.start_over()}/>

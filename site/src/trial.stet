@@ -8,7 +8,7 @@ import ./digits { Digits }
 import ./engine
 import ./game { verdict }
 import ./hive { Digit, Hive }
-import ./mark { Edit, Mark }
+import ./mark { Edit, Mark, limits_of }
 import ./stall { survives }
 import ./tally { allow }
 
@@ -26,8 +26,6 @@ pub type Refusal =
   | nobody_is_red
   | not_shown_to_fail
   | would_peek
-
-pub fn limits_of(marks: [Mark]) -> List<Digits> { marks.map(mark => mark.digits()) }
 
 // Whether it supposes a digit of an open cell, and otherwise only narrows the open cells.
 pub fn Trial.fits(self, real: [Mark]) -> Bool {
