@@ -1,6 +1,6 @@
 // Reading a save that may be damaged, so that it costs the player as little as it can.
 import json { Json }
-import ./game { do_marks_fit }
+import ./game { can_take_up }
 import ./levels { HiveId }
 import ./mark { Mark }
 import ./position { Position }
@@ -8,15 +8,24 @@ import ./progress { Progress, Record, hive_named }
 import ./puzzle { Puzzle }
 import ./trial { Trial }
 
-// What damage has cost, from the least to the most. Damage to which hive was played last costs no
-// marks, and there's no telling what an unknown part held.
-pub type Loss = no_marks | an_unknown_part | a_trial | some_marks | all_marks
+// What damage has cost, from the least to the most.
+pub type Loss =
+  // Just which hive was played last, or a hive's count of trials. Every mark is kept.
+  | only_bookkeeping
+  // There's no telling what this held.
+  | an_unknown_part
+  | a_trial
+  | some_marks
+  | all_marks
 
 // All that can be read of a save, or none if its records can't be told apart.
 pub fn salvage(text: Str) -> Progress? {
-  // A save that's just as this release would write it is read whole.
-  claim if json.try_decode<Progress>(text) is some(whole) and json.encode(whole) == text {
-    result == whole or any name, _ in whole.records { hive_named(name) is none }
+  // A save that's just as this release would write it is read whole. A map takes any name, so a
+  // misspelled hive would survive decoding and encoding, and the names are asked about separately.
+  claim if json.try_decode<Progress>(text) is some(whole)
+      and json.encode(whole) == text
+      and every name, _ in whole.records { hive_named(name) is not none } {
+    result == whole
   }
 
   read(text)?.progress
@@ -27,46 +36,70 @@ pub fn salvage(text: Str) -> Progress? {
 pub fn loss_in(text: Str, open: HiveId, puzzle: Puzzle) -> Loss? {
   reading = read(text) else return :all_marks
   (marks, trial) = (reading.progress.marks(open), reading.progress.trial(open))
-  if reading.loss == :some_marks or not (marks.is_empty() or do_marks_fit(marks, puzzle)) {
-    return :some_marks
-  }
-
+  if reading.loss == :some_marks or not can_take_up(marks, puzzle) { return :some_marks }
   if Position(puzzle, marks, trial).trial == trial { reading.loss } else { :a_trial }
 }
 
 type Reading { progress: Progress, loss: Loss? }
 
+// Nearly every save is sound, and it's far quicker to read one whole.
 fn read(text: Str) -> Reading? {
-  if json.try_decode<Progress>(text) is some(progress)
-      and json.encode(progress) == text
-      and progress.records.all((name, _) => hive_named(name) is not none) {
-    return Reading { progress, loss: none }
-  }
+  if read_whole(text) is some(progress) { return Reading { progress, loss: none } }
+  read_in_parts(text)
+}
 
+// None unless the save is just as this release would write it.
+fn read_whole(text: Str) -> Progress? {
+  progress = try json.try_decode<Progress>(text)
+  are_names_known = progress.records.all((name, _) => hive_named(name) is not none)
+  if are_names_known and json.encode(progress) == text { progress } else { none }
+}
+
+// This is for a damaged save, or an earlier release's. Each part adds what it has cost to `losses`.
+fn read_in_parts(text: Str) -> Reading? {
   // Without these, a repeated name or deep nesting in one record would spoil them all.
   options = json.Options { allow_duplicates: true, keep_deeper_raw: true }
   save = json.parse_with(text, options) catch _ { return none }
+  members = (try save.root().as_object()).list()
 
-  var parts = List<Part>(), losses = List<Loss>()
-  for member in try save.at("records").as_object() {
+  var losses = losses_in_strays(members)
+  var progress = Progress { records: try read_records(save.at("records"), edit losses) }
+  if field<HiveId>(save.root(), "last") is none { losses.push(:only_bookkeeping) }
+  if find_last(members) is some(id) { progress.last = id }
+  Reading { progress, loss: losses.max_by(loss => Int(loss)) }
+}
+
+// Which hive was played last. That's known by its shape, so it's found even under a damaged name.
+fn find_last(members: [json.Member]) -> HiveId? {
+  members.filter_map(member => exactly<HiveId>(member.value)).first()
+}
+
+// A stray is any member of a save but `last` and the `records` that are read, which are the final
+// ones if that name is repeated. One that only names a hive holds no marks, but any other might.
+fn losses_in_strays(members: [json.Member]) -> List<Loss> {
+  records_at = members.find_last_where(member => member.name == "records")
+  var losses = List<Loss>()
+  for at, member in members {
+    if at == records_at or member.name == "last" { continue }
+    names_a_hive = exactly<HiveId>(member.value) is not none
+    losses.push(if names_a_hive { :only_bookkeeping } else { :an_unknown_part })
+  }
+
+  losses
+}
+
+// None if the records can't be told apart.
+fn read_records(value: json.Node, edit losses: List<Loss>) -> Map<Text, Record>? {
+  var parts = List<Part>()
+  for member in try value.as_object() {
     is_known = hive_named(member.name) is not none
     record = if is_known { read_record(member.value, edit losses) } else { none }
     parts.push(Part { name: member.name, record })
   }
 
-  var progress = Progress { records: readable_records(parts) }
-  if progress.records.size < parts.size { losses.push(:some_marks) }
-
-  // Whatever it's called, a part that only names a hive holds no marks. Any other might.
-  members = (try save.root().as_object()).list()
-  if members.count(it => it.name != "last" and exactly<HiveId>(it.value) is none) > 1 {
-    losses.push(:an_unknown_part)
-  }
-
-  last = members.filter_map(member => exactly<HiveId>(member.value)).first()
-  if last is some(id) { progress.last = id }
-  if members.size != 2 or field<HiveId>(save.root(), "last") is none { losses.push(:no_marks) }
-  Reading { progress, loss: losses.max_by(loss => Int(loss)) }
+  records = readable_records(parts)
+  if records.size < parts.size { losses.push(:some_marks) }
+  records
 }
 
 // Every release writes `marks` and `is_solved`. The other parts came with trials, and damage to
@@ -79,11 +112,12 @@ fn read_record(value: json.Node, edit losses: List<Loss>) -> Record? {
     match member.name {
       "marks" | "is_solved" => {}
       "trial" => if trial is none { losses.push(:a_trial) }
-      "trial_turns" => if turns is none { losses.push(:no_marks) }
-      else => {
-        was_trial = trial is none and member.value.as_object() is not none
-        losses.push(if was_trial { :a_trial } else { :an_unknown_part })
-      }
+      "trial_turns" => if turns is none { losses.push(:only_bookkeeping) }
+
+      // A trial is the only part of a record that's an object. So where none was read, an object
+      // under an unknown name is taken for a trial whose name is damaged.
+      _ if trial is none and member.value.as_object() is not none => losses.push(:a_trial)
+      else => losses.push(:an_unknown_part)
     }
   }
 

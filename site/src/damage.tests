@@ -403,7 +403,7 @@ test "whatever befalls any named part of a save, it's noticed, and costs only wh
     }
 
     // Only which hive was played last, and the count of trials, can be spoiled with no warning.
-    expect loss != :no_marks or route[0] == "last" or route.last() == "trial_turns"
+    expect loss != :only_bookkeeping or route[0] == "last" or route.last() == "trial_turns"
 
     // The next save is sound again.
     expect loss_in(json.encode(left), hatchling_2, puzzle) is none

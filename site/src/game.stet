@@ -31,6 +31,11 @@ pub fn do_marks_fit(marks: [Mark], puzzle: Puzzle) -> Bool {
     and puzzle.hive.cells().all(cell => marks[cell].notes.without(widest[cell]).is_empty())
 }
 
+// Whether a game can go on from these saved marks. An opening board is saved as no marks at all.
+pub fn can_take_up(saved: [Mark], puzzle: Puzzle) -> Bool {
+  saved.is_empty() or do_marks_fit(saved, puzzle)
+}
+
 // Takes up a game from its saved marks. With none, or with some that don't fit, it starts afresh.
 pub fn Game.new(take puzzle: Puzzle, saved: [Mark]) -> Game {
   claim result.puzzle == puzzle

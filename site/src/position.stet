@@ -1,7 +1,7 @@
 // All that the player has in one hive: her real marks, and a trial if she's in one.
 import ./comb { Cell }
 import ./digits { Digits }
-import ./game { Game, Verdict, are_fitting, do_marks_fit, verdict, verdicts }
+import ./game { Game, Verdict, are_fitting, can_take_up, do_marks_fit, verdict, verdicts }
 import ./hive { Digit }
 import ./mark { Edit, Mark, limits_of }
 import ./puzzle { Puzzle }
@@ -16,6 +16,8 @@ pub type Position { pub readonly game: Game, pub readonly trial: Trial? = none }
 // Takes up what was saved. A trial that doesn't fit is left out, as is one whose real marks don't.
 pub fn Position.new(take puzzle: Puzzle, marks: [Mark], saved: Trial?) -> Position {
   claim result.game == Game(puzzle, marks)
+
+  // This doesn't call `can_take_up`, so that a slip there can't change the claim too.
   claim if saved is some(open)
       and open.fits(result.game.marks)
       and (marks.is_empty() or do_marks_fit(marks, puzzle)) {
@@ -24,7 +26,7 @@ pub fn Position.new(take puzzle: Puzzle, marks: [Mark], saved: Trial?) -> Positi
     result.trial is none
   }
 
-  are_hers = marks.is_empty() or do_marks_fit(marks, puzzle)
+  are_hers = can_take_up(marks, puzzle)
   game = Game(puzzle, marks)
   if are_hers and saved is some(open) and open.fits(game.marks) {
     return Position { game, trial: open }

@@ -144,11 +144,11 @@ fn heed_damage() -> ignorable Bool {
 }
 
 table warning(loss: Loss) -> Str? {
-  :no_marks        => none
-  :an_unknown_part => "Some of your saved marks couldn’t be read, but the rest are kept."
-  :a_trial         => "Some of your saved marks couldn’t be read, so a trial is lost. Your real marks are kept."
-  :some_marks      => "Some of your saved marks couldn’t be read, so their hives start afresh."
-  :all_marks       => "Your saved marks couldn’t be read, so every hive starts afresh."
+  :only_bookkeeping => none
+  :an_unknown_part  => "Some of your saved marks couldn’t be read, but the rest are kept."
+  :a_trial          => "Some of your saved marks couldn’t be read, so a trial is lost. Your real marks are kept."
+  :some_marks       => "Some of your saved marks couldn’t be read, so their hives start afresh."
+  :all_marks        => "Your saved marks couldn’t be read, so every hive starts afresh."
 }
 
 fn forget_moves() {
@@ -289,7 +289,8 @@ fn replace_save() -> Bool {
   // A save whose marks couldn't all be read is only replaced once it's been copied.
   claim before Storage.set(_, key, _) {
     key != save_key or every loss_in(text, _, _) returned loss {
-      loss is none | some(:no_marks) or Storage.set(key: copy_key, value: text) returned true
+      loss is none | some(:only_bookkeeping)
+        or Storage.set(key: copy_key, value: text) returned true
     }
   }
 
