@@ -5,9 +5,10 @@ import ./game { Game, Verdict, are_fitting, can_take_up, do_marks_fit, verdict, 
 import ./hive { Digit }
 import ./mark { Edit, Mark, limits_of }
 import ./puzzle { Puzzle }
+import ./refusal { Refusal }
 import ./stall { survives }
 import ./tally { allow }
-import ./trial { Refusal, Trial, first_red, leads_to_false_report }
+import ./trial { Trial, first_red, leads_to_false_report }
 import ./trial_hint { hint_in_trial }
 
 pub type Position { pub readonly game: Game, pub readonly trial: Trial? = none }
@@ -91,9 +92,9 @@ pub fn Position.after(self, move: Move) -> Position {
     allow(result.game.limits(), @game.puzzle.answer)
   }
 
-  // Clear mistakes is refused just in a trial, and leaves no wrong cell. One that was right keeps
-  // its whole mark, and any other is as it opened.
-  claim if move == :clear_mistakes { succeeds == (@trial is none) }
+  // Clear mistakes is refused just in a trial or a finished hive, and leaves no wrong cell. One
+  // that was right keeps its whole mark, and any other is as it opened.
+  claim if move == :clear_mistakes { succeeds == (@trial is none and not @game.is_finished()) }
   claim if succeeds and move == :clear_mistakes {
     spec answer = @game.puzzle.answer
     result.trial is none
@@ -117,6 +118,7 @@ pub fn Position.after(self, move: Move) -> Position {
     result.trial is none and @trial is some(open) and result.game == ended(@game, open, ending)
   }
 
+  if find_slip(@game, move) is some(why) { fail why }
   match move {
     :write(cell, change) => {
       if @trial is some(open) {
@@ -145,6 +147,19 @@ pub fn Position.after(self, move: Move) -> Position {
       Position { game: next }
     }
   }
+}
+
+// A slip is a move that can't be made in a trial or out of one. It's the reason that's given, even
+// if a trial would have its own.
+fn find_slip(game: Game, move: Move) -> Refusal? {
+  if game.is_finished() { return :is_finished }
+
+  :write(cell, _) | :suppose(cell, _) = move else return none
+  if game.is_starter(cell) { return :is_starter(cell) }
+
+  :write(_, :enter(digit) | :rule_out_or_in(digit)) | :suppose(_, digit) = move else return none
+  line_size = game.puzzle.hive.members[cell].line.size
+  if digit > line_size { :is_too_large(cell, digit, line_size) } else { none }
 }
 
 // The real game that a trial leaves behind.

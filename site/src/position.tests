@@ -35,6 +35,22 @@ test "a trial starts from a digit that an open cell shows, and can only narrow t
   expect played(trying, [:write(fay, :enter(0)), :end(:drop)]) == real
 }
 
+test "a slip is refused alike in a trial and out of one, and a finished hive refuses any move" {
+  opening = Position(compose(HiveId { level: :hatchling, number: 1 }), [], none)
+  position = if each(false, true) { opening.after(:suppose(bea, 1)) } else { opening }
+  expect position.after(:write(0, :erase)) fails Refusal.is_starter(0)
+  expect position.after(:suppose(0, 5)) fails Refusal.is_starter(0)
+  expect position.after(:write(bea, :rule_out_or_in(3))) fails Refusal.is_too_large(1, 3, 2)
+
+  var finished = copy opening
+  for cell in 1..7 {
+    finished = finished.after(:write(cell, :enter(opening.game.puzzle.answer[cell])))
+  }
+
+  moves: List<Move> = [:write(0, :erase), :suppose(bea, 1), :end(:drop), :clear_mistakes]
+  for move in moves { expect finished.after(move) fails Refusal.is_finished }
+}
+
 test "a digit that the trial ruled out can come back, and one Erase undoes notes and entry alike" {
   trying = queen_3([:suppose(bea, 3), :write(fay, :rule_out_or_in(1))])
   expect brief(trying, fay) == "0, 2"

@@ -17,9 +17,8 @@ import ./levels { HiveId, Level, compose }
 import ./mark { Edit }
 import ./position { Ending, Position }
 import ./progress { Progress, hive_named }
-import ./trial { Refusal }
+import ./refusal { Refusal }
 import ./trial_hint { TrialHint, hint_in_trial }
-import ./words
 
 const save_key = "hive-counts-itself"
 const copy_key = "{save_key}.unread"
@@ -188,7 +187,7 @@ pub fn show_check() {
   @is_supposing = false
   if not catch_up() or @is_finished { return }
   close_hint()
-  if @position.trial is none { @wants_check = true } else { refuse(reason_for(:would_peek)) }
+  if @position.trial is none { @wants_check = true } else { refuse(:would_peek) }
 }
 
 pub fn close_check() { @wants_check = false }
@@ -233,7 +232,7 @@ fn catch_up() -> Bool {
   @saved.read_again()
   if trial_stamp() == seen { return true }
 
-  refuse("Another tab has started or ended a trial here, so that move wasn’t made.")
+  refuse(:missed_trial)
   false
 }
 
@@ -329,56 +328,15 @@ fn position_after(intent: Intent) -> Position? {
 
 // If the move is refused, this says why.
 fn attempt(move: position.Move) -> Position? {
-  if refusal(move) is some(why) {
-    refuse(why, duration: 3s)
-    return none
-  }
-
   @position.after(move) catch why {
-    refuse(reason_for(why))
+    refuse(why)
     none
   }
 }
 
 // Each refusal takes the last one's place, since that toast goes when its action is stopped.
-action refuse(why: Text, duration: Duration = 5s) {
+action refuse(why: Refusal) {
   restart if running
 
-  _ = await toasts.show_with_button(why, "Dismiss", duration: duration)
-}
-
-// Why the selected cell can't take this move, in a trial or out of one, if it can't.
-fn refusal(move: position.Move) -> Text? {
-  if @is_finished { return "This hive is finished. Start over to play it again." }
-
-  if move is not :write(_, _) | :suppose(_, _) { return none }
-
-  name = words.name(@selected)
-  if @game.is_starter(@selected) {
-    return "{name} has a starting number, which can’t be changed."
-  }
-
-  seen = @puzzle.hive.members[@selected].line.size
-  if move is :write(_, :enter(digit) | :rule_out_or_in(digit)) | :suppose(_, digit)
-      and digit > seen {
-    return "{name} sees only {seen.with_noun("cell", "cells")}, so she can’t be {digit}."
-  }
-
-  none
-}
-
-fn reason_for(why: Refusal) -> Text {
-  match why {
-    :has_trial => "A hive has one trial at a time. End this one first."
-    :has_no_trial => "There’s no trial to end."
-    :is_supposed(cell) =>
-      "This trial supposes {words.name(cell)}’s number, so it can’t change that."
-    :is_filled(cell) => "{words.name(cell)} is really filled, so a trial can’t change her."
-    :is_ruled_out(cell, digit) =>
-      "{digit} is really ruled out for {words.name(cell)}, so a trial can’t bring it back."
-    :nobody_is_red => "Nobody is red, so there’s nothing to rule out yet."
-    :not_shown_to_fail =>
-      "The supposition hasn’t been shown to fail. Steps from it alone reach no false report."
-    :would_peek => "A trial never peeks at the answer, so Check has to wait until this one ends."
-  }
+  _ = await toasts.show_with_button(why.sentence(), "Dismiss", duration: why.time_shown())
 }

@@ -9,6 +9,7 @@ import ./engine
 import ./game { verdict }
 import ./hive { Digit, Hive }
 import ./mark { Edit, Mark, limits_of }
+import ./refusal { Refusal }
 import ./stall { survives }
 import ./tally { allow }
 
@@ -16,16 +17,6 @@ import ./tally { allow }
 pub data Trial { cell: Cell, digit: Digit, marks: List<Mark> }
 
 Trial is Json
-
-pub type Refusal =
-  | has_trial
-  | has_no_trial
-  | is_supposed(Cell)
-  | is_filled(Cell)
-  | is_ruled_out(Cell, Digit)
-  | nobody_is_red
-  | not_shown_to_fail
-  | would_peek
 
 // Whether it supposes a digit of an open cell, and otherwise only narrows the open cells.
 pub fn Trial.fits(self, real: [Mark]) -> Bool {
