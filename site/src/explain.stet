@@ -6,8 +6,8 @@ import ./digits { Digits }
 import ./game { Game }
 import ./hint { Hint }
 import ./hive { Hive }
+import ./position { Position }
 import ./tally { Tally }
-import ./trial_hint { TrialHint }
 import ./words { name, spoken }
 
 // One report, as the board shows it: whose it is, who contributes to it, and what follows.
@@ -48,52 +48,38 @@ spec fn Scene.reports(self, hive: Hive, board: [Digits], step: Step) -> Bool {
   step.speaker < board.size and @lists(hive, board, step.speaker, step.supposed(board))
 }
 
-pub fn explain(game: Game, hint: Hint) -> Explanation {
-  spec hive = game.puzzle.hive
-  spec board = game.limits()
+pub fn explain(position: Position, hint: Hint) -> Explanation {
+  spec hive = position.game.puzzle.hive
+  spec board = position.limits()
 
   // Each report in a hint lists the right contributors, for the board as it would be by then.
-  claim if hint.is_drawn_from(game) {
-    match hint.grounds {
-      :mistake(cell) =>
-        result.scenes is [only] and cell < board.size and only.lists(hive, board, cell, board[cell])
-      :reasoning(:direct(found)) =>
-        result.scenes is [only] and only.reports(hive, board, found.step)
-      :reasoning(:circular(found)) => result.scenes.size == found.links.size
-        and every at, link in found.links {
-          result.scenes[at].reports(hive, found.board_before(at, board), link.step)
-        }
+  claim match hint.grounds {
+    :mistake(cell) | :false_report(cell) =>
+      result.scenes is [only] and cell < board.size and only.lists(hive, board, cell, board[cell])
+    :reasoning(:direct(found)) => if found.is_drawn_from(hive, board) {
+      result.scenes is [only] and only.reports(hive, board, found.step)
     }
-  }
-
-  match hint.grounds {
-    :mistake(cell) => explain_mistake(game, cell, hint.changes)
-    :reasoning(:direct(found)) => explain_step(found, game.limits())
-    :reasoning(:circular(found)) => Explanation {
-      title: "Go around the circle",
-      premise: "Suppose that {name(found.cell)} is {found.digit}, and follow {reports(found)}.",
-      trail: trail(game.puzzle.hive, found),
-      scenes: links(found, game.limits()),
-      conclusion: "So {name(found.cell)} can’t be {found.digit}. She’s {spoken(hint.changes[0].after)}.",
-    }
-  }
-}
-
-pub fn explain_in_trial(hive: Hive, limits: [Digits], hint: TrialHint) -> Explanation {
-  // Its report lists the right contributors, for the trial's board.
-  claim match hint {
-    :false_report(cell) => result.scenes is [only]
-      and cell < limits.size
-      and only.lists(hive, limits, cell, limits[cell])
-    :step(found) => if found.is_drawn_from(hive, limits) {
-      result.scenes is [only] and only.reports(hive, limits, found.step)
+    :reasoning(:circular(found)) => if found.is_drawn_from(hive, board) {
+      result.scenes.size == found.links.size and every at, link in found.links {
+        result.scenes[at].reports(hive, found.board_before(at, board), link.step)
+      }
     }
     :stalled | :all_true => result.scenes.is_empty()
   }
 
-  match hint {
-    :false_report(cell) => explain_false_report(Scene.of(hive, limits, cell))
-    :step(found) => explain_step(found, limits)
+  game = position.game
+  limits = position.limits()
+  match hint.grounds {
+    :mistake(cell) => explain_mistake(game, Scene.of(game.puzzle.hive, limits, cell), hint.changes)
+    :reasoning(:direct(found)) => explain_step(found, limits)
+    :reasoning(:circular(found)) => Explanation {
+      title: "Go around the circle",
+      premise: "Suppose that {name(found.cell)} is {found.digit}, and follow {reports(found)}.",
+      trail: trail(game.puzzle.hive, found),
+      scenes: links(found, limits),
+      conclusion: "So {name(found.cell)} can’t be {found.digit}. She’s {spoken(hint.changes[0].after)}.",
+    }
+    :false_report(cell) => explain_false_report(Scene.of(game.puzzle.hive, limits, cell))
     :stalled => Explanation {
       title: "The trial has stalled",
       scenes: [],
@@ -134,8 +120,8 @@ fn explain_false_report(current: Scene) -> Explanation {
   }
 }
 
-fn explain_mistake(game: Game, cell: Cell, changes: List<Change>) -> Explanation {
-  current = Scene.of(game.puzzle.hive, game.limits(), cell)
+fn explain_mistake(game: Game, current: Scene, changes: List<Change>) -> Explanation {
+  cell = current.speaker
   own = current.limits[cell]
   count = current.tally.range()
   reason = if game.sees_wrong_mark(cell) {

@@ -14,7 +14,7 @@ fn nth_hint(take game: Game, skipped: Int) -> Explanation {
     game.accept((hint_for(game) else panic("too few hints")).changes)
   }
 
-  explain(game, hint_for(game) else panic("too few hints"))
+  explain(Position(game.puzzle, game.marks, none), hint_for(game) else panic("too few hints"))
 }
 
 fn prose(explanation: Explanation) -> Text {

@@ -1,4 +1,4 @@
-// Chooses a hint for the player's own marks.
+// What a hint is, and choosing one for the player's real marks.
 import ./circle { any_length }
 import ./comb { Cell }
 import ./deduction { Change, are_apart, are_narrowing, deduce }
@@ -12,9 +12,16 @@ import ./puzzle { shows }
 import ./stall { is_stalled }
 import ./tally { allow }
 
-pub type Grounds = mistake(Cell) | reasoning(Insight)
+// Only real marks can have a mistake. The last three are only found in a trial, by trial_hint.stet.
+pub type Grounds = mistake(Cell) | reasoning(Insight) | false_report(Cell) | stalled | all_true
 
-pub data Hint { grounds: Grounds, changes: List<Change> }
+// `changes` is what "Mark it" writes. It's empty if there's nothing to mark.
+pub data Hint { grounds: Grounds, changes: List<Change> = [] }
+
+// The cell that it's about, if there is one.
+pub fn Hint.cell(self) -> Cell? {
+  if @grounds is :false_report(cell) { cell } else { @changes.first()?.cell }
+}
 
 // Whether its reasoning starts from the player's own marks, and it only changes cells that she
 // could.
@@ -30,7 +37,7 @@ pub spec fn Hint.is_drawn_from(self, game: Game) -> Bool {
     }
 }
 
-// The marks that "Mark it" leaves.
+// The real marks that "Mark it" leaves.
 pub fn Hint.marks(self, game: Game) -> List<Mark> {
   // The hint's cells are as it said, and no other has changed.
   claim result.size == game.marks.size
@@ -83,6 +90,7 @@ pub fn hint_for(game: Game) -> Hint? {
       :reasoning(insight) => hint.changes == insight.changes(game.limits())
         and not hint.changes.is_empty()
         and are_narrowing(hint.changes, game.limits())
+      :false_report(_) | :stalled | :all_true => false
     }
   }
 

@@ -42,10 +42,10 @@ pub view HintCard(explanation: Explanation) {
       <p class="conclusion">{explanation.conclusion}</p>
       if session.can_mark_hint {
         <div class="row">
-          <button class="primary" on.click={session.accept_hint()}>"Mark it"</button>
+          <button class="primary" on.click={session.mark_hint()}>"Mark it"</button>
           <button
             on.click={
-              session.accept_hint()
+              session.mark_hint()
               session.show_hint()
             }
           >

@@ -80,7 +80,7 @@ fn run(action: Action) {
     :up => change_row([:north_west, :north_east])
     :down => change_row([:south_west, :south_east])
     :erase => session.write(:erase)
-    :hint => if session.explanation is none { show_hint() } else { session.accept_hint() }
+    :hint => if session.explanation is none { show_hint() } else { session.mark_hint() }
     :check => match session.wrong_cells {
       none | some(0) => session.show_check()
       else => session.clear_mistakes()

@@ -2,6 +2,7 @@
 import ./comb { Cell }
 import ./digits { Digits }
 import ./game { Game, Verdict, are_fitting, can_take_up, do_marks_fit, verdict, verdicts }
+import ./hint { Hint, hint_for }
 import ./hive { Digit }
 import ./mark { Edit, Mark, limits_of }
 import ./puzzle { Puzzle }
@@ -51,6 +52,13 @@ pub fn Position.verdicts(self) -> List<Verdict> { verdicts(@game.puzzle.hive, @l
 
 pub fn Position.is_untouched(self) -> Bool { @trial is none and @game.is_untouched() }
 
+// A trial's hint is given just the trial's board, so it can't peek at the answer.
+pub fn Position.hint(self) -> Hint? {
+  claim (result is none) == @game.is_finished()
+
+  if @trial is none { hint_for(@game) } else { hint_in_trial(@game.puzzle.hive, @limits()) }
+}
+
 // How many cells on the board are wrong. A trial never peeks at the answer, so it gets no count.
 pub fn Position.check(self) -> Int? {
   spec puzzle = @game.puzzle
@@ -73,11 +81,17 @@ pub fn Position.check(self) -> Int? {
 
 pub type Ending = drop | keep | rule_it_out
 
-// `take_step` marks the trial's hint, if that's a step.
-pub type Move = write(Cell, Edit) | suppose(Cell, Digit) | take_step | end(Ending) | clear_mistakes
+// `mark` is "Mark it". It's given this position's hint, since a circle is slow to find again.
+pub type Move = write(Cell, Edit) | suppose(Cell, Digit) | mark(Hint) | end(Ending) | clear_mistakes
 
 pub fn Position.after(self, move: Move) -> Position {
   require if move is :write(cell, _) | :suppose(cell, _) { cell < @game.marks.size }
+
+  // It's this hint that's proved only to narrow a trial.
+  require if @trial is not none and move is :mark(hint) {
+    hint == hint_in_trial(@game.puzzle.hive, @limits())
+  }
+
   claim if succeeds { result.game.puzzle == @game.puzzle }
 
   // Nothing in a trial changes the real marks or finishes the hive, but Keep and Rule it out.
@@ -133,10 +147,9 @@ pub fn Position.after(self, move: Move) -> Position {
       if @trial is not none { fail Refusal.has_trial }
       Position { game: @game, trial: Trial.start(@game.marks, cell, digit) }
     }
-    :take_step => {
-      open = @trial else fail Refusal.has_no_trial
-      :step(found) = hint_in_trial(@game.puzzle.hive, limits_of(open.marks)) else return self
-      Position { game: @game, trial: open.narrowed(@game.marks, found.changes) }
+    :mark(hint) => {
+      open = @trial else return Position(@game.puzzle, hint.marks(@game), none)
+      Position { game: @game, trial: open.narrowed(@game.marks, hint.changes) }
     }
     :end(ending) => Position { game: ended(@game, @trial else fail Refusal.has_no_trial, ending) }
     :clear_mistakes => {

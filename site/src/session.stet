@@ -7,18 +7,17 @@ import widgets/dialog
 import widgets/toasts
 import ./comb { Cell }
 import ./damage { Loss, loss_in, salvage }
-import ./explain { Explanation, Scene, explain, explain_in_trial }
+import ./explain { Explanation, Scene, explain }
 import ./game { Game }
-import ./hint { Hint, hint_for }
+import ./hint { Hint }
 import ./hive { Digit }
 import ./lead { find_lead }
 import ./ledger { Ledger }
 import ./levels { HiveId, Level, compose }
 import ./mark { Edit }
-import ./position { Ending, Position }
+import ./position { Ending, Move, Position }
 import ./progress { Progress, hive_named }
 import ./refusal { Refusal }
-import ./trial_hint { TrialHint, hint_in_trial }
 
 const save_key = "hive-counts-itself"
 const copy_key = "{save_key}.unread"
@@ -63,25 +62,9 @@ pub var is_supposing = false
 // Which of the hint's scenes is on the board.
 pub var link = 0
 
-live current_hint: Hint? = if @wants_hint and @position.trial is none {
-  hint_for(@game)
-} else {
-  none
-}
-
-live trial_hint: TrialHint? = if @wants_hint and @position.trial is not none {
-  hint_in_trial(@puzzle.hive, @limits)
-} else {
-  none
-}
-
-pub live explanation: Explanation? = if @trial_hint is some(found) {
-  explain_in_trial(@puzzle.hive, @limits, found)
-} else {
-  @current_hint.map(found => explain(@game, found))
-}
-
-pub live can_mark_hint = @current_hint is not none or @trial_hint is some(:step(_))
+live hint: Hint? = if @wants_hint { @position.hint() } else { none }
+pub live explanation: Explanation? = @hint.map(found => explain(@position, found))
+pub live can_mark_hint = @hint?.changes.is_empty() == false
 
 // What Check found, while its message shows.
 pub live wrong_cells: Int? = if @wants_check { @position.check() } else { none }
@@ -173,9 +156,7 @@ pub fn show_hint() {
   @wants_hint = true
   @is_supposing = false
   @link = 0
-  if @current_hint is some(found) { @selected = found.changes[0].cell }
-  if @trial_hint is some(:step(found)) { @selected = found.changes[0].cell }
-  if @trial_hint is some(:false_report(cell)) { @selected = cell }
+  if @hint?.cell() is some(cell) { @selected = cell }
 }
 
 pub fn show_link(at: Int) { @link = at }
@@ -192,15 +173,15 @@ pub fn show_check() {
 
 pub fn close_check() { @wants_check = false }
 
-pub fn clear_mistakes() { play(:clear_mistakes) }
+pub fn clear_mistakes() { play(:make(:clear_mistakes)) }
 
-pub fn write(change: Edit) { play(:write(change)) }
+pub fn write(change: Edit) { play(:make(:write(@selected, change))) }
 
-pub fn start_trial(digit: Digit) { play(:suppose(digit)) }
+pub fn start_trial(digit: Digit) { play(:make(:suppose(@selected, digit))) }
 
-pub fn end_trial(ending: Ending) { play(:end(ending)) }
+pub fn end_trial(ending: Ending) { play(:make(:end(ending))) }
 
-pub fn accept_hint() { play(:accept_hint) }
+pub fn mark_hint() { play(:mark_hint) }
 
 pub fn undo() { play(:undo) }
 
@@ -242,16 +223,9 @@ fn trial_stamp() -> (u32, Cell?, Digit?) {
   (@ledger.saved.trial_turns(@id), @position.trial?.cell, @position.trial?.digit)
 }
 
-// What a move is to do. It holds no marks, since those could be stale by the time it's played.
-type Intent =
-  | write(Edit)
-  | suppose(Digit)
-  | end(Ending)
-  | accept_hint
-  | clear_mistakes
-  | start_over
-  | undo
-  | redo
+// What the player has asked for. Another tab's save can close the hint and end the history, so
+// those are only looked at once this tab has caught up.
+type Intent = make(Move) | mark_hint | start_over | undo | redo
 
 // This is the only way to save, so every move starts from the newest saved marks.
 fn play(intent: Intent) {
@@ -311,12 +285,8 @@ action warn_of_unsaved() {
 // Returns none if the move can't be made. Undo and Redo move through the history here.
 fn position_after(intent: Intent) -> Position? {
   match intent {
-    :write(change) => attempt(:write(@selected, change))
-    :suppose(digit) => attempt(:suppose(@selected, digit))
-    :end(ending) => attempt(:end(ending))
-    :accept_hint if @trial_hint is not none => attempt(:take_step)
-    :accept_hint => Position(@puzzle, try @current_hint?.marks(@game), none)
-    :clear_mistakes => attempt(:clear_mistakes)
+    :make(move) => attempt(move)
+    :mark_hint => attempt(:mark(try @hint))
     :start_over => Position(@puzzle, [], none)
     :undo | :redo => {
       var next = copy @position
@@ -327,7 +297,7 @@ fn position_after(intent: Intent) -> Position? {
 }
 
 // If the move is refused, this says why.
-fn attempt(move: position.Move) -> Position? {
+fn attempt(move: Move) -> Position? {
   @position.after(move) catch why {
     refuse(why)
     none

@@ -1,21 +1,22 @@
 import random
-import ./explain { explain_in_trial }
+import ./explain { explain }
 import ./hive { Digit }
 import ./levels { HiveId, Level, compose }
 import ./model
 import ./position { Move, Position }
+import ./comb { Cell }
 
-fn hint_in(position: Position) -> TrialHint {
-  hint_in_trial(position.game.puzzle.hive, position.limits())
-}
+fn hint_in(position: Position) -> Hint { position.hint() else panic("there's no hint") }
+
+fn with_hint_marked(position: Position) -> Position { position.after(:mark(hint_in(position))) }
 
 fn with_hints_marked(take position: Position) -> Position {
-  while hint_in(position) is :step(_) { position = position.after(:take_step) }
+  while hint_in(position).grounds is :reasoning(_) { position = with_hint_marked(position) }
   position
 }
 
 fn prose(position: Position) -> Text {
-  said = explain_in_trial(position.game.puzzle.hive, position.limits(), hint_in(position))
+  said = explain(position, hint_in(position))
   ([said.title + ":"] + said.scenes.map(scene => scene.reason) + [said.conclusion]).join(" ")
 }
 
@@ -24,7 +25,7 @@ fn supposing_bea(digit: Digit) -> Position {
 }
 
 test "hints end at a false report, a stall or a board that's all true" {
-  expect hint_in(with_hints_marked(supposing_bea(3))) is :false_report(_)
+  expect hint_in(with_hints_marked(supposing_bea(3))).grounds is :false_report(_)
   expect prose(with_hints_marked(supposing_bea(1)))
     == "The trial has stalled: No report says any more, and none is false. That proves nothing."
   expect prose(with_hints_marked(supposing_bea(2)))
@@ -58,12 +59,12 @@ test "from any guesses, each hint is what the plain solver finds on the trial's 
       trying = trying.after(guess) catch _ { continue }
     }
 
-    while hint_in(trying) is :step(found) {
+    while hint_in(trying).grounds is :reasoning(:direct(found)) {
       board = model.board_of(trying.limits())
       var furthest = copy board
       reports[found.step.speaker].narrow_speaker(edit furthest)
       reports[found.step.speaker].narrow_line(edit furthest)
-      trying = trying.after(:take_step)
+      trying = with_hint_marked(trying)
       marked = model.board_of(trying.limits())
       expect first_false(reports, board) is none and marked != board
       for cell, digits in furthest { expect digits.all(digit => marked[cell].has(digit)) }
@@ -71,10 +72,10 @@ test "from any guesses, each hint is what the plain solver finds on the trial's 
 
     board = model.board_of(trying.limits())
     if first_false(reports, board) is some(cell) {
-      expect hint_in(trying) == :false_report(cell)
+      expect hint_in(trying).grounds == :false_report(cell)
     } else {
       expect model.settled(reports, board) == board
-      expect hint_in(trying) == if model.is_filled(board) { :all_true } else { :stalled }
+      expect hint_in(trying).grounds == if model.is_filled(board) { :all_true } else { :stalled }
     }
   }
 }
