@@ -3,6 +3,7 @@ import icons { Icon }
 import ./introduction { introduction, threads }
 import ./layout
 import ./levels { HiveId }
+import ./saving
 import ./session
 
 pub view Finale() {
@@ -12,7 +13,7 @@ pub view Finale() {
       <p class="line" style.animation-delay="{500 + 600 * at}ms">{line}</p>
     }
     <div class="row">
-      for at, next in session.progress.onward(session.id) key at {
+      for at, next in saving.progress.onward(session.id) key at {
         <a class="button" class.primary={at == 0} href={next.address()}>
           {next.title()}<Icon name={icons.arrow_right}/>
         </a>

@@ -4,6 +4,7 @@ import ./help { Help }
 import ./layout
 import ./levels { HiveId, Level }
 import ./picker { Picker }
+import ./saving
 import ./session
 
 pub view Masthead() {
@@ -44,7 +45,7 @@ pub view Masthead() {
 // Where a level's link leads.
 fn entrance(level: Level) -> HiveId {
   if level == session.id.level { return session.id }
-  session.progress.first_unsolved(level) else HiveId { level, number: 1 }
+  saving.progress.first_unsolved(level) else HiveId { level, number: 1 }
 }
 
 table pitch(level: Level) -> Str {

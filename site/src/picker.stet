@@ -4,18 +4,19 @@ import ./comb
 import ./dialog_top { DialogTop }
 import ./layout { hexagon }
 import ./progress { hives_of }
+import ./saving
 import ./session
 
 pub view Picker(on.close) {
   hives = hives_of(session.id.level)
-  solved = hives.count(id => session.progress.status(id) == :solved)
+  solved = hives.count(id => saving.progress.status(id) == :solved)
 
   <dialog.Dialog aria-label="Choose a hive" on.close={on.close()}>
     <DialogTop title="{session.id.level.title} hives" on.close={on.close()}/>
     <svg class="picker" viewBox={layout.view_box(3)} role="group" aria-label="Hives">
       for at, spot in comb.spots(3) key at {
         id = hives[at]
-        status = session.progress.status(id)
+        status = saving.progress.status(id)
         <a
           href={id.address()}
           aria-label="Hive {id.number}, {status.name}"

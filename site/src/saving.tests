@@ -160,7 +160,7 @@ test "a mark that was meant for an unsaved trial lands on nothing that another t
   expect save_of(sleeper) == save
 }
 
-const levels: List<Text> = ["Hatchling", "Worker"]
+const level_titles: List<Text> = ["Hatchling", "Worker"]
 
 // One of two tabs, and what it ought to hold. A board is what Bea and Cy show, in the first hive of
 // a level. Each tab has its own browser, so that it can miss what the other saves.
@@ -187,7 +187,7 @@ fn Player.hear(edit self, saved: [Text]) {
 fn Player.compare(self) {
   expect cells_of(@tab, "Bea Cy") == @boards[@level]
   expect times_said(@tab, not_saved) == if @is_warned { 1 } else { 0 }
-  for level, title in levels {
+  for level, title in level_titles {
     expect times_said(@tab, lost_in("{title} 1")) == @losses[level]
   }
 }
@@ -210,7 +210,7 @@ test "whatever two tabs do as storage fills and empties, each move is saved or s
       }
       2 => {
         player.level = 1 - player.level
-        player.tab.click(levels[player.level])
+        player.tab.click(level_titles[player.level])
       }
       3 => {
         if not player.is_warned or player.losses != [0, 0] { continue }

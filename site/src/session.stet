@@ -1,43 +1,26 @@
 // The state of the page: which hive is open, and what the player is doing in it.
-import json
 import router
-import storage
 import extra/undo
 import widgets/dialog
 import widgets/toasts
 import ./comb { Cell }
-import ./damage { Loss, loss_in, salvage }
 import ./explain { Explanation, Scene, explain }
 import ./game { Game }
 import ./hint { Hint }
 import ./hive { Digit }
 import ./lead { find_lead }
-import ./ledger { Ledger }
 import ./levels { HiveId, Level, compose }
 import ./mark { Edit }
 import ./position { Ending, Move, Position }
-import ./progress { Progress, hive_named }
 import ./refusal { Refusal }
-
-const save_key = "hive-counts-itself"
-const copy_key = "{save_key}.unread"
-
-// The slot only reads. If it failed to save, it would stop reading what other tabs have saved.
-live saved =
-  storage.slot(save_key, Progress {}, from_text: salvage, on.outside_change: heed_other_tab())
-
-var ledger = Ledger(@saved.value)
-pub live progress = @ledger.progress
-
-// The damaged save that the player was last warned of.
-var warned_of: Text? = none
+import ./saving
 
 live addressed = HiveId.parse(router.query("level") else "", router.query("hive") else "")
 
 // This follows the address by `open`, so that it changes together with the vars that go with it.
-pub var id: HiveId = @addressed else @progress.last
+pub var id: HiveId = @addressed else saving.progress.last
 pub live puzzle = compose(@id)
-pub live position = Position(@puzzle, @progress.marks(@id), @progress.trial(@id))
+pub live position = Position(@puzzle, saving.progress.marks(@id), saving.progress.trial(@id))
 
 // These go by the real marks.
 pub live game = @position.game
@@ -76,9 +59,9 @@ pub live scene: Scene =
 task follow_address {
   restart on @addressed
 
-  open(@addressed else @progress.last)
+  open(@addressed else saving.progress.last)
   if @addressed is none { router.replace(@id.address()) }
-  heed_damage()
+  saving.note_open_hive(@id, @puzzle)
 }
 
 fn open(next: HiveId) {
@@ -86,7 +69,6 @@ fn open(next: HiveId) {
   @id = next
   @selected = opening_cell(@game, @id.level)
   @is_supposing = false
-  forget_moves()
 }
 
 // A beginner is started at a member who has something to tell.
@@ -95,45 +77,16 @@ fn opening_cell(opened: Game, level: Level) -> Cell {
   find_lead(opened.puzzle.hive, opened.limits())?.speaker else opened.first_open()
 }
 
-// Undo would erase another tab's work, so its history ends when that tab changes this hive.
-fn heed_other_tab() {
-  for hive in @ledger.catch_up(@saved.value).filter_map(name => hive_named(name)) {
-    title = hive.title()
-    toasts.show(
-      "Another tab has changed {title}, so your unsaved moves in {title} were lost.",
-      kind: :warning,
-      duration: 0s,
-    )
-  }
+task watch_position {
+  restart on @position
 
-  if @position != @known { forget_moves() }
-  heed_damage()
+  forget_stale_moves()
 }
 
-// If the save is damaged, this copies it and says what's been lost. It returns false if marks were
-// lost and there's no room for the copy, which is tried again before each save.
-fn heed_damage() -> ignorable Bool {
-  text = Storage.get(:local, save_key) else return true
-  loss = loss_in(text, @id, @puzzle) else return true
-  is_copied = Storage.set(:local, copy_key, text)
-  sentence = warning(loss) else return true
-  if @warned_of != text {
-    toasts.show(sentence, kind: :warning, duration: 0s)
-    @warned_of = text
-  }
-
-  is_copied
-}
-
-table warning(loss: Loss) -> Str? {
-  :only_bookkeeping => none
-  :an_unknown_part  => "Some of your saved marks couldn’t be read, but the rest are kept."
-  :a_trial          => "Some of your saved marks couldn’t be read, so a trial is lost. Your real marks are kept."
-  :some_marks       => "Some of your saved marks couldn’t be read, so their hives start afresh."
-  :all_marks        => "Your saved marks couldn’t be read, so every hive starts afresh."
-}
-
-fn forget_moves() {
+// The position changes without a move when another hive is opened, or another tab plays this one.
+// Undo would then put back marks that don't belong, so its history ends.
+fn forget_stale_moves() {
+  if @position == @known { return }
   @history.clear()
   @known = @position
   close_hint()
@@ -166,7 +119,7 @@ pub fn close_hint() { @wants_hint = false }
 // This catches up first, so that it never counts marks that another tab has since changed.
 pub fn show_check() {
   @is_supposing = false
-  if not catch_up() or @is_finished { return }
+  if not start_from_newest() or @is_finished { return }
   close_hint()
   if @position.trial is none { @wants_check = true } else { refuse(:would_peek) }
 }
@@ -191,7 +144,7 @@ pub fn redo() { play(:redo) }
 pub action start_over() {
   skip if running
 
-  if not catch_up() { return }
+  if not start_from_newest() { return }
   if not @is_finished and not @position.is_untouched() {
     is_agreed = await dialog.confirm(
       "Start {@id.title()} over?",
@@ -208,19 +161,20 @@ pub action start_over() {
 
 // A tab that was frozen hasn't heard what the others saved. If one has started or ended a trial,
 // a move could land on marks that it wasn't meant for, so this says so and returns false.
-fn catch_up() -> Bool {
+fn start_from_newest() -> Bool {
   seen = trial_stamp()
-  @saved.read_again()
+  saving.read_newest()
+  forget_stale_moves()
   if trial_stamp() == seen { return true }
 
   refuse(:missed_trial)
   false
 }
 
-// The turns are the saved ones, so that this tab's unsaved turns can't hide another's. A trial can
-// also go without a turn: by damage, by a tab from an earlier release, or with unsaved moves.
+// Each start or end of a trial is a turn. One can also go without a turn: by damage, by a tab from
+// an earlier release, or with unsaved moves.
 fn trial_stamp() -> (u32, Cell?, Digit?) {
-  (@ledger.saved.trial_turns(@id), @position.trial?.cell, @position.trial?.digit)
+  (saving.saved_trial_turns(@id), @position.trial?.cell, @position.trial?.digit)
 }
 
 // What the player has asked for. Another tab's save can close the hint and end the history, so
@@ -230,8 +184,8 @@ type Intent = make(Move) | mark_hint | start_over | undo | redo
 // This is the only way to save, so every move starts from the newest saved marks.
 fn play(intent: Intent) {
   @is_supposing = false
-  has_moved = catch_up() and make_move(intent)
-  if has_moved or @ledger.has_unsaved() { save() }
+  has_moved = start_from_newest() and make_move(intent)
+  if has_moved or saving.has_unsaved() { saving.save() }
 }
 
 // Returns whether that changed anything.
@@ -243,43 +197,8 @@ fn make_move(intent: Intent) -> Bool {
   if intent is not :undo | :redo { @history.record(@position) }
 
   @known = next
-  @ledger.keep(@id, next.game.marks_to_save(), next.trial, next.game.is_finished())
+  saving.keep(@id, next)
   true
-}
-
-fn save() {
-  // Either the browser has taken the save, or the player is warned.
-  claim warn_of_unsaved called or Storage.set(key: save_key) returned true
-
-  if not replace_save() { return warn_of_unsaved() }
-
-  warn_of_unsaved.stop()
-  @ledger = Ledger(@progress)
-  @saved.read_again()
-}
-
-fn replace_save() -> Bool {
-  // A save whose marks couldn't all be read is only replaced once it's been copied.
-  claim before Storage.set(_, key, _) {
-    key != save_key or every loss_in(text, _, _) returned loss {
-      loss is none | some(:only_bookkeeping)
-        or Storage.set(key: copy_key, value: text) returned true
-    }
-  }
-
-  heed_damage() and Storage.set(:local, save_key, json.encode(@progress))
-}
-
-// A toast with a button goes when its action stops, so there's never more than one of these.
-action warn_of_unsaved() {
-  skip if running
-
-  _ = await toasts.show_with_button(
-    "Your changes couldn't be saved on this device.",
-    "Dismiss",
-    kind: :warning,
-    duration: 0s,
-  )
 }
 
 // Returns none if the move can't be made. Undo and Redo move through the history here.

@@ -15,6 +15,17 @@ test "two tabs share their marks, and neither can undo the other's" {
   expect first.is_disabled("Undo")
 }
 
+test "a hint and Undo end at another tab's move, even if this one is hidden until that's undone" {
+  (first, second) = (open_tab("/"), open_tab("/"))
+  press_all(first, "0 h")
+  expect first.count(css(".hint")) == 1 and first.is_enabled("Undo")
+  first.hide()
+  press_all(second, "left 1 ctrl+z")
+  first.show()
+  expect cells(first) == "1 0–2 0–2 0–1 0–2 0–2 0"
+  expect first.count(css(".hint")) == 0 and first.is_disabled("Undo")
+}
+
 test "starting over can still be undone after another tab has played a different hive" {
   (first, second) = (open_tab("/"), open_tab(worker_1))
   enter(first, "Bea", 1)
