@@ -7,6 +7,7 @@ import ./finale { Finale }
 import ./hint_card { HintCard }
 import ./keyboard
 import ./masthead { Masthead }
+import ./moves
 import ./saving
 import ./session
 import ./speaker { Speaker }
@@ -16,7 +17,7 @@ import ./trial_bar { TrialBar }
 const config = site.Config { base: "./" }
 
 // No move goes around `play`, which starts it from the newest saved marks.
-claim never uses Storage.set except [session.play, saving.keep_copy]
+claim never uses Storage.set except [moves.play, saving.keep_copy]
 
 view Page() {
   <div class="page dark" on.keydown={keyboard.press(event)}>

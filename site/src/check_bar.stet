@@ -1,11 +1,11 @@
 // What Check found. It's given only a count, so it can't point to a cell.
-import ./session
+import ./moves
 
 pub view CheckBar(count: Int) {
   <section class="check-bar" class.has-mistakes={count > 0} aria-label="Result of the check">
     <p role="status">{finding(count)}</p>
     if count > 0 {
-      <button on.click={session.clear_mistakes()}>"Clear mistakes"</button>
+      <button on.click={moves.clear_mistakes()}>"Clear mistakes"</button>
     }
   </section>
 }

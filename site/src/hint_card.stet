@@ -1,6 +1,7 @@
 // A hint in words. It takes the place of the selected member's card while it's open.
 import ./contributors { Contributors }
 import ./explain { Explanation, Scene }
+import ./moves
 import ./session
 import ./wax_cell { tint }
 import ./words
@@ -42,10 +43,10 @@ pub view HintCard(explanation: Explanation) {
       <p class="conclusion">{explanation.conclusion}</p>
       if session.can_mark_hint {
         <div class="row">
-          <button class="primary" on.click={session.mark_hint()}>"Mark it"</button>
+          <button class="primary" on.click={moves.mark_hint()}>"Mark it"</button>
           <button
             on.click={
-              session.mark_hint()
+              moves.mark_hint()
               session.show_hint()
             }
           >

@@ -3,6 +3,7 @@ import widgets/shortcuts { Command }
 import ./comb { Direction }
 import ./hive { Digit }
 import ./mark { Edit }
+import ./moves
 import ./session
 
 pub type Action =
@@ -47,8 +48,8 @@ pub fn press(key: KeyEvent) {
     // A held key would rule its digit out and in again many times a second.
     if key.repeat { return }
     match change {
-      :enter(digit) | :rule_out_or_in(digit) if session.is_supposing => session.start_trial(digit)
-      else => session.write(change)
+      :enter(digit) | :rule_out_or_in(digit) if session.is_supposing => moves.start_trial(digit)
+      else => moves.write(change)
     }
   } else if @listener.press(key, commands) is some(action) {
     if not key.repeat or goes_on_while_held(action) { run(action) }
@@ -79,22 +80,22 @@ fn run(action: Action) {
     :right => go_to((session.selected + 1) % size)
     :up => change_row([:north_west, :north_east])
     :down => change_row([:south_west, :south_east])
-    :erase => session.write(:erase)
-    :hint => if session.explanation is none { show_hint() } else { session.mark_hint() }
+    :erase => moves.write(:erase)
+    :hint => if session.explanation is none { show_hint() } else { moves.mark_hint() }
     :check => match session.wrong_cells {
-      none | some(0) => session.show_check()
-      else => session.clear_mistakes()
+      none | some(0) => moves.check()
+      else => moves.clear_mistakes()
     }
     :close => {
       session.close_hint()
       session.close_check()
     }
     :suppose => session.close_hint()
-    :drop => session.end_trial(:drop)
-    :keep => session.end_trial(:keep)
-    :rule_it_out => session.end_trial(:rule_it_out)
-    :undo => session.undo()
-    :redo => session.redo()
+    :drop => moves.end_trial(:drop)
+    :keep => moves.end_trial(:keep)
+    :rule_it_out => moves.end_trial(:rule_it_out)
+    :undo => moves.undo()
+    :redo => moves.redo()
   }
 }
 

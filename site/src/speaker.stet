@@ -5,6 +5,7 @@ import ./explain { none_fits }
 import ./game { Verdict }
 import ./mark { Mark }
 import ./digits { Digits }
+import ./moves
 import ./session
 import ./tally { Tally }
 import ./wax_cell { tint }
@@ -75,7 +76,7 @@ view Keypad(mark: Mark, widest: Digits, can_suppose: Bool) {
           aria-label="Enter {digit}"
           aria-pressed={mark.digits().single() == digit}
           class.out={not mark.notes.has(digit)}
-          on.click={session.write(:enter(digit))}
+          on.click={moves.write(:enter(digit))}
         >
           {digit}
         </button>
@@ -89,7 +90,7 @@ view Keypad(mark: Mark, widest: Digits, can_suppose: Bool) {
           aria-label="Rule out {digit}"
           aria-pressed={not mark.notes.has(digit)}
           disabled={mark.notes.single() == digit}
-          on.click={session.write(:rule_out_or_in(digit))}
+          on.click={moves.write(:rule_out_or_in(digit))}
         >
           {digit}
         </button>
@@ -103,7 +104,7 @@ view Keypad(mark: Mark, widest: Digits, can_suppose: Bool) {
             class="plain suppose"
             aria-label="Suppose {digit}"
             disabled={mark.is_filled() or not mark.notes.has(digit)}
-            on.click={session.start_trial(digit)}
+            on.click={moves.start_trial(digit)}
           >
             {digit}
           </button>

@@ -1,4 +1,5 @@
 import icons { Icon }
+import ./moves
 import ./session
 
 pub view Toolbar() {
@@ -6,18 +7,18 @@ pub view Toolbar() {
     <Tool
       label="Undo"
       icon={icons.undo_2}
-      disabled={not session.history.can_undo()}
-      on.click={session.undo()}
+      disabled={not moves.history.can_undo()}
+      on.click={moves.undo()}
     />
     <Tool
       label="Redo"
       icon={icons.redo_2}
-      disabled={not session.history.can_redo()}
-      on.click={session.redo()}
+      disabled={not moves.history.can_redo()}
+      on.click={moves.redo()}
     />
-    <Tool label="Erase" icon={icons.eraser} on.click={session.write(:erase)}/>
-    <Tool label="Start over" icon={icons.rotate_ccw} on.click={session.start_over()}/>
-    <button class="check-button" disabled={session.is_finished} on.click={session.show_check()}>
+    <Tool label="Erase" icon={icons.eraser} on.click={moves.write(:erase)}/>
+    <Tool label="Start over" icon={icons.rotate_ccw} on.click={moves.start_over()}/>
+    <button class="check-button" disabled={session.is_finished} on.click={moves.check()}>
       <Icon class="beside-word" name={icons.check}/>"Check"
     </button>
     <button

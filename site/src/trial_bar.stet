@@ -1,4 +1,5 @@
 // What a trial supposes, and the ways to end it.
+import ./moves
 import ./session
 import ./trial { Trial }
 import ./words
@@ -9,9 +10,9 @@ pub view TrialBar(open: Trial) {
 
     // It comes first, so that the others stay put when it appears.
     if session.verdicts.has(:broken) {
-      <button class="rule-out" on.click={session.end_trial(:rule_it_out)}>"Rule it out"</button>
+      <button class="rule-out" on.click={moves.end_trial(:rule_it_out)}>"Rule it out"</button>
     }
-    <button on.click={session.end_trial(:drop)}>"Drop"</button>
-    <button on.click={session.end_trial(:keep)}>"Keep"</button>
+    <button on.click={moves.end_trial(:drop)}>"Drop"</button>
+    <button on.click={moves.end_trial(:keep)}>"Keep"</button>
   </section>
 }
