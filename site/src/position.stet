@@ -122,6 +122,20 @@ pub fn Position.after(self, move: Move) -> Position {
       }
   }
 
+  // A trial refuses just the marks that its own rules do, and can start from any digit of an open
+  // cell. Looking for a slip first only changes the reason that's given.
+  claim if @trial is some(open) and move is :write(cell, change) {
+    spec real = @game.limits()[cell]
+    fails
+      == (cell == open.cell
+        or real.single() is not none
+        or (change is :enter(digit) | :rule_out_or_in(digit) and not real.has(digit)))
+  }
+
+  claim if @trial is none and move is :suppose(cell, digit) {
+    succeeds == (@limits()[cell].single() is none and @limits()[cell].has(digit))
+  }
+
   // A hive has one trial at a time, which lasts until it's ended.
   claim if @trial is not none and move is :suppose(_, _) { fails }
   claim if succeeds and @trial is some(open) and move is not :end(_) {
