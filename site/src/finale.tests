@@ -1,7 +1,28 @@
 import test_tabs { css, open_tab }
-import ./page_helpers { cells, choose, enter, solve_first_hive, untouched }
+import ./page_helpers { cells, choose, enter, red, solve_first_hive, untouched }
 
 with test_tabs
+
+test "README.md's first game plays as it's shown" {
+  tab = open_tab("/")
+  expect cells(tab) == untouched
+  for (name, key, board) in [
+    ("Gia", "0", "1 0–2 0–2 0–1 0–2 0–2 0"),
+    ("Dot", "1", "1 0–2 0–2 1 0–2 0–2 0"),
+    ("Cy", "2", "1 0–2 2 1 0–2 0–2 0"),
+    ("Eve", "1", "1 0–2 2 1 1 0–2 0"),
+    ("Bea", "shift+2", "1 0–1 2 1 1 0–2 0"),
+    ("Fay", "0", "1 0–1 2 1 1 0 0"),
+    ("Bea", "1", "1 1 2 1 1 0 0"),
+  ] {
+    choose(tab, name)
+    tab.press(key)
+    expect cells(tab) == board and red(tab).is_empty()
+    expect tab.texts(css(".cell[data-verdict=holds] .name")).has("Gia")
+  }
+
+  expect tab.is_visible("“Hello. We are the hive.”")
+}
 
 test "a finished hive introduces itself, sends a bee for each count, and leads on" {
   tab = open_tab("/")
